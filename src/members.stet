@@ -1,0 +1,34 @@
+// Who belongs to the relay, and how they prove it.
+import codec
+import sha256
+import server/store
+import ./refusal { Refusal }
+
+const max_members = 10_000
+
+pub type Name = Text where is_name(it)
+
+fn is_name(text: Str) -> Bool {
+  1 <= text.size <= 32 and text.bytes.all(byte => byte is 'a'..='z' | '0'..='9' | '-')
+}
+
+// Only a hash of the token is saved, so a copy of the data doesn't let anyone sign in.
+data Member { token_hash: [u8; 32] }
+
+pub type Members { rows: store.Table<Name, Member> = store.Table(max_rows: max_members) }
+pub Members is store.Tables { may edit }
+
+pub fn Members.new() -> Members { Members {} }
+
+pub fn new_token() -> Text { codec.hex(Random.bytes(16)) }
+
+pub fn Members.join(edit self, name: Name, token: Str) {
+  if @rows.has(name) { fail Refusal.taken }
+  if @rows.size() >= max_members { fail Refusal.full }
+  @rows.insert(name, Member { token_hash: sha256.sha256(token) })
+}
+
+pub fn Members.has_token(self, name: Name, token: Str) -> Bool {
+  member = @rows.get(name) else return false
+  sha256.constant_time_eq(member.token_hash, sha256.sha256(token))
+}

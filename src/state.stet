@@ -1,0 +1,13 @@
+// All that the relay knows, in one store, so that a change is made whole or not at all.
+import server/saved_state
+import server/store
+import ./members { Members }
+
+pub type State { pub members: Members = Members.new() }
+pub State is store.Tables
+
+pub const database = saved_state.Database<State>.new()
+
+pub State is saved_state.Stored {
+  fn rules(_before: State, _after: State, edit _tx: saved_state.Tx) {}
+}

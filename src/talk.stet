@@ -1,0 +1,71 @@
+// Handles one connection. A reply is sent only once what it reports is on disk.
+import error
+import net
+import server/listener { Connection, EndReason }
+import server/rate
+import server/rules
+import ./members { Name }
+import ./protocol { Command }
+import ./refusal { Refusal }
+import ./state { database }
+
+const joins_per_address = rate.Rate { name: "joins", n: 100, per: 24h }
+
+pub const options: listener.Options = listener.Options {
+  request_read_timeout: 30s,
+  shutdown_timeout: 4s,
+  files_per_connection: 0,
+}
+
+// Any refusal closes the connection, so the lines that were sent after a bad one never run.
+pub fn handle_connection(edit connection: Connection) {
+  serve_member(edit connection) catch e {
+    match e {
+      EndReason(reason) => fail reason
+      Refusal(refusal) => connection.send(error_line(refusal))
+      error.Error(failure) => {
+        Log.line("can't save a change: {failure}")
+        connection.send(error_line(:down))
+      }
+    }
+  }
+}
+
+pub fn send_goodbye(socket: net.Conn, reason: EndReason) {
+  match reason {
+    :full => _ = Net.write(socket, error_line(:full))
+    :too_long => _ = Net.write(socket, error_line(:bad))
+    :draining => _ = Net.write(socket, error_line(:down))
+    :idle | :stopped(_) | :closed | :aborted => {}
+  }
+}
+
+fn error_line(refusal: Refusal) -> Text { "ERR {refusal.name}\n" }
+
+fn serve_member(edit connection: Connection) {
+  _ = sign_in(edit connection)
+  _ = read_command(edit connection)
+  fail Refusal.bad
+}
+
+fn read_command(edit connection: Connection) -> Command {
+  connection.mark_idle()  // A shutdown doesn't wait for a connection that is between requests.
+  protocol.parse(connection.read_line(protocol.max_line_size)) else fail Refusal.bad
+}
+
+fn sign_in(edit connection: Connection) -> Name {
+  match read_command(edit connection) {
+    :join(name) => {
+      if not rate.spend(joins_per_address, "{connection.source()}", 1) { fail Refusal.later }
+      token = members.new_token()
+      database.change(rules.no_caller(), (state, _) => state.members.join(name, token))
+      connection.send("OK {token}\n")
+      name
+    }
+    :login(name, token) => {
+      if not database.state().members.has_token(name, token) { fail Refusal.denied }
+      connection.send("OK\n")
+      name
+    }
+  }
+}
