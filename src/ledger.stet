@@ -1,0 +1,178 @@
+// Who owes whom how many favors. One finished job is worth one favor.
+//
+// A job is booked when it starts, which holds a favor on each link of the chain that will pay for
+// it, so that no other job can count on those. Then it's either settled or released. Debts are
+// saved, but bookings and holds aren't, since no job outlasts a restart.
+import server/store
+import ./members { Name }
+
+// The debtor owes the creditor, who once did a job for them.
+pub data Link { debtor: Name, creditor: Name }
+pub Link is Ordered
+
+// A link that has no favors has no row.
+type Count = Int where it >= 1
+
+pub type BookingId = distinct Int
+
+// An empty chain means that the worker owes the caller nothing.
+pub data Booking { worker: Name, caller: Name, chain: List<Link> }
+  where worker != caller and (chain.is_empty() or is_chain(chain, worker, caller))
+
+pub type Ledger {
+  debts: store.Table<Link, Count> = store.Table(),
+  holds: store.Table<Link, Count, store.Unsaved> = store.Table(),
+  bookings: store.Table<BookingId, Booking, store.Unsaved> = store.Table(),
+}
+
+pub Ledger is store.Tables { may edit }
+
+pub fn Ledger.new() -> Ledger { Ledger {} }
+
+// Whether the links lead from one member to the other, with no gap.
+pub fn is_chain(links: [Link], from: Name, to: Name) -> Bool {
+  links.size > 0
+    and links[0].debtor == from
+    and links[links.size - 1].creditor == to
+    and every i in 1..links.size { links[i - 1].creditor == links[i].debtor }
+}
+
+pub fn Ledger.owed(self, link: Link) -> Int { @debts.get(link) else 0 }
+
+fn Ledger.held(self, link: Link) -> Int { @holds.get(link) else 0 }
+
+// The favors that no running job is counting on.
+pub fn Ledger.free(self, link: Link) -> Int { @owed(link) - @held(link) }
+
+// ## Terms for claims
+
+pub spec fn Ledger.booking(self, id: BookingId) -> Booking? { @bookings.row(id) }
+
+// How many favors on this link all the booked jobs are counting on.
+pub spec fn Ledger.promised(self, link: Link) -> Int {
+  @bookings.entries().sum(entry => entry.1.chain.count_of(link))
+}
+
+// Each favor that's promised to a job exists, and is held for that job alone.
+pub spec fn Ledger.is_sound(self) -> Bool {
+  every link: Link { @promised(link) == @held(link) <= @owed(link) }
+}
+
+// **A favor never goes below zero,** since every favor that a job will spend is still there.
+pub proof fn booked_favors_exist(ledger: Ledger, id: BookingId, link: Link) {
+  require ledger.is_sound()
+  claim if ledger.booking(id) is some(booking) { booking.chain.count_of(link) <= ledger.owed(link) }
+}
+
+// All that a member is owed, less all that they owe.
+pub spec fn Ledger.balance(self, member: Name) -> Int {
+  @debts.entries().sum(entry => worth(entry.0, member) * entry.1)
+}
+
+// What one favor on this link adds to a member's balance.
+spec fn worth(link: Link, member: Name) -> Int {
+  (if link.creditor == member { 1 } else { 0 }) - (if link.debtor == member { 1 } else { 0 })
+}
+
+// ## Bookings
+
+pub fn Ledger.book(edit self, id: BookingId, booking: Booking) {
+  // **No favor is promised twice.**
+  claim if old @is_sound() { @is_sound() }
+  claim @booking(id) == booking
+  claim identical(@debts, old @debts)
+
+  for done, link in booking.chain {
+    invariant every other: Link {
+      @held(other) == old @held(other) + booking.chain[..done].count_of(other)
+        and (@held(other) <= @owed(other) or @held(other) == old @held(other))
+    }
+
+    if @free(link) < 1 { panic("a chain only has links with a free favor") }
+    @holds.put(link, @held(link) + 1)
+  }
+
+  @bookings.insert(id, booking)
+}
+
+// Ends a booking without paying for it, and returns it.
+pub fn Ledger.release(edit self, id: BookingId) -> Booking {
+  // **An unfinished job costs nothing,** and frees just the favors that it held.
+  claim identical(@debts, old @debts)
+  claim every link: Link { @held(link) == old @held(link) - result.chain.count_of(link) }
+  claim if old @is_sound() { @is_sound() }
+  claim old @booking(id) == result and @booking(id) is none
+
+  booking = @bookings.get(id) else panic("a booking only ends once")
+  @bookings.remove(id)
+  for done, link in booking.chain {
+    invariant every other: Link {
+      @held(other) == old @held(other) - booking.chain[..done].count_of(other)
+    }
+
+    left = @held(link) - 1
+    if left == 0 { @holds.remove(link) } else { @holds.put(link, left) }
+  }
+
+  booking
+}
+
+// Pays for a finished job, and returns its booking. That cancels a favor on each link of its chain,
+// or if it has no chain, leaves the caller owing the worker one.
+pub fn Ledger.settle(edit self, id: BookingId) -> Booking {
+  // **A job is paid for once,** with the favors that were held for it.
+  claim old @booking(id) == result and @booking(id) is none
+  claim if old @is_sound() { @is_sound() }
+  claim every link: Link {
+    is_new_debt =
+      result.chain.is_empty() and link.debtor == result.caller and link.creditor == result.worker
+    @owed(link) == old @owed(link) - result.chain.count_of(link) + (if is_new_debt { 1 } else { 0 })
+  }
+
+  // **Settling through a member leaves their balance as it was.** The worker gains one favor, and
+  // the caller loses one.
+  claim every member: Name {
+    @balance(member) - old @balance(member)
+      == if member == result.worker { 1 } else if member == result.caller { -1 } else { 0 }
+  }
+
+  booking = @release(id)
+  if booking.chain.is_empty() {
+    link = Link { debtor: booking.caller, creditor: booking.worker }
+    @debts.put(link, @owed(link) + 1)
+  } else {
+    @cancel_along(booking.chain)
+  }
+
+  booking
+}
+
+fn Ledger.cancel_along(edit self, chain: [Link]) {
+  proved require chain.size > 0 and is_chain(chain, chain[0].debtor, chain[chain.size - 1].creditor)
+  claim identical(@holds, old @holds) and identical(@bookings, old @bookings)
+  claim every link: Link { @owed(link) == old @owed(link) - chain.count_of(link) }
+  claim every member: Name {
+    @balance(member) == old @balance(member) - worth(shortcut(chain, chain.size), member)
+  }
+
+  for done, link in chain {
+    invariant every other: Link {
+      @owed(other) == old @owed(other) - chain[..done].count_of(other)
+    }
+
+    invariant every member: Name {
+      @balance(member) == old @balance(member) - worth(shortcut(chain, done), member)
+    }
+
+    left = @owed(link) - 1
+    if left == 0 { @debts.remove(link) } else { @debts.put(link, left) }
+  }
+}
+
+// The one link that has the same two ends as the chain's first `size` links.
+spec fn shortcut(chain: [Link], size: Int) -> Link {
+  require chain.size > 0 and 0 <= size <= chain.size
+
+  start = chain[0].debtor
+  Link { debtor: start, creditor: if size == 0 { start } else { chain[size - 1].creditor } }
+}

@@ -1,0 +1,33 @@
+import ./ledgers { ledger_of, link }
+
+fn ann_for_cy() -> Booking {
+  Booking { worker: "ann", caller: "cy", chain: [link("ann", "bob"), link("bob", "cy")] }
+}
+
+test "a job with no chain leaves the caller owing the worker" {
+  ledger = ledger_of([("ann", "bob", 2)])
+  expect ledger.owed(link("ann", "bob")) == 2
+  expect ledger.owed(link("bob", "ann")) == 0
+}
+
+test "settling cancels a favor on each link, and forgets a link that has none left" {
+  var ledger = ledger_of([("ann", "bob", 2), ("bob", "cy", 1)])
+  ledger.book(BookingId(1), ann_for_cy())
+  _ = ledger.settle(BookingId(1))
+  expect ledger.debts.all().to_list() == [(link("ann", "bob"), 1)]
+  expect ledger.holds.size() == 0
+}
+
+test "a booked favor is still owed, but isn't free until it's released" {
+  var ledger = ledger_of([("ann", "bob", 2), ("bob", "cy", 1)])
+  ledger.book(BookingId(1), ann_for_cy())
+  expect ledger.owed(link("bob", "cy")) == 1 and ledger.free(link("bob", "cy")) == 0
+
+  _ = ledger.release(BookingId(1))
+  expect ledger.owed(link("bob", "cy")) == 1 and ledger.free(link("bob", "cy")) == 1
+}
+
+expect is_chain([link("a", "b"), link("b", "c")], "a", "c")
+expect not is_chain([link("a", "b"), link("x", "c")], "a", "c")
+expect not is_chain([link("a", "b")], "a", "c") and not is_chain([link("b", "c")], "a", "c")
+expect not is_chain([], "a", "a")
