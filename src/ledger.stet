@@ -10,6 +10,13 @@ import ./members { Name }
 pub data Link { debtor: Name, creditor: Name }
 pub Link is Ordered
 
+// A table can only be searched by the first part of its key if that's a tuple.
+type DebtKey = (Name, Name)
+
+fn Link.key(self) -> DebtKey { (@debtor, @creditor) }
+
+fn link_at(key: DebtKey) -> Link { Link { debtor: key.0, creditor: key.1 } }
+
 // A link that has no favors has no row.
 type Count = Int where it >= 1
 
@@ -20,7 +27,7 @@ pub data Booking { worker: Name, caller: Name, chain: List<Link> }
   where worker != caller and (chain.is_empty() or is_chain(chain, worker, caller))
 
 pub type Ledger {
-  debts: store.Table<Link, Count> = store.Table(),
+  debts: store.Table<DebtKey, Count> = store.Table(),
   holds: store.Table<Link, Count, store.Unsaved> = store.Table(),
   bookings: store.Table<BookingId, Booking, store.Unsaved> = store.Table(),
 }
@@ -37,12 +44,19 @@ pub fn is_chain(links: [Link], from: Name, to: Name) -> Bool {
     and every i in 1..links.size { links[i - 1].creditor == links[i].debtor }
 }
 
-pub fn Ledger.owed(self, link: Link) -> Int { @debts.get(link) else 0 }
+pub fn Ledger.owed(self, link: Link) -> Int { @debts.get(link.key()) else 0 }
 
 fn Ledger.held(self, link: Link) -> Int { @holds.get(link) else 0 }
 
 // The favors that no running job is counting on.
 pub fn Ledger.free(self, link: Link) -> Int { @owed(link) - @held(link) }
+
+// The debtor's links that have a free favor.
+pub fn Ledger.free_links(self, debtor: Name) -> List<Link> {
+  claim every link in result { link.debtor == debtor and @owed(link) > 0 }
+
+  @debts.all().under(debtor).keys().map(link_at).filter(link => @free(link) > 0)
+}
 
 // ## Terms for claims
 
@@ -66,7 +80,14 @@ pub proof fn booked_favors_exist(ledger: Ledger, id: BookingId, link: Link) {
 
 // All that a member is owed, less all that they owe.
 pub spec fn Ledger.balance(self, member: Name) -> Int {
-  @debts.entries().sum(entry => worth(entry.0, member) * entry.1)
+  @debts.entries().sum(entry => worth(link_at(entry.0), member) * entry.1)
+}
+
+// Nobody outside the group owes anything to anyone in it.
+pub spec fn Ledger.is_cut_off(self, group: Set<Name>) -> Bool {
+  every link: Link {
+    if group.has(link.creditor) and not group.has(link.debtor) { @owed(link) == 0 }
+  }
 }
 
 // What one favor on this link adds to a member's balance.
@@ -136,10 +157,17 @@ pub fn Ledger.settle(edit self, id: BookingId) -> Booking {
       == if member == result.worker { 1 } else if member == result.caller { -1 } else { 0 }
   }
 
+  // **Helping each other earns a group nothing from outside.** Only a job that one of them does for
+  // an outsider can leave an outsider owing them.
+  claim every group: Set<Name> {
+    helps_outsider = group.has(result.worker) and not group.has(result.caller)
+    if old @is_cut_off(group) and not helps_outsider { @is_cut_off(group) }
+  }
+
   booking = @release(id)
   if booking.chain.is_empty() {
     link = Link { debtor: booking.caller, creditor: booking.worker }
-    @debts.put(link, @owed(link) + 1)
+    @debts.put(link.key(), @owed(link) + 1)
   } else {
     @cancel_along(booking.chain)
   }
@@ -165,7 +193,7 @@ fn Ledger.cancel_along(edit self, chain: [Link]) {
     }
 
     left = @owed(link) - 1
-    if left == 0 { @debts.remove(link) } else { @debts.put(link, left) }
+    if left == 0 { @debts.remove(link.key()) } else { @debts.put(link.key(), left) }
   }
 }
 

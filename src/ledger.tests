@@ -14,7 +14,7 @@ test "settling cancels a favor on each link, and forgets a link that has none le
   var ledger = ledger_of([("ann", "bob", 2), ("bob", "cy", 1)])
   ledger.book(BookingId(1), ann_for_cy())
   _ = ledger.settle(BookingId(1))
-  expect ledger.debts.all().to_list() == [(link("ann", "bob"), 1)]
+  expect ledger.debts.all().to_list() == [(("ann", "bob"), 1)]
   expect ledger.holds.size() == 0
 }
 

@@ -1,0 +1,89 @@
+// A caller's standing with a worker is how much the worker owes them, directly or through chains of
+// other members. It's the maximum flow from the worker to the caller, over the free favors.
+import graph
+import ./ledger { Ledger, Link }
+import ./members { Name }
+
+// Everyone whom one worker owes, and the favors that lead to them. Edge i of the network is
+// `links[i]`, and node 0 is the worker.
+pub type Standings {
+  pub readonly nodes: Map<Name, Size>,
+  links: List<Link>,
+  edges: List<(Int, Int)>,
+  capacities: List<u32>,
+  network: graph.Network,
+}
+
+pub fn Standings.of(ledger: Ledger, worker: Name) -> Standings {
+  claim every group: Set<Name> {
+    if ledger.is_cut_off(group) and not group.has(worker) { is_outside(result.nodes, group) }
+  }
+
+  var nodes = Map<Name, Size>(), links = List<Link>(), edges = List<(Int, Int)>()
+  nodes[worker] = 0
+
+  // A Map keeps its keys in order of arrival, so it's also the queue of members to visit.
+  var debtor: Size = 0
+  while debtor < nodes.size {
+    invariant every group: Set<Name> {
+      if ledger.is_cut_off(group) and not group.has(worker) { is_outside(nodes, group) }
+    }
+
+    for link in ledger.free_links(nodes.key_at(debtor)) {
+      invariant every group: Set<Name> {
+        if ledger.is_cut_off(group) and not group.has(worker) { is_outside(nodes, group) }
+      }
+
+      creditor = nodes.get_or_insert(link.creditor, nodes.size)
+      edges.push((debtor, creditor))
+      links.push(link)
+    }
+
+    debtor += 1
+  }
+
+  // A flow's capacities have 32 bits, so a link counts for at most four billion favors.
+  capacities = links.map(link => u32(min(ledger.free(link), u32.max_value())))
+  network = network_of(nodes.size, edges)
+  Standings { nodes, links, edges, capacities, network }
+}
+
+fn network_of(node_count: Size, edges: [(Int, Int)]) -> graph.Network {
+  graph.Network.from_edges(node_count, edges) else panic("each edge joins two of the nodes")
+}
+
+spec fn is_outside(nodes: Map<Name, Size>, group: Set<Name>) -> Bool {
+  every name, _ in nodes { not group.has(name) }
+}
+
+fn Standings.flow_to(self, node: Size) -> graph.Flow { @network.max_flow(0, node, @capacities) }
+
+pub fn Standings.owed_to(self, caller: Name) -> Int {
+  claim if not @nodes.has(caller) { result == 0 }
+
+  @flow_to(@nodes.get(caller) else return 0).total
+}
+
+// The chain that would pay for one of the caller's jobs, which is empty if they have no standing.
+//
+// It's the shortest that's part of a maximum flow, so spending it lowers the standing by exactly
+// one. The shortest of all might use a link from each of two other chains, and so cost two.
+pub fn Standings.chain_to(self, caller: Name) -> List<Link> {
+  node = @nodes.get(caller) else return []
+  flow = @flow_to(node)
+  var used = List<Size>()
+  for edge, amount in flow.edge_flows {
+    if amount > 0 { used.push(edge) }
+  }
+
+  network = network_of(@nodes.size, used.map(edge => @edges[edge]))
+  path = network.shortest_path(0, node, List.filled(used.size, u32(1)))
+    else panic("some favor flows to each node")
+  path.edges.map(edge => @links[used[edge]])
+}
+
+// **Accounts that only help each other have no standing with anyone else.**
+pub proof fn a_ring_has_no_standing(ledger: Ledger, ring: Set<Name>, worker: Name, caller: Name) {
+  require ledger.is_cut_off(ring), ring.has(caller), not ring.has(worker)
+  claim if Standings.of(ledger, worker) returns standings { standings.owed_to(caller) == 0 }
+}
