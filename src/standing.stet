@@ -7,6 +7,7 @@ import ./members { Name }
 // Everyone whom one worker owes, and the favors that lead to them. Edge i of the network is
 // `links[i]`, and node 0 is the worker.
 pub type Standings {
+  pub readonly worker: Name,
   pub readonly nodes: Map<Name, Size>,
   links: List<Link>,
   edges: List<(Int, Int)>,
@@ -45,7 +46,7 @@ pub fn Standings.of(ledger: Ledger, worker: Name) -> Standings {
   // A flow's capacities have 32 bits, so a link counts for at most four billion favors.
   capacities = links.map(link => u32(min(ledger.free(link), u32.max_value())))
   network = network_of(nodes.size, edges)
-  Standings { nodes, links, edges, capacities, network }
+  Standings { worker, nodes, links, edges, capacities, network }
 }
 
 fn network_of(node_count: Size, edges: [(Int, Int)]) -> graph.Network {
@@ -63,6 +64,38 @@ pub fn Standings.owed_to(self, caller: Name) -> Int {
 
   @flow_to(@nodes.get(caller) else return 0).total
 }
+
+// The position of the caller who is owed most, or of the first one if several tie.
+//
+// A flow for each caller would be slow, so this keeps an upper bound on each one's standing, and
+// only works out the leader's. It ends once the leader's bound is exact.
+pub fn Standings.most_owed(self, callers: [Name]) -> Size {
+  require not callers.is_empty(), not callers.has(@worker)
+
+  var inflows = List.filled(@nodes.size, 0)
+  for edge, (_, creditor) in @edges { inflows[creditor] += @capacities[edge] }
+
+  var bounds = callers.map(caller => match @nodes.get(caller) {
+    some(node) => Bound { node, at_most: inflows[node], is_exact: false }
+    none => Bound { node: 0, at_most: 0, is_exact: true }
+  })
+
+  loop {
+    leader = bounds.find_max_by(bound => bound.at_most) else panic("there's a caller")
+    if bounds[leader].is_exact { return leader }
+
+    // The leader's bottleneck also limits everyone else who is behind it, so a whole ring of
+    // invented accounts usually costs one flow.
+    flow = @flow_to(bounds[leader].node)
+    for edit bound in bounds {
+      if not flow.is_source_side[bound.node] { bound.at_most = min(bound.at_most, flow.total) }
+    }
+
+    bounds[leader].is_exact = true
+  }
+}
+
+data Bound { node: Size, at_most: Int, is_exact: Bool }
 
 // The chain that would pay for one of the caller's jobs, which is empty if they have no standing.
 //

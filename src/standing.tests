@@ -46,3 +46,18 @@ test "a standing is the minimum cut, and each booked chain lowers it by one" (
     ledger.book(BookingId(left), Booking { worker: names[worker], caller: names[caller], chain })
   }
 }
+
+test "the caller who is owed most is found, and the first of them in a tie" (
+  debts: [Debt; 12],
+  worker: Who,
+  first: Who,
+  rest: List<Who>,
+) {
+  callers = ([first] + rest).filter(caller => caller != worker)
+  ledger = small_ledger(debts)
+  owed = callers.map(caller => slow_standing(ledger, worker, caller))
+  most = owed.max() else return
+
+  found = Standings.of(ledger, names[worker]).most_owed(callers.map(caller => names[caller]))
+  expect owed.find(most) == found
+}
