@@ -13,7 +13,7 @@ fn is_name(text: Str) -> Bool {
 }
 
 // Only a hash of the token is saved, so a copy of the data doesn't let anyone sign in.
-data Member { token_hash: [u8; 32] }
+data Member { token_hash: [u8; 32], is_newcomer: Bool = true }
 
 pub type Members { rows: store.Table<Name, Member> = store.Table(max_rows: max_members) }
 pub Members is store.Tables { may edit }
@@ -31,4 +31,17 @@ pub fn Members.join(edit self, name: Name, token: Str) {
 pub fn Members.has_token(self, name: Name, token: Str) -> Bool {
   member = @rows.get(name) else return false
   sha256.constant_time_eq(member.token_hash, sha256.sha256(token))
+}
+
+// A member is a newcomer until someone has finished a job for them.
+pub fn Members.is_newcomer(self, name: Name) -> Bool { @member(name).is_newcomer }
+
+pub fn Members.mark_helped(edit self, name: Name) {
+  if @is_newcomer(name) {
+    @rows.put(name, Member { ..@member(name), is_newcomer: false })
+  }
+}
+
+fn Members.member(self, name: Name) -> Member {
+  @rows.get(name) else panic("a member is never removed")
 }

@@ -1,0 +1,114 @@
+// The live jobs and the workers, and how they're matched. Nothing here waits, and nothing is saved,
+// since each row belongs to an open connection.
+import server/store
+import ./ledger { Booking, BookingId }
+import ./members { Name }
+import ./standing { Standings }
+import ./state { State }
+import ./turns { Caller, Rota }
+
+// Identifies one call, or one offer of work. A later one has a higher number.
+pub type Ticket = distinct Int
+
+// A job or its result, which the relay only carries.
+pub type Payload = Frozen<Text>
+
+pub type Stage =
+  | waiting(job: Payload)
+  | running
+  | done(worker: Name, answer: Payload)
+  | lost(worker: Name)
+
+data Call { caller: Name, stage: Stage }
+
+pub data Assignment { call: Ticket, caller: Name, job: Payload }
+
+pub type Board {
+  calls: store.Table<Ticket, Call, store.Unsaved> = store.Table(),
+  // An offer is idle until it has an assignment, which is booked in the ledger under its ticket.
+  idle: store.Table<Ticket, Name, store.Unsaved> = store.Table(),
+  assignments: store.Table<Ticket, Assignment, store.Unsaved> = store.Table(),
+  rotas: store.Table<Name, Rota, store.Unsaved> = store.Table(),
+}
+
+pub Board is store.Tables { may edit }
+
+pub fn Board.new() -> Board { Board {} }
+
+pub fn Board.stage(self, call: Ticket) -> Stage? { @calls.get(call)?.stage }
+
+pub fn Board.assignment(self, offer: Ticket) -> Assignment? { @assignments.get(offer) }
+
+// Queues a job. If another member's worker is idle, the one that has waited longest takes it.
+pub fn submit(edit state: State, call: Ticket, caller: Name, job: Payload) {
+  state.board.calls.insert(call, Call { caller, stage: :waiting(job) })
+  idle = state.board.idle.all().first_where(row => row.value() != caller) else return
+  (offer, worker) = (idle.key(), idle.value())
+  state.board.idle.remove(offer)
+  come_free(edit state, offer, worker)
+}
+
+// Gives a worker a job, or leaves it idle if no other member has one waiting.
+pub fn come_free(edit state: State, offer: Ticket, worker: Name) {
+  candidates = state.board.oldest_job_of_each_caller(worker)
+  if candidates.is_empty() { return state.board.idle.insert(offer, worker) }
+
+  standings = Standings.of(state.ledger, worker)
+  callers = candidates.map(candidate => Caller {
+    name: candidate.caller,
+    is_newcomer: state.members.is_newcomer(candidate.caller),
+  })
+
+  var rota = state.board.rotas.get(worker) else Rota.new()
+  chosen = candidates[rota.take_turn(standings, callers)]
+  state.board.rotas.put(worker, rota)
+
+  chain = standings.chain_to(chosen.caller)
+  state.ledger.book(booking_id(offer), Booking { worker, caller: chosen.caller, chain })
+  state.board.set_stage(chosen.call, :running)
+  state.board.assignments.insert(offer, chosen)
+}
+
+// The longest waiting comes first, and the worker's own jobs are left out.
+fn Board.oldest_job_of_each_caller(self, worker: Name) -> List<Assignment> {
+  var jobs = List<Assignment>(), seen = Set<Name>()
+  for row in @calls.all() {
+    Call { caller, stage } = row.value()
+    if stage is :waiting(job) and caller != worker and seen.add(caller) {
+      jobs.push(Assignment { call: row.key(), caller, job })
+    }
+  }
+
+  jobs
+}
+
+// Settles a job even if its caller has gone, or hanging up would be a way to take work for free.
+pub fn finish(edit state: State, offer: Ticket, answer: Payload) {
+  assignment = state.board.take_assignment(offer) else panic("only an assigned job is finished")
+  booking = state.ledger.settle(booking_id(offer))
+  state.members.mark_helped(booking.caller)
+  state.board.set_stage(assignment.call, :done(booking.worker, answer))
+}
+
+// Forgets a call or an offer, at any stage. A job that its worker leaves is lost, and costs
+// nothing. This is safe to repeat.
+pub fn leave(edit state: State, ticket: Ticket) {
+  state.board.calls.remove(ticket)
+  state.board.idle.remove(ticket)
+  assignment = state.board.take_assignment(ticket) else return
+  booking = state.ledger.release(booking_id(ticket))
+  state.board.set_stage(assignment.call, :lost(booking.worker))
+}
+
+fn Board.take_assignment(edit self, offer: Ticket) -> Assignment? {
+  assignment = try @assignments.get(offer)
+  @assignments.remove(offer)
+  assignment
+}
+
+// Does nothing if the caller has gone.
+fn Board.set_stage(edit self, call: Ticket, stage: Stage) {
+  _ = @calls.update(call, row => { row.stage = stage })
+}
+
+fn booking_id(offer: Ticket) -> BookingId { BookingId(Int(offer)) }
