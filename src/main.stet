@@ -1,4 +1,4 @@
-// favors --listen HOST:PORT [--data DIR]
+// favors --listen HOST:PORT [--data DIR] [--job-seconds N]
 //
 // A relay that lends members' computers to each other's jobs. README.md describes its protocol.
 import cli
@@ -7,21 +7,23 @@ import system
 import tasks
 import server/listener
 import server/saved_state
+import ./relay { JobSeconds, TicketRoll, Tickets }
 import ./state { database }
 import ./talk
 
 data Options is cli.Cli {
   listen: net.Address,  // where members connect
-  data: cli.File?,      // the folder that holds the members and their favors (data by default)
+  data: cli.File?,  // the folder that holds the members and their favors (data by default)
+  job_seconds: JobSeconds = 60,  // how long a worker has to finish a job
 }
 
-fn run_listener(address: net.Address) {
+fn run_listener(address: net.Address, job_seconds: JobSeconds) {
   has_listened = listener.serve(
     address.host,
     address.port,
     talk.options,
     port => Console.line("listening on {address.line_with_port(port)}"),
-    connection => talk.handle_connection(edit connection),
+    connection => talk.handle_connection(edit connection, job_seconds),
     talk.send_goodbye,
   )
   if not has_listened { tasks.quit(1) }
@@ -33,7 +35,8 @@ fn main() {
   system.private_file_modes()  // so that this machine's other users can't read what it saves
   options = cli.read<Options>("favors")
   data: Path = options.data?.path() else "data"
-  with saved_state.Store = database.open_in(data, saved_state.Options {}) {
-    database.upkeep().run(() => run_listener(options.listen))
+  with saved_state.Store = database.open_in(data, saved_state.Options {}),
+      Tickets = TicketRoll.new() {
+    database.upkeep().run(() => run_listener(options.listen, options.job_seconds))
   }
 }

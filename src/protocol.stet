@@ -1,19 +1,47 @@
 // Parses the lines that clients send. README.md describes them.
+import ./board { Payload }
 import ./members { Name }
 
-pub const max_line_size = 256
+const max_payload_size = 64 << 10
+pub const max_line_size = "CALL ".size + max_payload_size
 
-pub type Command = join(name: Name) | login(name: Name, token: Text)
+pub type Command =
+  | join(name: Name)
+  | login(name: Name, token: Text)
+  | call(job: Payload)
+  | work
+  | done(answer: Payload)
 
 pub fn parse(line: [u8]) -> Command? {
-  match (try line.utf8()).split(' ').list()[..] {
-    ["JOIN", name] => :join(try Name.of(name))
-    ["LOGIN", name, token] => :login(try Name.of(name), token)
+  match (try line.utf8()).cut(' ') {
+    ("JOIN", some(name)) => :join(try Name.of(name))
+    ("LOGIN", some(rest)) => {
+      (name, token) = rest.cut(' ')
+      :login(try Name.of(name), try token)
+    }
+    ("CALL", text) => :call(try parse_payload(text else ""))
+    ("WORK", none) => :work
+    ("DONE", text) => :done(try parse_payload(text else ""))
     else => none
   }
 }
 
+// A payload is passed on to another member, whose client might take a control character such as CR,
+// or one of Unicode's separators, for the end of a line, and the rest for a message from the relay.
+fn parse_payload(text: Str) -> Payload? {
+  for char in text.chars {
+    if Int(char) is 0..=0x1f | 0x7f..=0x9f | 0x2028 | 0x2029 { return none }
+  }
+
+  Frozen.of(Text(text))
+}
+
 expect parse("JOIN ann-2") == :join("ann-2")
 expect parse("LOGIN ann 0f") == :login("ann", "0f")
+expect parse("CALL  2 × 3 ") is some(:call(job)) and job == Frozen.of(" 2 × 3 ")
+expect parse("DONE") is some(:done(answer)) and answer.is_empty()
+
 expect parse(each("", "JOIN", "JOIN ", "JOIN Ann", "JOIN a b", "join ann", "LOGIN ann")) is none
 expect parse("JOIN {"a".repeat(33)}") is none
+expect parse(each("WORK now", "DONE 6\rLOST bob", "CALL a\u{2028}b")) is none
+expect parse(concat(["CALL ", [0xff]])) is none

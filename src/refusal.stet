@@ -3,6 +3,7 @@ pub type Refusal =
   | bad     // The line isn't a command, or isn't one that can be sent now.
   | taken   // A member already has that name.
   | denied  // The name or the token is wrong.
-  | later   // This address has joined too often.
+  | often   // This address has joined too often.
+  | late    // The worker ran out of time.
   | full    // There's no room for another member or connection.
   | down    // The relay can't save a change, or is shutting down.

@@ -7,19 +7,20 @@ import server/rules
 import ./members { Name }
 import ./protocol { Command }
 import ./refusal { Refusal }
+import ./relay { JobSeconds }
 import ./state { database }
 
 const joins_per_address = rate.Rate { name: "joins", n: 100, per: 24h }
 
 pub const options: listener.Options = listener.Options {
-  request_read_timeout: 30s,
   shutdown_timeout: 4s,
   files_per_connection: 0,
+  memory_per_connection: 4 * protocol.max_line_size,
 }
 
 // Any refusal closes the connection, so the lines that were sent after a bad one never run.
-pub fn handle_connection(edit connection: Connection) {
-  serve_member(edit connection) catch e {
+pub fn handle_connection(edit connection: Connection, job_seconds: JobSeconds) {
+  serve_member(edit connection, job_seconds) catch e {
     match e {
       EndReason(reason) => fail reason
       Refusal(refusal) => connection.send(error_line(refusal))
@@ -42,10 +43,15 @@ pub fn send_goodbye(socket: net.Conn, reason: EndReason) {
 
 fn error_line(refusal: Refusal) -> Text { "ERR {refusal.name}\n" }
 
-fn serve_member(edit connection: Connection) {
-  _ = sign_in(edit connection)
-  _ = read_command(edit connection)
-  fail Refusal.bad
+fn serve_member(edit connection: Connection, job_seconds: JobSeconds) {
+  member = sign_in(edit connection)
+  loop {
+    match read_command(edit connection) {
+      :call(job) => relay.call(edit connection, member, job)
+      :work => relay.work(edit connection, member, job_seconds)
+      :join(_) | :login(_, _) | :done(_) => fail Refusal.bad
+    }
+  }
 }
 
 fn read_command(edit connection: Connection) -> Command {
@@ -56,7 +62,7 @@ fn read_command(edit connection: Connection) -> Command {
 fn sign_in(edit connection: Connection) -> Name {
   match read_command(edit connection) {
     :join(name) => {
-      if not rate.spend(joins_per_address, "{connection.source()}", 1) { fail Refusal.later }
+      if not rate.spend(joins_per_address, "{connection.source()}", 1) { fail Refusal.often }
       token = members.new_token()
       database.change(rules.no_caller(), (state, _) => state.members.join(name, token))
       connection.send("OK {token}\n")
@@ -67,5 +73,6 @@ fn sign_in(edit connection: Connection) -> Name {
       connection.send("OK\n")
       name
     }
+    else => fail Refusal.bad
   }
 }
