@@ -20,6 +20,12 @@ fn link_at(key: DebtKey) -> Link { Link { debtor: key.0, creditor: key.1 } }
 // A link that has no favors has no row.
 type Count = Int where it >= 1
 
+data DebtIndexes { creditor: store.Index<Name> }
+
+DebtIndexes is store.Indexes<DebtKey, Count> {
+  fn add_keys(edit self, key: DebtKey, _favors: Count) { @creditor.add(key.1) }
+}
+
 pub type BookingId = distinct Int
 
 // An empty chain means that the worker owes the caller nothing.
@@ -27,7 +33,7 @@ pub data Booking { worker: Name, caller: Name, chain: List<Link> }
   where worker != caller and (chain.is_empty() or is_chain(chain, worker, caller))
 
 pub type Ledger {
-  debts: store.Table<DebtKey, Count> = store.Table(),
+  debts: store.Table<DebtKey, Count, store.InMemory, DebtIndexes> = store.Table(),
   holds: store.Table<Link, Count, store.Unsaved> = store.Table(),
   bookings: store.Table<BookingId, Booking, store.Unsaved> = store.Table(),
 }
@@ -56,6 +62,13 @@ pub fn Ledger.free_links(self, debtor: Name) -> List<Link> {
   claim every link in result { link.debtor == debtor and @owed(link) > 0 }
 
   @debts.all().under(debtor).keys().map(link_at).filter(link => @free(link) > 0)
+}
+
+// The links on which a member owes, and then those on which they're owed.
+pub fn Ledger.links_of(self, member: Name) -> List<Link> {
+  owing = @debts.all().under(member).keys()
+  owed = @debts.all_with_key(it => it.creditor, member).keys()
+  (owing + owed).map(link_at)
 }
 
 // ## Terms for claims

@@ -177,3 +177,21 @@ test "a caller or a worker who hangs up while waiting is passed over" {
     help("ann", "bob")
   })
 }
+
+// ## Questions
+
+test "a member can see their own favors and standing, which follow each settlement" {
+  with_server(() => {
+    join_all(["ann", "bob", "cy"])
+    for _ in 0..2 { help("bob", "ann") }
+    help("cy", "bob")
+    expect send("bob", "FAVORS") == "OK 2\nbob cy 1\nann bob 2"
+    expect send("cy", "STANDING ann") == "OK 1"
+    for worker in ["ann", "cy", "nobody"] { expect send("ann", "STANDING {worker}") == "OK 0" }
+
+    help("ann", "cy")
+    expect send("bob", "FAVORS") == "OK 1\nann bob 1"
+    expect send("cy", "FAVORS") == "OK 0"
+    expect send("cy", "STANDING ann") == "OK 0"
+  })
+}

@@ -11,6 +11,8 @@ pub type Command =
   | call(job: Payload)
   | work
   | done(answer: Payload)
+  | favors
+  | standing(worker: Name)
 
 pub fn parse(line: [u8]) -> Command? {
   match (try line.utf8()).cut(' ') {
@@ -22,6 +24,8 @@ pub fn parse(line: [u8]) -> Command? {
     ("CALL", text) => :call(try parse_payload(text else ""))
     ("WORK", none) => :work
     ("DONE", text) => :done(try parse_payload(text else ""))
+    ("FAVORS", none) => :favors
+    ("STANDING", some(worker)) => :standing(try Name.of(worker))
     else => none
   }
 }

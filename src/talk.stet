@@ -6,6 +6,7 @@ import server/rate
 import server/rules
 import ./members { Name }
 import ./protocol { Command }
+import ./queries
 import ./refusal { Refusal }
 import ./relay { JobSeconds }
 import ./state { database }
@@ -49,6 +50,8 @@ fn serve_member(edit connection: Connection, job_seconds: JobSeconds) {
     match read_command(edit connection) {
       :call(job) => relay.call(edit connection, member, job)
       :work => relay.work(edit connection, member, job_seconds)
+      :favors => connection.send(queries.favors(member))
+      :standing(worker) => connection.send(queries.standing(worker, member))
       :join(_) | :login(_, _) | :done(_) => fail Refusal.bad
     }
   }
