@@ -1,7 +1,7 @@
 // The live jobs and the workers, and how they're matched. Nothing here waits, and nothing is saved,
 // since each row belongs to an open connection.
 import server/store
-import ./ledger { Booking, BookingId }
+import ./ledger { Booking, BookingId, Link }
 import ./members { Name }
 import ./standing { Standings }
 import ./state { State }
@@ -41,6 +41,8 @@ pub fn Board.assignment(self, offer: Ticket) -> Assignment? { @assignments.get(o
 
 // Queues a job. If another member's worker is idle, the one that has waited longest takes it.
 pub fn submit(edit state: State, call: Ticket, caller: Name, job: Payload) {
+  claim every link: Link { state.ledger.owed(link) == old state.ledger.owed(link) }
+
   state.board.calls.insert(call, Call { caller, stage: :waiting(job) })
   idle = state.board.idle.all().first_where(row => row.value() != caller) else return
   (offer, worker) = (idle.key(), idle.value())
@@ -50,6 +52,8 @@ pub fn submit(edit state: State, call: Ticket, caller: Name, job: Payload) {
 
 // Gives a worker a job, or leaves it idle if no other member has one waiting.
 pub fn come_free(edit state: State, offer: Ticket, worker: Name) {
+  claim every link: Link { state.ledger.owed(link) == old state.ledger.owed(link) }
+
   candidates = state.board.oldest_job_of_each_caller(worker)
   if candidates.is_empty() { return state.board.idle.insert(offer, worker) }
 
@@ -93,6 +97,8 @@ pub fn finish(edit state: State, offer: Ticket, answer: Payload) {
 // Forgets a call or an offer, at any stage. A job that its worker leaves is lost, and costs
 // nothing. This is safe to repeat.
 pub fn leave(edit state: State, ticket: Ticket) {
+  claim every link: Link { state.ledger.owed(link) == old state.ledger.owed(link) }
+
   state.board.calls.remove(ticket)
   state.board.idle.remove(ticket)
   assignment = state.board.take_assignment(ticket) else return

@@ -85,6 +85,12 @@ pub spec fn Ledger.is_sound(self) -> Bool {
   every link: Link { @promised(link) == @held(link) <= @owed(link) }
 }
 
+// The relay starts with no bookings or holds, whatever debts were saved.
+pub proof fn starts_sound(ledger: Ledger) {
+  require ledger.bookings.size() == 0, ledger.holds.size() == 0
+  claim ledger.is_sound()
+}
+
 // **A favor never goes below zero,** since every favor that a job will spend is still there.
 pub proof fn booked_favors_exist(ledger: Ledger, id: BookingId, link: Link) {
   require ledger.is_sound()

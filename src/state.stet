@@ -16,5 +16,10 @@ pub State is store.Tables
 pub const database = saved_state.Database<State>.new()
 
 pub State is saved_state.Stored {
-  fn rules(_before: State, _after: State, edit _tx: saved_state.Tx) {}
+  fn rules(before: State, after: State, edit tx: saved_state.Tx) {
+    if not tx.skips_proof {
+      // **No change, from any command, promises a favor twice.**
+      proved require if before.ledger.is_sound() { after.ledger.is_sound() }
+    }
+  }
 }
