@@ -7,7 +7,8 @@ import system
 import tasks
 import server/listener
 import server/saved_state
-import ./relay { JobSeconds, TicketRoll, Tickets }
+import ./places { TicketRoll, Tickets }
+import ./relay { JobSeconds }
 import ./state { database }
 import ./talk
 
@@ -25,6 +26,7 @@ fn run_listener(address: net.Address, job_seconds: JobSeconds) {
     port => Console.line("listening on {address.line_with_port(port)}"),
     connection => talk.handle_connection(edit connection, job_seconds),
     talk.send_goodbye,
+    background: places.clear_stranded,
   )
   if not has_listened { tasks.quit(1) }
 }

@@ -1,6 +1,9 @@
 // These tests run the real main on a simulated network, disk and clock.
 import tasks
-import server/scenarios { close, count_writes_containing, power_loss, start, wait, write_bytes }
+import server/scenarios {
+  checkpoint, close, count_writes_containing, power_loss, send_sigterm, set_disk_fault, start, wait,
+  write_bytes,
+}
 
 with scenarios
 
@@ -193,5 +196,130 @@ test "a member can see their own favors and standing, which follow each settleme
     expect send("bob", "FAVORS") == "OK 1\nann bob 1"
     expect send("cy", "FAVORS") == "OK 0"
     expect send("cy", "STANDING ann") == "OK 0"
+  })
+}
+
+// ## Races and failures
+
+test "of several workers who come free at once, only one spends a favor that they share" {
+  with_server(() => {
+    workers = ["ann", "bob"]
+    join_all(["ann", "bob", "middle", "taker"])
+    token = join("cy")
+    for worker in workers { help("middle", worker) }
+    help("cy", "middle")
+    expect send("cy again", "LOGIN cy {token}") == "OK"
+    queue(["taker", "cy", "cy again"])
+
+    simulate(only: [], () => {
+      jobs = tasks.map(workers, worker => send(worker, "WORK"))
+      expect jobs.sorted() == ["JOB cy 60 job", "JOB taker 60 job"]
+      expect tasks.map(workers, worker => send(worker, "DONE answer")) == ["OK", "OK"]
+    })
+
+    expect send("middle", "FAVORS") is "OK 1\nann middle 1" | "OK 1\nbob middle 1"
+  })
+}
+
+test "when callers and workers arrive together, each job is run once and answered" {
+  with_server(() => {
+    join_all(["ann", "bob", "cy", "di"])
+    simulate(only: [], () => {
+      replies = tasks.map(["ann", "bob", "cy", "di"], member => {
+        if member is "ann" | "bob" { return send(member, "CALL from {member}") }
+        job = send(member, "WORK")
+        send(member, "DONE {job}")
+      })
+
+      expect replies[0].ends_with(" JOB ann 60 from ann")
+      expect replies[1].ends_with(" JOB bob 60 from bob")
+      expect replies[2..] == ["OK", "OK"]
+    })
+  })
+}
+
+// Leaves ann running a job for cy, which is booked on a chain through bob. Returns bob's token.
+fn start_job_through_bob() -> Text {
+  join_all(["ann", "cy"])
+  token = join("bob")
+  help("bob", "ann")
+  help("cy", "bob")
+  queue(["cy"])
+  expect send("ann", "WORK") == "JOB cy 60 job"
+  token
+}
+
+fn bobs_favors(token: Str) -> Text {
+  expect send("bob again", "LOGIN bob {token}") == "OK"
+  send("bob again", "FAVORS")
+}
+
+const unsettled = "OK 2\nbob cy 1\nann bob 1"
+
+// This runs many times, each with a different crash, power loss or disk fault inside `simulate`.
+test "whatever fails, a chain is settled whole or not at all, as its two ends were told" {
+  with_server(() => {
+    token = start_job_through_bob()
+    (to_worker, to_caller) = simulate(() => (send("ann", "DONE answer"), receive("cy")))
+
+    favors = bobs_favors(token)
+    expect favors == "OK 0" or favors == unsettled
+    if to_worker == "OK" or to_caller == "RESULT ann answer" { expect favors == "OK 0" }
+    if to_caller == "LOST ann" { expect favors == unsettled }
+  })
+}
+
+test "a result that can't be saved is lost, and its favors are free again once the disk works" {
+  with_server(() => {
+    token = start_job_through_bob()
+    set_disk_fault(each(:full, :error))
+    expect send("ann", "DONE answer") == "ERR down"
+    wait(20s)
+    set_disk_fault(:ok)
+    wait(20s)
+
+    expect receive("cy") == "LOST ann"
+    expect send("cy", "STANDING ann") == "OK 1"
+    expect bobs_favors(token) == unsettled
+  })
+}
+
+test "a restart frees the favors that a running job held" {
+  with_server(() => {
+    token = start_job_through_bob()
+    expect send("bob", "STANDING ann") == "OK 0"
+    power_loss()
+    start([])
+    expect bobs_favors(token) == unsettled
+    expect send("bob again", "STANDING ann") == "OK 1"
+  })
+}
+
+test "a shutdown turns away those who are waiting, but lets a running job finish" {
+  with_server(() => {
+    _ = start_job_through_bob()
+    expect send("bob", each("CALL job", "WORK")) == ""
+    since = checkpoint()
+    _ = tasks.all(send_sigterm, () => {
+      wait(1500ms)
+      expect receive("bob") == "ERR down"
+      expect send("ann", "DONE answer") == "OK\nERR down"
+      expect receive("cy") == "RESULT ann answer\nERR down"
+    })
+
+    expect since.exit_codes() == [0]
+  })
+}
+
+test "a shutdown doesn't wait for a long job, which then costs nothing" {
+  with_server(() => {
+    token = start_job_through_bob()
+    since = checkpoint()
+    send_sigterm()
+    expect since.exit_codes() == [0]
+    expect checkpoint().at - since.at < 5_000
+
+    start([])
+    expect bobs_favors(token) == unsettled
   })
 }

@@ -4,46 +4,15 @@ import server/listener { Connection, EndReason }
 import server/rules
 import ./board { Payload, Ticket }
 import ./members { Name }
+import ./places
 import ./protocol
 import ./refusal { Refusal }
 import ./state { State, database }
 
 pub type JobSeconds = Int where 1 <= it <= 86_400
 
-pub shared port Tickets = TicketRoll { next }
-pub type TicketRoll { issued: Int = 0 }
-
-pub fn TicketRoll.new() -> TicketRoll { TicketRoll {} }
-
-fn TicketRoll.next(edit self) -> Ticket {
-  @issued += 1
-  Ticket(@issued)
-}
-
-// However a call or an offer ends, even in a panic, this takes it off the board.
-unique type Place { ticket: Ticket } cleanup leave(ticket)
-
-// After a failed sync, the store refuses every change for a while. Giving up then would leave a
-// caller waiting and a chain held for good. A shutdown clears the board anyway.
-fn leave(ticket: Ticket) {
-  tasks.uncanceled(forever, () => {
-    while not try_to_leave(ticket) and not listener.is_draining() { _ = tasks.sleep(1s) }
-  })
-}
-
-fn try_to_leave(ticket: Ticket) -> Bool {
-  database.change(rules.no_caller(), (state, tx) => {
-    tx.allow_when_full()
-    board.leave(edit state, ticket)
-  }) catch _ {
-    return false
-  }
-
-  true
-}
-
 pub fn call(edit connection: Connection, caller: Name, job: Payload) {
-  place = Place { ticket: Tickets.next() }
+  place = places.new()
   ticket = place.ticket
   database.change(rules.no_caller(), (state, _) => board.submit(edit state, ticket, caller, job))
 
@@ -63,7 +32,7 @@ pub fn call(edit connection: Connection, caller: Name, job: Payload) {
 }
 
 pub fn work(edit connection: Connection, worker: Name, job_seconds: JobSeconds) {
-  place = Place { ticket: Tickets.next() }
+  place = places.new()
   ticket = place.ticket
   database.change(rules.no_caller(), (state, _) => board.come_free(edit state, ticket, worker))
 
