@@ -1,0 +1,99 @@
+#!/usr/bin/env python3
+"""Tries the built relay on real sockets: its largest job, a crowd, a kill and a shutdown."""
+import asyncio
+import collections
+import os
+import signal
+
+PROGRAM, PORT = os.environ["PROGRAM"], int(os.environ["PORT"])
+MAX_PAYLOAD = 64 << 10
+
+
+class Client:
+    @classmethod
+    async def connect(cls):
+        client = cls()
+        client.reader, client.writer = await asyncio.open_connection(
+            "127.0.0.1", PORT, limit=2 * MAX_PAYLOAD)
+        return client
+
+    async def read(self):
+        return (await self.reader.readline()).decode().rstrip("\n")
+
+    async def ask(self, line):
+        self.writer.write(f"{line}\n".encode())
+        return await self.read()
+
+
+async def start_relay():
+    relay = await asyncio.create_subprocess_exec(
+        PROGRAM, "--listen", f"127.0.0.1:{PORT}", stdout=asyncio.subprocess.PIPE)
+    assert (await relay.stdout.readline()).startswith(b"listening")
+    return relay
+
+
+async def join(name):
+    client = await Client.connect()
+    status, token = (await client.ask(f"JOIN {name}")).split()
+    client.writer.close()
+    assert status == "OK"
+    return token
+
+
+async def login(name, token):
+    client = await Client.connect()
+    assert await client.ask(f"LOGIN {name} {token}") == "OK"
+    return client
+
+
+async def balance(name, token):
+    client, total = await login(name, token), 0
+    for _ in range(int((await client.ask("FAVORS")).split()[1])):
+        _, creditor, favors = (await client.read()).split()
+        total += int(favors) if creditor == name else -int(favors)
+    client.writer.close()
+    return total
+
+
+async def reverse_jobs(worker):
+    while (line := await worker.ask("WORK")).startswith("JOB "):
+        assert await worker.ask("DONE " + line.split(" ", 3)[3][::-1]) == "OK"
+
+
+async def call_many(name, caller, balances):
+    for size in [MAX_PAYLOAD] + [20] * 20:
+        job = f"{name}:{size}".ljust(size, "x")
+        status, worker, answer = (await caller.ask(f"CALL {job}")).split(" ", 2)
+        assert status == "RESULT" and worker != name and answer == job[::-1]
+        balances[worker] += 1
+        balances[name] -= 1
+    assert await caller.ask("CALL " + "x" * (MAX_PAYLOAD + 1)) == "ERR bad"
+
+
+async def main():
+    relay = await start_relay()
+    try:
+        # A hundred members call at once, and twenty of them also work.
+        tokens = {f"m{i}": await join(f"m{i}") for i in range(100)}
+        workers = [await login(*member) for member in list(tokens.items())[:20]]
+        working = asyncio.gather(*map(reverse_jobs, workers), return_exceptions=True)
+        balances = collections.Counter()
+        callers = {name: await login(name, token) for name, token in tokens.items()}
+        await asyncio.gather(*(call_many(*caller, balances) for caller in callers.items()))
+
+        # Whatever chains were settled, each balance is the jobs done less the jobs received.
+        relay.kill()
+        await relay.wait()
+        await working
+        relay = await start_relay()
+        for name, token in tokens.items():
+            assert await balance(name, token) == balances[name], name
+
+        relay.send_signal(signal.SIGTERM)
+        assert await relay.wait() == 0
+    finally:
+        if relay.returncode is None:
+            relay.kill()
+
+
+asyncio.run(asyncio.wait_for(main(), 120))
