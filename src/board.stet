@@ -68,6 +68,8 @@ pub fn come_free(edit state: State, offer: Ticket, worker: Name) {
   state.board.rotas.put(worker, rota)
 
   chain = standings.chain_to(chosen.caller)
+
+  // allow(slow-guard): the search isn't proved, so its chain is checked, which is cheap beside it.
   state.ledger.book(booking_id(offer), Booking { worker, caller: chosen.caller, chain })
   state.board.set_stage(chosen.call, :running)
   state.board.assignments.insert(offer, chosen)
