@@ -18,3 +18,22 @@
 5. When a job is settled through me, what I'm owed less what I owe stays exactly the same.
 6. A job that isn't finished costs me nothing, and one that I'm told is finished stays on record.
 7. Nobody else can act in my name, or get my job's result.
+
+## Other rules
+- A worker never gets a job from its own member.
+- Of one caller's jobs, the oldest goes first. A new job goes to the worker that has been idle
+  longest, whatever it owes.
+- A job's chain is chosen when it starts. One that starts with no chain leaves the caller in debt,
+  even if a chain appears before it ends, so two members can owe each other.
+- A newcomer's job spends a chain too, if there is one.
+- A member's turns are counted over all of their connections, and from zero after a restart. A
+  newcomers' turn is kept until a newcomer is waiting, but they don't pile up.
+- Hanging up, or closing just the sending side, withdraws a job or an offer that's still waiting.
+  A job that has started is paid for if it's finished, even if its caller has gone.
+- A crash just after a job is settled can lose its result, though it has been paid for.
+- A shutdown turns away those who are waiting, and gives running jobs about three seconds.
+- A connection that's silent for a minute between requests is closed. Waiting for a job or a result
+  has no limit.
+- A name is never given up, and a lost token can't be replaced. A JOIN for a name that's taken
+  counts toward the address's limit, which a restart resets.
+- In a standing, one link counts for at most 4,294,967,295 favors.
