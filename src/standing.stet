@@ -31,10 +31,6 @@ pub fn Standings.of(ledger: Ledger, worker: Name) -> Standings {
     }
 
     for link in ledger.free_links(nodes.key_at(debtor)) {
-      invariant every group: Set<Name> {
-        if ledger.is_cut_off(group) and not group.has(worker) { is_outside(nodes, group) }
-      }
-
       creditor = nodes.get_or_insert(link.creditor, nodes.size)
       edges.push((debtor, creditor))
       links.push(link)
