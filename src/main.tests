@@ -1,8 +1,8 @@
 // These tests run the real main on a simulated network, disk and clock.
 import tasks
 import server/scenarios {
-  checkpoint, close, count_writes_containing, power_loss, send_sigterm, set_disk_fault, start, wait,
-  write_bytes,
+  checkpoint, close, count_writes_containing, kill, power_loss, send_sigterm, set_disk_fault, start,
+  wait, write_bytes,
 }
 
 with scenarios
@@ -145,6 +145,32 @@ test "a newcomer gets the tenth turn, ahead of someone who is owed" {
   })
 }
 
+test "a restart leaves a newcomer one, and doesn't make one of a member who has been helped" {
+  with_server(() => {
+    members = ["ann", "bob", "taker", "new"]
+    tokens = members.map(member => join(member))
+    for _ in 0..11 { help("bob", "ann") }
+    help("bob", "taker")
+
+    match each("kill", "power loss", "shutdown") {
+      "kill" => kill()
+      "power loss" => power_loss()
+      else => send_sigterm()
+    }
+
+    start([])
+    for i, member in members {
+      close(member)
+      expect send(member, "LOGIN {member} {tokens[i]}") == "OK"
+    }
+
+    queue(["taker", "new"])
+    for _ in 0..9 { help("ann", "bob") }
+    queue(["bob"])
+    serve("ann", "new")
+  })
+}
+
 test "a job is lost if its worker leaves, breaks the protocol or runs out of time" {
   with_server(() => {
     join_all(["ann", "bob"])
@@ -178,6 +204,97 @@ test "a caller or a worker who hangs up while waiting is passed over" {
     queue(["gone-caller"])
     close("gone-caller")
     help("ann", "bob")
+  })
+}
+
+// ## Time limits
+
+fn with_job_seconds(seconds: Int, scenario: fn()) {
+  settings: List<Text> = ["--listen", "127.0.0.1:8090", "--job-seconds", "{seconds}"]
+  scenarios.run(main, settings: settings, scenario)
+}
+
+fn is_closed(connection: Str) -> Bool { write_bytes(connection, "", 1s).is_closed() }
+
+// Leaves ann running a job for bob.
+fn start_job(seconds: Int) {
+  join_all(["ann", "bob"])
+  queue(["bob"])
+  expect send("ann", "WORK") == "JOB bob {seconds} job"
+}
+
+// A job's limit is shorter or longer than a minute here, so it would show if it outlasted the job.
+test "a connection that's silent for a minute is closed, whatever it did last" {
+  seconds = each(5, 600)
+  with_job_seconds(seconds, () => {
+    quiet = each("stranger", "member", "ann", "bob")
+    match quiet {
+      "stranger" => expect receive(quiet) == ""
+      "member" => _ = join(quiet)
+      else => {
+        start_job(seconds)
+        expect send("ann", "DONE answer") == "OK"
+        expect receive("bob") == "RESULT ann answer"
+      }
+    }
+
+    wait(57s)
+    expect not is_closed(quiet)
+    wait(3s)
+    expect is_closed(quiet)
+  })
+}
+
+test "a line that stops halfway gets a minute too, even after a job" {
+  seconds = each(5, 600)
+  with_job_seconds(seconds, () => {
+    start_job(seconds)
+    expect write_bytes("ann", "DONE answer\nFAV", 1s).bytes() == "OK\n"
+    wait(57s)
+    expect not is_closed("ann")
+    wait(3s)
+    expect is_closed("ann")
+  })
+}
+
+test "a call can wait longer than a minute, and its connection is usable afterward" {
+  with_server(() => {
+    _ = join("bob")
+    queue(["bob"])
+    wait(5m)
+    _ = join("ann")
+    serve("ann", "bob")
+    wait(50s)
+    expect send("bob", "FAVORS") == "OK 1\nbob ann 1"
+  })
+}
+
+test "an offer can wait longer than a minute, and its job then gets the whole time limit" {
+  with_server(() => {
+    _ = join("ann")
+    expect send("ann", "WORK") == ""
+    wait(5m)
+    _ = join("bob")
+    queue(["bob"])
+    expect receive("ann") == "JOB bob 60 job"
+    wait(55s)
+    expect send("ann", "DONE answer") == "OK"
+    expect receive("bob") == "RESULT ann answer"
+  })
+}
+
+test "a worker can be silent for all of a time limit that's over a minute, and no longer" {
+  with_job_seconds(200, () => {
+    start_job(200)
+    wait(197s)
+    if each(true, false) {
+      expect send("ann", "DONE answer") == "OK"
+      expect receive("bob") == "RESULT ann answer"
+    } else {
+      wait(3s)
+      expect receive("ann") == "ERR late"
+      expect receive("bob") == "LOST ann"
+    }
   })
 }
 
