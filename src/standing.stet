@@ -1,6 +1,6 @@
 // A caller's standing with a worker is how much the worker owes them, directly or through chains of
 // other members. It's the maximum flow from the worker to the caller, over the free favors.
-import graph
+import ./flows { Edge, Network }
 import ./ledger { Ledger, Link }
 import ./members { Name }
 
@@ -10,9 +10,7 @@ pub type Standings {
   pub readonly worker: Name,
   pub readonly nodes: Map<Name, Size>,
   links: List<Link>,
-  edges: List<(Int, Int)>,
-  capacities: List<u32>,
-  network: graph.Network,
+  network: Network,
 }
 
 pub fn Standings.of(ledger: Ledger, worker: Name) -> Standings {
@@ -20,7 +18,7 @@ pub fn Standings.of(ledger: Ledger, worker: Name) -> Standings {
     if ledger.is_cut_off(group) and not group.has(worker) { is_outside(result.nodes, group) }
   }
 
-  var nodes = Map<Name, Size>(), links = List<Link>(), edges = List<(Int, Int)>()
+  var nodes = Map<Name, Size>(), links = List<Link>(), edges = List<Edge>()
   nodes[worker] = 0
 
   // A Map keeps its keys in order of arrival, so it's also the queue of members to visit.
@@ -32,33 +30,28 @@ pub fn Standings.of(ledger: Ledger, worker: Name) -> Standings {
 
     for link in ledger.free_links(nodes.key_at(debtor)) {
       creditor = nodes.get_or_insert(link.creditor, nodes.size)
-      edges.push((debtor, creditor))
+
+      // A flow's capacities have 32 bits, so a link counts for at most four billion favors.
+      capacity = u32(min(ledger.free(link), u32.max_value()))
+      edges.push(Edge { from: u32(debtor), to: u32(creditor), capacity })
       links.push(link)
     }
 
     debtor += 1
   }
 
-  // A flow's capacities have 32 bits, so a link counts for at most four billion favors.
-  capacities = links.map(link => u32(min(ledger.free(link), u32.max_value())))
-  network = network_of(nodes.size, edges)
-  Standings { worker, nodes, links, edges, capacities, network }
-}
-
-fn network_of(node_count: Size, edges: [(Int, Int)]) -> graph.Network {
-  graph.Network.from_edges(node_count, edges) else panic("each edge joins two of the nodes")
+  Standings { worker, network: Network(nodes.size, edges), nodes, links }
 }
 
 spec fn is_outside(nodes: Map<Name, Size>, group: Set<Name>) -> Bool {
   every name, _ in nodes { not group.has(name) }
 }
 
-fn Standings.flow_to(self, node: Size) -> graph.Flow { @network.max_flow(0, node, @capacities) }
-
 pub fn Standings.owed_to(self, caller: Name) -> Int {
   claim if not @nodes.has(caller) { result == 0 }
 
-  @flow_to(@nodes.get(caller) else return 0).total
+  if caller == @worker { return 0 }
+  @network.max_flow(@nodes.get(caller) else return 0).total
 }
 
 // The position of the caller who is owed most, or of the first one if several tie.
@@ -69,7 +62,7 @@ pub fn Standings.most_owed(self, callers: [Name]) -> Size {
   require not callers.is_empty(), not callers.has(@worker)
 
   var inflows = List.filled(@nodes.size, 0)
-  for edge, (_, creditor) in @edges { inflows[creditor] += @capacities[edge] }
+  for edge in @network.edges { inflows[edge.to] += edge.capacity }
 
   var bounds = callers.map(caller => match @nodes.get(caller) {
     some(node) => Bound { node, at_most: inflows[node], is_exact: false }
@@ -82,7 +75,7 @@ pub fn Standings.most_owed(self, callers: [Name]) -> Size {
 
     // The leader's bottleneck also limits everyone else who is behind it, so a whole ring of
     // invented accounts usually costs one flow.
-    flow = @flow_to(bounds[leader].node)
+    flow = @network.max_flow(bounds[leader].node)
     for edit bound in bounds {
       if not flow.is_source_side[bound.node] { bound.at_most = min(bound.at_most, flow.total) }
     }
@@ -99,16 +92,7 @@ data Bound { node: Size, at_most: Int, is_exact: Bool }
 // one. The shortest of all might use a link from each of two other chains, and so cost two.
 pub fn Standings.chain_to(self, caller: Name) -> List<Link> {
   node = @nodes.get(caller) else return []
-  flow = @flow_to(node)
-  var used = List<Size>()
-  for edge, amount in flow.edge_flows {
-    if amount > 0 { used.push(edge) }
-  }
-
-  network = network_of(@nodes.size, used.map(edge => @edges[edge]))
-  path = network.shortest_path(0, node, List.filled(used.size, u32(1)))
-    else panic("some favor flows to each node")
-  path.edges.map(edge => @links[used[edge]])
+  @network.shortest_path_in(@network.max_flow(node), node).map(edge => @links[edge])
 }
 
 // **Accounts that only help each other have no standing with anyone else.**
