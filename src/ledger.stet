@@ -60,6 +60,11 @@ pub fn Ledger.free(self, link: Link) -> Int { @owed(link) - @held(link) }
 // The debtor's links that have a free favor.
 pub fn Ledger.free_links(self, debtor: Name) -> List<Link> {
   claim every link in result { link.debtor == debtor and @owed(link) > 0 }
+  claim every link: Link {
+    result.has(link) == (link.debtor == debtor and @free(link) > 0)
+  }
+
+  claim result.all_distinct(link => link)
 
   @debts.all().under(debtor).keys().map(link_at).filter(link => @free(link) > 0)
 }
@@ -74,6 +79,18 @@ pub fn Ledger.links_of(self, member: Name) -> List<Link> {
 // ## Terms for claims
 
 pub spec fn Ledger.booking(self, id: BookingId) -> Booking? { @bookings.row(id) }
+
+pub spec fn Link.enters(self, group: SpecSet<Name>) -> Bool {
+  group.has(@creditor) and not group.has(@debtor)
+}
+
+// Each link that has a favor, once.
+pub spec fn Ledger.links(self) -> [Link] {
+  claim every link: Link { result.has(link) == (@owed(link) > 0) }
+  claim result.all_distinct(link => link)
+
+  @debts.entries().map(entry => link_at(entry.0))
+}
 
 // How many favors on this link all the booked jobs are counting on.
 pub spec fn Ledger.promised(self, link: Link) -> Int {

@@ -1,6 +1,10 @@
 // A caller's standing with a worker is how much the worker owes them, directly or through chains of
 // other members. It's the maximum flow from the worker to the caller, over the free favors.
+part proofs/standing
+
+import graph
 import ./flows { Edge, Network }
+import ./groups
 import ./ledger { Ledger, Link }
 import ./members { Name }
 
@@ -11,9 +15,37 @@ pub type Standings {
   pub readonly nodes: Map<Name, Size>,
   links: List<Link>,
   network: Network,
+  pub readonly ledger: ProofOnly<Ledger>,
+}
+  claim is_numbered(@nodes, @worker) and @network.node_count == @nodes.size
+  claim are_edges(@network.edges, @links, @nodes, @ledger)
+  claim has_links_from(@links, @nodes, @nodes.size, @ledger)
+
+pub spec fn Standings.standing(self, caller: Name) -> Int {
+  groups.standing(@ledger, @worker, caller)
+}
+
+spec fn is_numbered(nodes: Map<Name, Size>, worker: Name) -> Bool {
+  nodes.get(worker) == 0 and every at, entry in nodes.entry_list() { entry.value == at }
+}
+
+spec fn are_edges(edges: [Edge], links: [Link], nodes: Map<Name, Size>, ledger: Ledger) -> Bool {
+  edges.size == links.size and every i, link in links {
+    nodes.get(link.debtor) == Int(edges[i].from)
+      and nodes.get(link.creditor) == Int(edges[i].to)
+      and edges[i].capacity == groups.usable(ledger, link)
+  }
+}
+
+// These are the free links of the first few nodes, once each.
+spec fn has_links_from(links: [Link], nodes: Map<Name, Size>, few: Int, ledger: Ledger) -> Bool {
+  links.all_distinct(link => link) and every link: Link {
+    links.has(link) == (ledger.free(link) > 0 and nodes.get(link.debtor) is some(at) and at < few)
+  }
 }
 
 pub fn Standings.of(ledger: Ledger, worker: Name) -> Standings {
+  claim result.worker == worker and identical(result.ledger, ledger)
   claim every group: Set<Name> {
     if ledger.is_cut_off(group) and not group.has(worker) { is_outside(result.nodes, group) }
   }
@@ -28,7 +60,27 @@ pub fn Standings.of(ledger: Ledger, worker: Name) -> Standings {
       if ledger.is_cut_off(group) and not group.has(worker) { is_outside(nodes, group) }
     }
 
-    for link in ledger.free_links(nodes.key_at(debtor)) {
+    invariant is_numbered(nodes, worker) and debtor <= nodes.size
+    invariant are_edges(edges, links, nodes, ledger)
+    invariant has_links_from(links, nodes, debtor, ledger)
+
+    owing = ledger.free_links(nodes.key_at(debtor))
+    spec earlier = links
+    spec known = nodes
+    prove every link in owing { nodes.get(link.debtor) == debtor }
+    for done, link in owing {
+      invariant is_numbered(nodes, worker) and nodes.size >= known.size
+      invariant every name: Name {
+        if known.has(name) {
+          nodes.get(name) == known.get(name)
+        } else {
+          (nodes.get(name) else known.size) >= known.size
+        }
+      }
+
+      invariant are_edges(edges, links, nodes, ledger)
+      invariant links == earlier + owing[..done]
+
       creditor = nodes.get_or_insert(link.creditor, nodes.size)
 
       // A flow's capacities have 32 bits, so a link counts for at most four billion favors.
@@ -40,18 +92,49 @@ pub fn Standings.of(ledger: Ledger, worker: Name) -> Standings {
     debtor += 1
   }
 
-  Standings { worker, network: Network(nodes.size, edges), nodes, links }
+  Standings {
+    worker,
+    network: Network(nodes.size, edges),
+    nodes,
+    links,
+    ledger: proof_only(ledger),
+  }
 }
 
 spec fn is_outside(nodes: Map<Name, Size>, group: Set<Name>) -> Bool {
   every name, _ in nodes { not group.has(name) }
 }
 
+// The flow's bottleneck also limits the standing of everyone else who is behind it.
+fn Standings.flow_to(self, caller: Name) -> graph.Flow {
+  claim result.total == @standing(caller)
+  claim result.is_source_side.size == @nodes.size
+  claim every name, node in @nodes {
+    if not result.is_source_side[node] { @standing(name) <= result.total }
+  }
+
+  node = @nodes[caller]
+  flow = @network.max_flow(node)
+  proof flow_is_owed(self, caller, node, flow)
+  prove every name, at in @nodes {
+    if not flow.is_source_side[at] { @standing(name) <= flow.total }
+  } by {
+    cut_limits(self, flow.is_source_side, name)
+  }
+
+  flow
+}
+
 pub fn Standings.owed_to(self, caller: Name) -> Int {
   claim if not @nodes.has(caller) { result == 0 }
 
+  // **A standing is the maximum flow.**
+  claim result == @standing(caller)
+
   if caller == @worker { return 0 }
-  @network.max_flow(@nodes.get(caller) else return 0).total
+  if @nodes.has(caller) { return @flow_to(caller).total }
+  proof unreached_has_none(self, caller)
+  0
 }
 
 // The position of the caller who is owed most, or of the first one if several tie.

@@ -1,0 +1,57 @@
+// What a standing is, for claims. It's worked out from the ledger alone, with no search.
+//
+// All that reaches a caller has to get into each group that has the caller and not the worker. So
+// the maximum flow is the least that any such group is owed from outside.
+import ./ledger { Ledger, Link }
+import ./members { Name }
+
+pub spec fn parts(group: SpecSet<Name>, worker: Name, caller: Name) -> Bool {
+  group.has(caller) and not group.has(worker)
+}
+
+// The favors on a link that count toward a standing.
+pub spec fn usable(ledger: Ledger, link: Link) -> Int {
+  max(0, min(ledger.free(link), 4_294_967_295))
+}
+
+pub spec fn usable_into(ledger: Ledger, link: Link, group: SpecSet<Name>) -> Int {
+  if link.enters(group) { usable(ledger, link) } else { 0 }
+}
+
+pub spec fn inflow(ledger: Ledger, group: SpecSet<Name>) -> Int {
+  claim result >= 0
+
+  ledger.links().sum(link => usable_into(ledger, link, group))
+}
+
+pub spec fn owes_at_least(ledger: Ledger, worker: Name, caller: Name, favors: Int) -> Bool {
+  every group: SpecSet<Name> {
+    if parts(group, worker, caller) { favors <= inflow(ledger, group) }
+  }
+}
+
+pub spec fn standing(ledger: Ledger, worker: Name, caller: Name) -> Int {
+  opaque
+
+  claim result >= 0 and owes_at_least(ledger, worker, caller, result)
+  claim if worker == caller {
+    result == 0
+  } else {
+    not owes_at_least(ledger, worker, caller, result + 1)
+  }
+
+  if worker == caller { return 0 }
+  alone = SpecSet.of([caller])
+  prove parts(alone, worker, caller)
+  most_up_to(ledger, worker, caller, inflow(ledger, alone))
+}
+
+spec fn most_up_to(ledger: Ledger, worker: Name, caller: Name, limit: Int) -> Int {
+  require limit >= 0
+  decreases limit
+  claim 0 <= result <= limit and owes_at_least(ledger, worker, caller, result)
+  claim result == limit or not owes_at_least(ledger, worker, caller, result + 1)
+
+  if limit == 0 or owes_at_least(ledger, worker, caller, limit) { return limit }
+  most_up_to(ledger, worker, caller, limit - 1)
+}

@@ -1,0 +1,83 @@
+// Ties the cuts of a worker's network to the groups of members that define a standing.
+part of standing
+
+// Whether a member is one whom the worker reaches, and is on the worker's side of the cut.
+spec fn Standings.is_near(self, cut: [Bool], name: Name) -> Bool {
+  @nodes.get(name) is some(node) and cut.get(node) == true
+}
+
+// No flow that the network carries is more than the caller's standing.
+proof fn flow_is_owed(standings: Standings, caller: Name, node: Size, flow: graph.Flow) {
+  require standings.nodes.get(caller) == node, standings.network.is_maximum(flow, node)
+  claim flow.total <= standings.standing(caller)
+
+  ledger = standings.ledger
+  prove every group: SpecSet<Name> {
+    if groups.parts(group, standings.worker, caller) { flow.total <= groups.inflow(ledger, group) }
+  } by {
+    cut = standings.nodes.entry_list().map(entry => not group.has(entry.key))
+    prove every name, at in standings.nodes { cut[at] == not group.has(name) }
+    prove flow.total <= flows.cut_size(standings.network.edges, cut)
+    cut_is_group(standings, cut, group)
+    sum_of_some(standings.links, ledger.links(), link => groups.usable_into(ledger, link, group))
+  }
+
+  prove groups.owes_at_least(ledger, standings.worker, caller, flow.total)
+}
+
+// A cut limits the standing of everyone who is beyond it.
+proof fn cut_limits(standings: Standings, cut: [Bool], caller: Name) {
+  require cut.size == standings.nodes.size, cut[0], not standings.is_near(cut, caller)
+  claim standings.standing(caller) <= flows.cut_size(standings.network.edges, cut)
+
+  ledger = standings.ledger
+  everyone =
+    ledger.links().map(link => link.debtor) + ledger.links().map(link => link.creditor) + [caller]
+  prove every link in ledger.links() { everyone.has(link.debtor) and everyone.has(link.creditor) }
+  group = SpecSet.of(everyone).filter(name => not standings.is_near(cut, name))
+  prove groups.parts(group, standings.worker, caller)
+  prove every link in ledger.links() {
+    group.has(link.debtor) != standings.is_near(cut, link.debtor)
+      and group.has(link.creditor) != standings.is_near(cut, link.creditor)
+  }
+
+  cut_is_group(standings, cut, group)
+  sum_of_some(ledger.links(), standings.links, link => groups.usable_into(ledger, link, group))
+}
+
+proof fn unreached_has_none(standings: Standings, caller: Name) {
+  require not standings.nodes.has(caller)
+  claim standings.standing(caller) == 0
+
+  cut_limits(standings, range_list(0, standings.nodes.size).map(_ => true), caller)
+}
+
+proof fn cut_is_group(standings: Standings, cut: [Bool], group: SpecSet<Name>) {
+  require cut.size == standings.nodes.size
+  require every link in standings.links {
+    group.has(link.debtor) != standings.is_near(cut, link.debtor)
+      and group.has(link.creditor) != standings.is_near(cut, link.creditor)
+  }
+
+  claim flows.cut_size(standings.network.edges, cut)
+    == standings.links.sum(link => groups.usable_into(standings.ledger, link, group))
+
+  prove standings.network.edges.map(edge => edge.across(cut))
+    == standings.links.map(link => groups.usable_into(standings.ledger, link, group))
+}
+
+proof fn sum_of_some(few: [Link], many: [Link], weight: fn(Link) -> Int) {
+  require few.all_distinct(link => link), every link in many { weight(link) >= 0 }
+  require every link in few { weight(link) == 0 or many.has(link) }
+  decreases few.size
+  claim few.sum(weight) <= many.sum(weight)
+
+  if few.last() is some(last) {
+    if many.find(last) is some(at) {
+      sum_without(many, at, weight)
+      sum_of_some(few[..few.size - 1], many.without(at), weight)
+    } else {
+      sum_of_some(few[..few.size - 1], many, weight)
+    }
+  }
+}
