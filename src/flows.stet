@@ -104,6 +104,8 @@ fn add_at(edit kept: List<Int>, node: Size, amount: Int) {
 
 // The positions of the edges on the shortest path to the sink that this flow uses.
 pub fn Network.shortest_path_in(self, flow: graph.Flow, sink: Size) -> List<Size> {
+  claim not result.is_empty()
+
   var used = List<Size>()
   for edge, amount in flow.edge_flows {
     if amount > 0 { used.push(edge) }
@@ -112,5 +114,6 @@ pub fn Network.shortest_path_in(self, flow: graph.Flow, sink: Size) -> List<Size
   path = graph_of(@node_count, used.map(edge => @edges[edge]))
       .shortest_path(0, sink, List.filled(used.size, u32(1)))
     else panic("something flows to the sink")
+  if path.edges.is_empty() { panic("the sink isn't the source") }
   path.edges.map(edge => used[edge])
 }

@@ -144,21 +144,21 @@ pub fn Standings.owed_to(self, caller: Name) -> Int {
 pub fn Standings.most_owed(self, callers: [Name]) -> Size {
   require not callers.is_empty(), not callers.has(@worker)
 
-  var inflows = List.filled(@nodes.size, 0)
-  for edge in @network.edges { inflows[edge.to] += edge.capacity }
+  // **Nobody is owed more than the winner, and all who are ahead of them are owed less.**
+  claim result < callers.size
+  claim every caller in callers { @standing(caller) <= @standing(callers[result]) }
+  claim every i in 0..result { @standing(callers[i]) < @standing(callers[result]) }
 
-  var bounds = callers.map(caller => match @nodes.get(caller) {
-    some(node) => Bound { node, at_most: inflows[node], is_exact: false }
-    none => Bound { node: 0, at_most: 0, is_exact: true }
-  })
-
+  var bounds = @first_bounds(callers)
   loop {
+    invariant @are_bounds(bounds, callers)
+
     leader = bounds.find_max_by(bound => bound.at_most) else panic("there's a caller")
     if bounds[leader].is_exact { return leader }
 
-    // The leader's bottleneck also limits everyone else who is behind it, so a whole ring of
-    // invented accounts usually costs one flow.
-    flow = @network.max_flow(bounds[leader].node)
+    // The leader's bottleneck limits others too, so a whole ring of invented accounts usually costs
+    // one flow.
+    flow = @flow_to(callers[leader])
     for edit bound in bounds {
       if not flow.is_source_side[bound.node] { bound.at_most = min(bound.at_most, flow.total) }
     }
@@ -169,13 +169,58 @@ pub fn Standings.most_owed(self, callers: [Name]) -> Size {
 
 data Bound { node: Size, at_most: Int, is_exact: Bool }
 
+spec fn Standings.are_bounds(self, bounds: [Bound], callers: [Name]) -> Bool {
+  bounds.size == callers.size and every i, bound in bounds {
+    bound.node == (@nodes.get(callers[i]) else 0)
+      and @standing(callers[i]) <= bound.at_most
+      and (not bound.is_exact or @standing(callers[i]) == bound.at_most)
+  }
+}
+
+// Nobody's standing is more than all that they're directly owed.
+fn Standings.first_bounds(self, callers: [Name]) -> List<Bound> {
+  proved require not callers.has(@worker)
+  claim @are_bounds(result, callers)
+
+  var inflows = List.filled(@nodes.size, 0)
+  for done, edge in @network.edges {
+    invariant inflows.size == @nodes.size
+    invariant every node, inflow in inflows {
+      inflow == capacity_into(@network.edges[..done], node)
+    }
+
+    inflows[edge.to] += edge.capacity
+  }
+
+  prove every caller in callers {
+    @standing(caller) <= if @nodes.get(caller) is some(node) { inflows[node] } else { 0 }
+  } by {
+    if @nodes.get(caller) is some(node) {
+      inflow_limits(self, caller, node)
+    } else {
+      unreached_has_none(self, caller)
+    }
+  }
+
+  callers.map(caller => match @nodes.get(caller) {
+    some(node) => Bound { node, at_most: inflows[node], is_exact: false }
+    none => Bound { node: 0, at_most: 0, is_exact: true }
+  })
+}
+
 // The chain that would pay for one of the caller's jobs, which is empty if they have no standing.
 //
 // It's the shortest that's part of a maximum flow, so spending it lowers the standing by exactly
 // one. The shortest of all might use a link from each of two other chains, and so cost two.
 pub fn Standings.chain_to(self, caller: Name) -> List<Link> {
-  node = @nodes.get(caller) else return []
-  @network.shortest_path_in(@network.max_flow(node), node).map(edge => @links[edge])
+  claim if result.is_empty() { @standing(caller) == 0 }
+
+  if not @nodes.has(caller) {
+    proof unreached_has_none(self, caller)
+    return []
+  }
+
+  @network.shortest_path_in(@flow_to(caller), @nodes[caller]).map(edge => @links[edge])
 }
 
 // **Accounts that only help each other have no standing with anyone else.**

@@ -32,6 +32,16 @@ pub fn Rota.take_turn(edit self, standings: Standings, callers: [Caller]) -> Siz
     result == most_owed(standings, callers) and @usual_in_a_row == old @usual_in_a_row + 1
   }
 
+  // **Any other turn goes to the caller who is owed most,** or the longest waiting of them.
+  claim result < callers.size
+  claim if not is_newcomers {
+    most = standings.standing(callers[result].name)
+    every i, caller in callers {
+      standings.standing(caller.name) < most
+        or (standings.standing(caller.name) == most and result <= i)
+    }
+  }
+
   claim @tally.turns == old @tally.turns + 1
   claim @tally.newcomer_turns == old @tally.newcomer_turns + (if is_newcomers { 1 } else { 0 })
 

@@ -52,6 +52,17 @@ proof fn unreached_has_none(standings: Standings, caller: Name) {
   cut_limits(standings, range_list(0, standings.nodes.size).map(_ => true), caller)
 }
 
+spec fn capacity_into(edges: [Edge], node: Int) -> Int {
+  edges.sum(edge => if edge.to == node { Int(edge.capacity) } else { 0 })
+}
+
+proof fn inflow_limits(standings: Standings, caller: Name, node: Size) {
+  require standings.nodes.get(caller) == node, caller != standings.worker
+  claim standings.standing(caller) <= capacity_into(standings.network.edges, node)
+
+  cut_limits(standings, range_list(0, standings.nodes.size).map(other => other != node), caller)
+}
+
 proof fn cut_is_group(standings: Standings, cut: [Bool], group: SpecSet<Name>) {
   require cut.size == standings.nodes.size
   require every link in standings.links {
