@@ -2,7 +2,7 @@
 //
 // All that reaches a caller has to get into each group that has the caller and not the worker. So
 // the maximum flow is the least that any such group is owed from outside.
-import ./ledger { Ledger, Link }
+import ./ledger { Ledger, Link, group_is_owed_on_links }
 import ./members { Name }
 
 pub spec fn parts(group: SpecSet<Name>, worker: Name, caller: Name) -> Bool {
@@ -54,4 +54,16 @@ spec fn most_up_to(ledger: Ledger, worker: Name, caller: Name, limit: Int) -> In
 
   if limit == 0 or owes_at_least(ledger, worker, caller, limit) { return limit }
   most_up_to(ledger, worker, caller, limit - 1)
+}
+
+// **Invented accounts can't multiply real favors.** However much a group's members owe each other,
+// none has more standing with an outsider than all the outsiders owe the group.
+pub proof fn standing_was_earned(ledger: Ledger, group: SpecSet<Name>, worker: Name, caller: Name) {
+  require group.has(caller), not group.has(worker)
+  claim standing(ledger, worker, caller) <= ledger.owed_to_group(group)
+
+  prove parts(group, worker, caller)
+
+  group_is_owed_on_links(ledger, group)
+  prove inflow(ledger, group) <= ledger.owed_to_group(group)
 }

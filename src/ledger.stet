@@ -126,6 +126,28 @@ pub spec fn Ledger.is_cut_off(self, group: Set<Name>) -> Bool {
   }
 }
 
+// All that those outside a group owe to those in it.
+pub spec fn Ledger.owed_to_group(self, group: SpecSet<Name>) -> Int {
+  @debts.entries().sum(entry => entering(link_at(entry.0), group) * entry.1)
+}
+
+pub proof fn group_is_owed_on_links(ledger: Ledger, group: SpecSet<Name>) {
+  claim ledger.owed_to_group(group)
+    == ledger.links().sum(link => if link.enters(group) { ledger.owed(link) } else { 0 })
+}
+
+spec fn entering(link: Link, group: SpecSet<Name>) -> Int {
+  if link.enters(group) { 1 } else { 0 }
+}
+
+pub spec fn Booking.most_earned_by(self, group: SpecSet<Name>) -> Int {
+  match (group.has(@worker), group.has(@caller)) {
+    (true, false) => 1
+    (false, true) if not @chain.is_empty() => -1
+    else => 0
+  }
+}
+
 // What one favor on this link adds to a member's balance.
 spec fn worth(link: Link, member: Name) -> Int {
   (if link.creditor == member { 1 } else { 0 }) - (if link.debtor == member { 1 } else { 0 })
@@ -200,6 +222,12 @@ pub fn Ledger.settle(edit self, id: BookingId) -> Booking {
     if old @is_cut_off(group) and not helps_outsider { @is_cut_off(group) }
   }
 
+  // **A group gets no more out than it has put in.** What outsiders owe it only rises, by one, when
+  // it does a job for one of them, and falls whenever one of them does a job for it on a chain.
+  claim every group: SpecSet<Name> {
+    @owed_to_group(group) <= old @owed_to_group(group) + result.most_earned_by(group)
+  }
+
   booking = @release(id)
   if booking.chain.is_empty() {
     link = Link { debtor: booking.caller, creditor: booking.worker }
@@ -219,7 +247,16 @@ fn Ledger.cancel_along(edit self, chain: [Link]) {
     @balance(member) == old @balance(member) - worth(shortcut(chain, chain.size), member)
   }
 
+  claim every group: SpecSet<Name> {
+    @owed_to_group(group)
+      <= old @owed_to_group(group) - entering(shortcut(chain, chain.size), group)
+  }
+
   for done, link in chain {
+    invariant every group: SpecSet<Name> {
+      @owed_to_group(group) <= old @owed_to_group(group) - entering(shortcut(chain, done), group)
+    }
+
     invariant every other: Link {
       @owed(other) == old @owed(other) - chain[..done].count_of(other)
     }

@@ -20,6 +20,27 @@ test "invented accounts can't multiply one real favor" {
   expect Standings.of(ledger, "ann").owed_to(each("mal", "fake-1", "fake-2")) == 1
 }
 
+test "a group wins only as many chains from outsiders as it has earned, however it passes them round" (
+  debts: [Debt; 12],
+  jobs: List<(Who, Who)>,
+) {
+  // The group is the first three members.
+  var ledger = small_ledger(debts)
+  var credit =
+    names[3..].sum(outsider => names[..3].sum(member => ledger.owed(link(outsider, member))))
+  for id, (worker, caller) in jobs {
+    if worker == caller { continue }
+    chain = Standings.of(ledger, names[worker]).chain_to(names[caller])
+    if worker < 3 and caller >= 3 { credit += 1 }
+    if worker >= 3 and caller < 3 and not chain.is_empty() { credit -= 1 }
+    expect credit >= 0
+
+    ledger.book(BookingId(id), Booking { worker: names[worker], caller: names[caller], chain })
+    _ = ledger.settle(BookingId(id))
+    expect names[..3].all(member => Standings.of(ledger, "flo").owed_to(member) <= credit)
+  }
+}
+
 test "a job doesn't spend a short chain that would break two longer ones" {
   // w-a-b-z is the shortest, but the flow of two needs w-a-c-d-z and w-e-f-b-z.
   var debts = List<(Name, Name, Int)>()
