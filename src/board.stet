@@ -1,6 +1,7 @@
 // The live jobs and the workers, and how they're matched. Nothing here waits, and nothing is saved,
 // since each row belongs to an open connection.
 import server/store
+import ./fairness
 import ./ledger { Booking, BookingId, Link }
 import ./members { Name }
 import ./standing { Standings }
@@ -19,7 +20,7 @@ pub type Stage =
   | done(worker: Name, answer: Payload)
   | lost(worker: Name)
 
-data Call { caller: Name, stage: Stage }
+pub data Call { caller: Name, stage: Stage }
 
 pub data Assignment { call: Ticket, caller: Name, job: Payload }
 
@@ -39,6 +40,22 @@ pub fn Board.stage(self, call: Ticket) -> Stage? { @calls.get(call)?.stage }
 
 pub fn Board.assignment(self, offer: Ticket) -> Assignment? { @assignments.get(offer) }
 
+// ## Terms for claims
+
+pub spec fn Board.call(self, call: Ticket) -> Call? { @calls.row(call) }
+
+pub spec fn Board.idle_worker(self, offer: Ticket) -> Name? { @idle.row(offer) }
+
+pub spec fn Board.rota(self, worker: Name) -> Rota? { @rotas.row(worker) }
+
+// Whose job this is, if it's waiting and this worker may take it.
+pub spec fn Board.waiting_for(self, worker: Name, call: Ticket) -> Name? {
+  row = try @call(call)
+  if row.stage is :waiting(_) and row.caller != worker { row.caller } else { none }
+}
+
+// ## Changes
+
 // Queues a job. If another member's worker is idle, the one that has waited longest takes it.
 pub fn submit(edit state: State, call: Ticket, caller: Name, job: Payload) {
   claim every link: Link { state.ledger.owed(link) == old state.ledger.owed(link) }
@@ -53,6 +70,19 @@ pub fn submit(edit state: State, call: Ticket, caller: Name, job: Payload) {
 // Gives a worker a job, or leaves it idle if no other member has one waiting.
 pub fn come_free(edit state: State, offer: Ticket, worker: Name) {
   claim every link: Link { state.ledger.owed(link) == old state.ledger.owed(link) }
+
+  // A worker is left idle only if there's no job for it.
+  spec has_job = any call: Ticket { (old state).board.waiting_for(worker, call) is not none }
+  claim if not has_job {
+    state.board.idle_worker(offer) == worker and identical(state.ledger, old state.ledger)
+  }
+
+  // **Otherwise it gets the job whose turn it is,** which is booked for it and that job's caller.
+  claim if has_job { fairness.is_fair_turn(old state, state, offer, worker) }
+  claim if has_job {
+    state.board.assignment(offer) is some(job)
+      and (old state).board.call(job.call) == Call { caller: job.caller, stage: :waiting(job.job) }
+  }
 
   candidates = state.board.oldest_job_of_each_caller(worker)
   if candidates.is_empty() { return state.board.idle.insert(offer, worker) }
@@ -77,8 +107,50 @@ pub fn come_free(edit state: State, offer: Ticket, worker: Name) {
 
 // The longest waiting comes first, and the worker's own jobs are left out.
 fn Board.oldest_job_of_each_caller(self, worker: Name) -> List<Assignment> {
+  claim every job in result {
+    job.caller != worker
+      and @call(job.call) == Call { caller: job.caller, stage: :waiting(job.job) }
+  }
+
+  claim every j in 0..result.size {
+    every i in 0..j { result[i].call < result[j].call }
+  }
+
+  claim every call: Ticket {
+    if @waiting_for(worker, call) is some(caller) {
+      any job in result { job.caller == caller and job.call <= call }
+    }
+  }
+
   var jobs = List<Assignment>(), seen = Set<Name>()
   for row in @calls.all() {
+    invariant every job in jobs {
+      job.caller != worker
+        and @call(job.call) == Call { caller: job.caller, stage: :waiting(job.job) }
+    }
+
+    invariant every job in jobs {
+      every call: Ticket {
+        if _rest.rows_left().has(call) { job.call < call }
+      }
+    }
+
+    invariant every j in 0..jobs.size {
+      every i in 0..j { jobs[i].call < jobs[j].call }
+    }
+
+    invariant every name: Name {
+      if seen.has(name) {
+        any job in jobs { job.caller == name }
+      }
+    }
+
+    invariant every call: Ticket {
+      if @waiting_for(worker, call) is some(caller) and not _rest.rows_left().has(call) {
+        any job in jobs { job.caller == caller and job.call <= call }
+      }
+    }
+
     Call { caller, stage } = row.value()
     if stage is :waiting(job) and caller != worker and seen.add(caller) {
       jobs.push(Assignment { call: row.key(), caller, job })
@@ -119,4 +191,4 @@ fn Board.set_stage(edit self, call: Ticket, stage: Stage) {
   _ = @calls.update(call, row => { row.stage = stage })
 }
 
-fn booking_id(offer: Ticket) -> BookingId { BookingId(Int(offer)) }
+pub fn booking_id(offer: Ticket) -> BookingId { BookingId(Int(offer)) }

@@ -20,6 +20,8 @@ pub Members is store.Tables { may edit }
 
 pub fn Members.new() -> Members { Members {} }
 
+pub spec fn Members.was_helped(self, name: Name) -> Bool { @rows.row(name)?.is_newcomer == false }
+
 pub fn new_token() -> Text { codec.hex(Random.bytes(16)) }
 
 pub fn Members.join(edit self, name: Name, token: Str) {
@@ -34,7 +36,11 @@ pub fn Members.has_token(self, name: Name, token: Str) -> Bool {
 }
 
 // A member is a newcomer until someone has finished a job for them.
-pub fn Members.is_newcomer(self, name: Name) -> Bool { @member(name).is_newcomer }
+pub fn Members.is_newcomer(self, name: Name) -> Bool {
+  claim result == not @was_helped(name)
+
+  @member(name).is_newcomer
+}
 
 pub fn Members.mark_helped(edit self, name: Name) {
   if @is_newcomer(name) {
