@@ -2,7 +2,7 @@
 // since each row belongs to an open connection.
 import server/store
 import ./fairness
-import ./ledger { Booking, BookingId, Link }
+import ./ledger { Booking, BookingId, Ledger, Link }
 import ./members { Name }
 import ./standing { Standings }
 import ./state { State }
@@ -16,7 +16,7 @@ pub type Payload = Frozen<Text>
 
 pub type Stage =
   | waiting(job: Payload)
-  | running
+  | running(offer: Ticket)
   | done(worker: Name, answer: Payload)
   | lost(worker: Name)
 
@@ -36,7 +36,14 @@ pub Board is store.Tables { may edit }
 
 pub fn Board.new() -> Board { Board {} }
 
-pub fn Board.stage(self, call: Ticket) -> Stage? { @calls.get(call)?.stage }
+// How far one of this member's calls has got.
+pub fn Board.stage(self, member: Name, call: Ticket) -> Stage? {
+  // **Nobody is shown another member's result.**
+  claim result == if @call(call) is some(row) and row.caller == member { row.stage } else { none }
+
+  row = try @calls.get(call)
+  if row.caller == member { row.stage } else { none }
+}
 
 pub fn Board.assignment(self, offer: Ticket) -> Assignment? { @assignments.get(offer) }
 
@@ -52,6 +59,24 @@ pub spec fn Board.rota(self, worker: Name) -> Rota? { @rotas.row(worker) }
 pub spec fn Board.waiting_for(self, worker: Name, call: Ticket) -> Name? {
   row = try @call(call)
   if row.stage is :waiting(_) and row.caller != worker { row.caller } else { none }
+}
+
+// Each job that's been handed out is booked for its caller, and a running call is that job's own.
+pub spec fn Board.is_consistent(self, ledger: Ledger) -> Bool {
+  (every offer: Ticket {
+    @assignment(offer)?.caller == ledger.booking(booking_id(offer))?.caller
+  })
+    and every call: Ticket {
+      if @call(call) is some(Call { caller, stage: :running(offer) }) {
+        @assignment(offer) is some(job) and job.call == call and job.caller == caller
+      }
+    }
+}
+
+// The relay starts with an empty board, whatever was saved.
+pub proof fn starts_consistent(ledger: Ledger) {
+  require every id: BookingId { ledger.booking(id) is none }
+  claim Board.new().is_consistent(ledger)
 }
 
 // ## Changes
@@ -101,7 +126,7 @@ pub fn come_free(edit state: State, offer: Ticket, worker: Name) {
 
   // allow(slow-guard): the search isn't proved, so its chain is checked, which is cheap beside it.
   state.ledger.book(booking_id(offer), Booking { worker, caller: chosen.caller, chain })
-  state.board.set_stage(chosen.call, :running)
+  state.board.calls.put(chosen.call, Call { caller: chosen.caller, stage: :running(offer) })
   state.board.assignments.insert(offer, chosen)
 }
 
@@ -162,10 +187,29 @@ fn Board.oldest_job_of_each_caller(self, worker: Name) -> List<Assignment> {
 
 // Settles a job even if its caller has gone, or hanging up would be a way to take work for free.
 pub fn finish(edit state: State, offer: Ticket, answer: Payload) {
+  // **It pays for this offer's job,** between the two members that it was booked for.
+  claim (old state).ledger.booking(booking_id(offer)) is some(booking)
+    and state.ledger.has_paid((old state).ledger, booking)
+    and state.members.was_helped(booking.caller)
+  claim state.ledger.booking(booking_id(offer)) is none
+
+  // **The answer goes to the call that this offer was running, and to no other.**
+  claim if (old state).board.is_consistent((old state).ledger) {
+    every call: Ticket {
+      if (old state).board.call(call) is some(row) and row.stage == :running(offer) {
+        (old state).ledger.booking(booking_id(offer)) is some(booking)
+          and state.board.call(call)
+            == Call { caller: booking.caller, stage: :done(booking.worker, answer) }
+      } else {
+        state.board.call(call) == (old state).board.call(call)
+      }
+    }
+  }
+
   assignment = state.board.take_assignment(offer) else panic("only an assigned job is finished")
   booking = state.ledger.settle(booking_id(offer))
   state.members.mark_helped(booking.caller)
-  state.board.set_stage(assignment.call, :done(booking.worker, answer))
+  state.board.end_call(assignment.call, offer, :done(booking.worker, answer))
 }
 
 // Forgets a call or an offer, at any stage. A job that its worker leaves is lost, and costs
@@ -177,7 +221,7 @@ pub fn leave(edit state: State, ticket: Ticket) {
   state.board.idle.remove(ticket)
   assignment = state.board.take_assignment(ticket) else return
   booking = state.ledger.release(booking_id(ticket))
-  state.board.set_stage(assignment.call, :lost(booking.worker))
+  state.board.end_call(assignment.call, ticket, :lost(booking.worker))
 }
 
 fn Board.take_assignment(edit self, offer: Ticket) -> Assignment? {
@@ -187,8 +231,8 @@ fn Board.take_assignment(edit self, offer: Ticket) -> Assignment? {
 }
 
 // Does nothing if the caller has gone.
-fn Board.set_stage(edit self, call: Ticket, stage: Stage) {
-  _ = @calls.update(call, row => { row.stage = stage })
+fn Board.end_call(edit self, call: Ticket, offer: Ticket, stage: Stage) {
+  _ = @calls.update(call, row => if row.stage == :running(offer) { row.stage = stage })
 }
 
 pub fn booking_id(offer: Ticket) -> BookingId { BookingId(Int(offer)) }

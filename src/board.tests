@@ -33,7 +33,8 @@ test "a lost job gives its favors back" {
   expect work(edit state, 2, "ann") == "bob"
   leave(edit state, Ticket(2))
   leave(edit state, Ticket(2))
-  expect state.board.stage(Ticket(1)) == :lost("ann")
+  expect state.board.stage("bob", Ticket(1)) == :lost("ann")
+  expect state.board.stage("ann", Ticket(1)) is none
   expect state.ledger.free(link("ann", "bob")) == 1
 }
 

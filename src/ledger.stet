@@ -140,12 +140,36 @@ spec fn entering(link: Link, group: SpecSet<Name>) -> Int {
   if link.enters(group) { 1 } else { 0 }
 }
 
-pub spec fn Booking.most_earned_by(self, group: SpecSet<Name>) -> Int {
+spec fn Booking.most_earned_by(self, group: SpecSet<Name>) -> Int {
   match (group.has(@worker), group.has(@caller)) {
     (true, false) => 1
     (false, true) if not @chain.is_empty() => -1
     else => 0
   }
+}
+
+// The debts are what they were before, with this one job paid for.
+pub spec fn Ledger.has_paid(self, before: Ledger, booking: Booking) -> Bool {
+  Booking { worker, caller, chain } = booking
+  spends_its_chain = every link: Link {
+    is_new_debt = chain.is_empty() and link.debtor == caller and link.creditor == worker
+    @owed(link) == before.owed(link) - chain.count_of(link) + (if is_new_debt { 1 } else { 0 })
+  }
+
+  // **Settling through a member leaves their balance as it was.** The worker gains one favor, and
+  // the caller loses one.
+  keeps_balances = every member: Name {
+    @balance(member) - before.balance(member)
+      == if member == worker { 1 } else if member == caller { -1 } else { 0 }
+  }
+
+  // **A group gets no more out than it has put in.** What outsiders owe it only rises, by one, when
+  // it does a job for one of them, and falls whenever one of them does a job for it on a chain.
+  limits_groups = every group: SpecSet<Name> {
+    @owed_to_group(group) <= before.owed_to_group(group) + booking.most_earned_by(group)
+  }
+
+  spends_its_chain and keeps_balances and limits_groups
 }
 
 // What one favor on this link adds to a member's balance.
@@ -202,30 +226,13 @@ pub fn Ledger.settle(edit self, id: BookingId) -> Booking {
   // **A job is paid for once,** with the favors that were held for it.
   claim old @booking(id) == result and @booking(id) is none
   claim if old @is_sound() { @is_sound() }
-  claim every link: Link {
-    is_new_debt =
-      result.chain.is_empty() and link.debtor == result.caller and link.creditor == result.worker
-    @owed(link) == old @owed(link) - result.chain.count_of(link) + (if is_new_debt { 1 } else { 0 })
-  }
-
-  // **Settling through a member leaves their balance as it was.** The worker gains one favor, and
-  // the caller loses one.
-  claim every member: Name {
-    @balance(member) - old @balance(member)
-      == if member == result.worker { 1 } else if member == result.caller { -1 } else { 0 }
-  }
+  claim @has_paid(old self, result)
 
   // **Helping each other earns a group nothing from outside.** Only a job that one of them does for
   // an outsider can leave an outsider owing them.
   claim every group: Set<Name> {
     helps_outsider = group.has(result.worker) and not group.has(result.caller)
     if old @is_cut_off(group) and not helps_outsider { @is_cut_off(group) }
-  }
-
-  // **A group gets no more out than it has put in.** What outsiders owe it only rises, by one, when
-  // it does a job for one of them, and falls whenever one of them does a job for it on a chain.
-  claim every group: SpecSet<Name> {
-    @owed_to_group(group) <= old @owed_to_group(group) + result.most_earned_by(group)
   }
 
   booking = @release(id)

@@ -17,16 +17,17 @@ pub fn call(edit connection: Connection, caller: Name, job: Payload) {
   database.change(rules.no_caller(), (state, _) => board.submit(edit state, ticket, caller, job))
 
   loop {
-    match database.state().board.stage(ticket) else panic("only this task removes its call") {
+    match database.state().board.stage(caller, ticket)
+        else panic("only this task removes its call") {
       :done(worker, answer) => return connection.send("RESULT {worker} {answer}\n")
       :lost(worker) => return connection.send("LOST {worker}\n")
       :waiting(_) => if listener.is_draining() { fail EndReason.draining }
-      :running => {}  // It may still be finished during a shutdown, and then it's paid for.
+      :running(_) => {}  // It may still be finished during a shutdown, and then it's paid for.
     }
 
     wait_briefly(
       edit connection,
-      state => state.board.stage(ticket) is some(:done(_, _) | :lost(_)),
+      state => state.board.stage(caller, ticket) is some(:done(_, _) | :lost(_)),
     )
   }
 }

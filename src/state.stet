@@ -1,7 +1,8 @@
 // All that the relay knows, in one store, so that a change is made whole or not at all.
 import server/saved_state
 import server/store
-import ./board { Board }
+import ./board { Board, Ticket }
+import ./changes
 import ./ledger { Ledger }
 import ./members { Members }
 
@@ -20,6 +21,13 @@ pub State is saved_state.Stored {
     if not tx.skips_proof {
       // **No change, from any command, promises a favor twice.**
       proved require if before.ledger.is_sound() { after.ledger.is_sound() }
+
+      spec was_consistent = before.board.is_consistent(before.ledger)
+      proved require if was_consistent { after.board.is_consistent(after.ledger) }
+
+      // **Debts only move to pay for one job that was running,** which can't be paid for again.
+      proved require changes.keeps_debts(before, after)
+        or any offer: Ticket { changes.settles(before, after, offer) }
     }
   }
 }
