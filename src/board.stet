@@ -73,10 +73,19 @@ pub spec fn Board.is_consistent(self, ledger: Ledger) -> Bool {
     }
 }
 
+// No idle worker has a job that it could take.
+pub spec fn Board.is_matched(self) -> Bool {
+  every offer: Ticket {
+    if @idle_worker(offer) is some(worker) {
+      every call: Ticket { @waiting_for(worker, call) is none }
+    }
+  }
+}
+
 // The relay starts with an empty board, whatever was saved.
 pub proof fn starts_consistent(ledger: Ledger) {
   require every id: BookingId { ledger.booking(id) is none }
-  claim Board.new().is_consistent(ledger)
+  claim Board.new().is_consistent(ledger) and Board.new().is_matched()
 }
 
 // ## Changes
@@ -109,6 +118,7 @@ pub fn come_free(edit state: State, offer: Ticket, worker: Name) {
       and (old state).board.call(job.call) == Call { caller: job.caller, stage: :waiting(job.job) }
   }
 
+  if state.board.idle.has(offer) { panic("each offer has a ticket of its own") }
   candidates = state.board.oldest_job_of_each_caller(worker)
   if candidates.is_empty() { return state.board.idle.insert(offer, worker) }
 

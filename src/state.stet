@@ -28,6 +28,21 @@ pub State is saved_state.Stored {
       // **Debts only move to pay for one job that was running,** which can't be paid for again.
       proved require changes.keeps_debts(before, after)
         or any offer: Ticket { changes.settles(before, after, offer) }
+
+      // **A job only starts in its turn,** and nothing else touches a worker's count of turns.
+      proved require changes.keeps_turns(before, after)
+        or any offer: Ticket { changes.starts(before, after, offer) }
+
+      // An offer stays with the member who made it.
+      proved require every offer: Ticket { changes.keeps_worker(before, after, offer) }
+
+      // **No worker is left idle while another member's job is waiting.**
+      proved require if before.board.is_matched() { after.board.is_matched() }
+
+      // **A result is only for the member who paid for it.**
+      proved require if was_consistent {
+        every call: Ticket { changes.is_honest_about(before, after, call) }
+      }
     }
   }
 }
