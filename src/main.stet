@@ -7,10 +7,25 @@ import system
 import tasks
 import server/listener
 import server/saved_state
+import ./board
 import ./places { TicketRoll, Tickets }
+import ./queries
 import ./relay { JobSeconds }
 import ./state { database }
 import ./talk
+
+// **A connection acts only in the name that it signed in with.**
+claim before board.submit(_, _, caller, _) inside talk.serve_member { talk.sign_in returned caller }
+claim before relay.work(_, worker, _) inside talk.serve_member { talk.sign_in returned worker }
+
+claim before board.Board.stage(_, member, _) inside talk.serve_member {
+  talk.sign_in returned member
+}
+
+claim before queries.favors(member) inside talk.serve_member { talk.sign_in returned member }
+claim before queries.standing(_, caller) inside talk.serve_member { talk.sign_in returned caller }
+claim never uses board.come_free except [relay.work, board.submit]
+claim never uses board.finish except [relay.work]
 
 data Options is cli.Cli {
   listen: net.Address,  // where members connect

@@ -20,17 +20,28 @@ pub Members is store.Tables { may edit }
 
 pub fn Members.new() -> Members { Members {} }
 
+pub spec fn Members.token_hash(self, name: Name) -> [u8; 32]? { @rows.row(name)?.token_hash }
+
 pub spec fn Members.was_helped(self, name: Name) -> Bool { @rows.row(name)?.is_newcomer == false }
 
 pub fn new_token() -> Text { codec.hex(Random.bytes(16)) }
 
 pub fn Members.join(edit self, name: Name, token: Str) {
+  // A free name can be had while there's room, and a name that's taken never can.
+  claim succeeds == (old @token_hash(name) is none and old @rows.size() < 10_000)
+  claim if succeeds {
+    @token_hash(name) == sha256.sha256(token) and not @was_helped(name)
+  }
+
   if @rows.has(name) { fail Refusal.taken }
   if @rows.size() >= max_members { fail Refusal.full }
   @rows.insert(name, Member { token_hash: sha256.sha256(token) })
 }
 
 pub fn Members.has_token(self, name: Name, token: Str) -> Bool {
+  // **Only the token that a member joined with is accepted,** as far as its hash can tell.
+  claim result == (@token_hash(name) == sha256.sha256(token))
+
   member = @rows.get(name) else return false
   sha256.constant_time_eq(member.token_hash, sha256.sha256(token))
 }

@@ -12,6 +12,26 @@ import ./state { State, database }
 pub type JobSeconds = Int where 1 <= it <= 86_400
 
 pub fn call(edit connection: Connection, caller: Name, job: Payload) {
+  // **A caller is told the outcome of the job that it sent,** and nothing else.
+  claim places.new.calls.size <= 1
+  claim before board.submit(_, ticket, member, text) {
+    member == caller and text == job and any places.new() returned place { place.ticket == ticket }
+  }
+
+  claim before board.Board.stage(_, member, ticket) {
+    member == caller and any places.new() returned place { place.ticket == ticket }
+  }
+
+  claim before Connection.send(_, line) {
+    any board.Board.stage(_, _, _) returned stage {
+      match stage {
+        some(:done(worker, answer)) => line == "RESULT {worker} {answer}\n"
+        some(:lost(worker)) => line == "LOST {worker}\n"
+        else => false
+      }
+    }
+  }
+
   place = places.new()
   ticket = place.ticket
   database.change(rules.no_caller(), (state, _) => board.submit(edit state, ticket, caller, job))
@@ -33,6 +53,13 @@ pub fn call(edit connection: Connection, caller: Name, job: Payload) {
 }
 
 pub fn work(edit connection: Connection, worker: Name, job_seconds: JobSeconds) {
+  // **A worker only finishes the job of its own offer,** with the answer that it sent.
+  claim before board.finish(_, offer, answer) {
+    board.come_free(offer: offer, worker: worker) called and exchange returned answer
+  }
+
+  claim before board.come_free(_, _, member) { member == worker }
+
   place = places.new()
   ticket = place.ticket
   database.change(rules.no_caller(), (state, _) => board.come_free(edit state, ticket, worker))

@@ -4,7 +4,7 @@ import server/store
 import ./board { Board, Ticket }
 import ./changes
 import ./ledger { Ledger }
-import ./members { Members }
+import ./members { Members, Name }
 
 pub type State {
   pub members: Members = Members.new(),
@@ -38,6 +38,11 @@ pub State is saved_state.Stored {
 
       // **No worker is left idle while another member's job is waiting.**
       proved require if before.board.is_matched() { after.board.is_matched() }
+
+      // **A name is never taken over or given up.**
+      proved require every name: Name {
+        if before.members.token_hash(name) is some(hash) { after.members.token_hash(name) == hash }
+      }
 
       // **A result is only for the member who paid for it.**
       proved require if was_consistent {

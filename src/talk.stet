@@ -4,6 +4,7 @@ import net
 import server/listener { Connection, EndReason }
 import server/rate
 import server/rules
+import server/saved_state
 import ./members { Name }
 import ./protocol { Command }
 import ./queries
@@ -63,6 +64,20 @@ fn read_command(edit connection: Connection) -> Command {
 }
 
 fn sign_in(edit connection: Connection) -> Name {
+  // **A connection only gets a name by showing its token, or by joining with it.**
+  claim if succeeds {
+    any read_command(_) returned command {
+      match command {
+        :login(name, token) =>
+          name == result and members.Members.has_token(name: name, token: token) returned true
+        :join(name) => name == result and members.Members.join(name: name) returned _
+        else => false
+      }
+    }
+  }
+
+  claim if succeeds { saved_state.Database.change never failed }
+
   match read_command(edit connection) {
     :join(name) => {
       if not rate.spend(joins_per_address, "{connection.source()}", 1) { fail Refusal.often }
