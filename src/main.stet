@@ -9,6 +9,7 @@ import server/listener
 import server/saved_state
 import ./board
 import ./places { TicketRoll, Tickets }
+import ./privacy
 import ./queries
 import ./relay { JobSeconds }
 import ./state { database }
