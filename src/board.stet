@@ -94,6 +94,13 @@ pub proof fn starts_consistent(ledger: Ledger) {
 pub fn submit(edit state: State, call: Ticket, caller: Name, job: Payload) {
   claim every link: Link { state.ledger.owed(link) == old state.ledger.owed(link) }
 
+  // The job is queued or started as it was sent, in its caller's name.
+  claim state.board.call(call) is some(row) and row.caller == caller and match row.stage {
+    :waiting(queued) => queued == job
+    :running(offer) => state.board.assignment(offer) == Assignment { call, caller, job }
+    else => false
+  }
+
   state.board.calls.insert(call, Call { caller, stage: :waiting(job) })
   idle = state.board.idle.all().first_where(row => row.value() != caller) else return
   (offer, worker) = (idle.key(), idle.value())

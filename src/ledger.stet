@@ -71,6 +71,11 @@ pub fn Ledger.free_links(self, debtor: Name) -> List<Link> {
 
 // The links on which a member owes, and then those on which they're owed.
 pub fn Ledger.links_of(self, member: Name) -> List<Link> {
+  // A member is shown all of their own debts, and nobody else's.
+  claim every link: Link {
+    result.has(link) == (@owed(link) > 0 and (link.debtor == member or link.creditor == member))
+  }
+
   owing = @debts.all().under(member).keys()
   owed = @debts.all_with_key(it => it.creditor, member).keys()
   (owing + owed).map(link_at)

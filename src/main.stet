@@ -8,8 +8,10 @@ import tasks
 import server/listener
 import server/saved_state
 import ./board
+import ./ledger
+import ./members
 import ./places { TicketRoll, Tickets }
-import ./privacy
+import ./privacy  // so that its proofs are checked
 import ./queries
 import ./relay { JobSeconds }
 import ./state { database }
@@ -25,8 +27,12 @@ claim before board.Board.stage(_, member, _) inside talk.serve_member {
 
 claim before queries.favors(member) inside talk.serve_member { talk.sign_in returned member }
 claim before queries.standing(_, caller) inside talk.serve_member { talk.sign_in returned caller }
+
+// There's no way round the claims on signing in, offering work and being paid for it.
+claim never uses members.Members.join except [talk.sign_in]
 claim never uses board.come_free except [relay.work, board.submit]
 claim never uses board.finish except [relay.work]
+claim never uses ledger.Ledger.settle except [board.finish]
 
 data Options is cli.Cli {
   listen: net.Address,  // where members connect
