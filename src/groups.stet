@@ -2,7 +2,7 @@
 //
 // All that reaches a caller has to get into each group that has the caller and not the worker. So
 // the maximum flow is the least that any such group is owed from outside.
-import ./ledger { Ledger, Link, group_is_owed_on_links }
+import ./ledger { Ledger, Link }
 import ./members { Name }
 
 pub spec fn parts(group: SpecSet<Name>, worker: Name, caller: Name) -> Bool {
@@ -62,8 +62,5 @@ pub proof fn standing_was_earned(ledger: Ledger, group: SpecSet<Name>, worker: N
   require group.has(caller), not group.has(worker)
   claim standing(ledger, worker, caller) <= ledger.owed_to_group(group)
 
-  prove parts(group, worker, caller)
-
-  group_is_owed_on_links(ledger, group)
   prove inflow(ledger, group) <= ledger.owed_to_group(group)
 }

@@ -136,11 +136,6 @@ pub spec fn Ledger.owed_to_group(self, group: SpecSet<Name>) -> Int {
   @debts.entries().sum(entry => entering(link_at(entry.0), group) * entry.1)
 }
 
-pub proof fn group_is_owed_on_links(ledger: Ledger, group: SpecSet<Name>) {
-  claim ledger.owed_to_group(group)
-    == ledger.links().sum(link => if link.enters(group) { ledger.owed(link) } else { 0 })
-}
-
 spec fn entering(link: Link, group: SpecSet<Name>) -> Int {
   if link.enters(group) { 1 } else { 0 }
 }

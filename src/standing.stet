@@ -184,7 +184,6 @@ fn Standings.first_bounds(self, callers: [Name]) -> List<Bound> {
 
   var inflows = List.filled(@nodes.size, 0)
   for done, edge in @network.edges {
-    invariant inflows.size == @nodes.size
     invariant every node, inflow in inflows {
       inflow == capacity_into(@network.edges[..done], node)
     }

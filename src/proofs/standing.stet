@@ -16,13 +16,12 @@ proof fn flow_is_owed(standings: Standings, caller: Name, node: Size, flow: grap
     if groups.parts(group, standings.worker, caller) { flow.total <= groups.inflow(ledger, group) }
   } by {
     cut = standings.nodes.entry_list().map(entry => not group.has(entry.key))
-    prove every name, at in standings.nodes { cut[at] == not group.has(name) }
     prove flow.total <= flows.cut_size(standings.network.edges, cut)
+
+    // That cut counts some of the links that enter the group, so the group's inflow is no less.
     cut_is_group(standings, cut, group)
     sum_of_some(standings.links, ledger.links(), link => groups.usable_into(ledger, link, group))
   }
-
-  prove groups.owes_at_least(ledger, standings.worker, caller, flow.total)
 }
 
 // A cut limits the standing of everyone who is beyond it.
@@ -30,16 +29,11 @@ proof fn cut_limits(standings: Standings, cut: [Bool], caller: Name) {
   require cut.size == standings.nodes.size, cut[0], not standings.is_near(cut, caller)
   claim standings.standing(caller) <= flows.cut_size(standings.network.edges, cut)
 
+  // The group is all who are beyond the cut or out of the worker's reach.
   ledger = standings.ledger
   everyone =
     ledger.links().map(link => link.debtor) + ledger.links().map(link => link.creditor) + [caller]
-  prove every link in ledger.links() { everyone.has(link.debtor) and everyone.has(link.creditor) }
   group = SpecSet.of(everyone).filter(name => not standings.is_near(cut, name))
-  prove groups.parts(group, standings.worker, caller)
-  prove every link in ledger.links() {
-    group.has(link.debtor) != standings.is_near(cut, link.debtor)
-      and group.has(link.creditor) != standings.is_near(cut, link.creditor)
-  }
 
   cut_is_group(standings, cut, group)
   sum_of_some(ledger.links(), standings.links, link => groups.usable_into(ledger, link, group))
@@ -63,6 +57,7 @@ proof fn inflow_limits(standings: Standings, caller: Name, node: Size) {
   cut_limits(standings, range_list(0, standings.nodes.size).map(other => other != node), caller)
 }
 
+// A cut and a group that part the members alike count the same favors.
 proof fn cut_is_group(standings: Standings, cut: [Bool], group: SpecSet<Name>) {
   require cut.size == standings.nodes.size
   require every link in standings.links {
@@ -72,11 +67,9 @@ proof fn cut_is_group(standings: Standings, cut: [Bool], group: SpecSet<Name>) {
 
   claim flows.cut_size(standings.network.edges, cut)
     == standings.links.sum(link => groups.usable_into(standings.ledger, link, group))
-
-  prove standings.network.edges.map(edge => edge.across(cut))
-    == standings.links.map(link => groups.usable_into(standings.ledger, link, group))
 }
 
+// Leaving out links never raises a sum.
 proof fn sum_of_some(few: [Link], many: [Link], weight: fn(Link) -> Int) {
   require few.all_distinct(link => link), every link in many { weight(link) >= 0 }
   require every link in few { weight(link) == 0 or many.has(link) }
@@ -85,7 +78,6 @@ proof fn sum_of_some(few: [Link], many: [Link], weight: fn(Link) -> Int) {
 
   if few.last() is some(last) {
     if many.find(last) is some(at) {
-      sum_without(many, at, weight)
       sum_of_some(few[..few.size - 1], many.without(at), weight)
     } else {
       sum_of_some(few[..few.size - 1], many, weight)
