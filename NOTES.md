@@ -13,7 +13,8 @@
 ## Rules that must always hold
 1. A free worker takes the job of the caller it owes most, directly or through chains of members.
 2. Newcomers get a turn ahead of that order, but no more than one in ten of any member's turns.
-3. Accounts that only help each other gain no standing with anyone else.
+3. Accounts that only help each other gain no standing with anyone else. If they've also done real
+   work, none has more standing with an outsider than all the outsiders owe them.
 4. A favor is never spent twice, even by jobs that run at once, and never goes below zero.
 5. When a job is settled through me, what I'm owed less what I owe stays exactly the same.
 6. A job that isn't finished costs me nothing, and one that I'm told is finished stays on record.

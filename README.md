@@ -50,25 +50,60 @@ Any request may get `ERR word`, and then the connection closes. The words are `b
 settled. Nothing is encrypted, so use a tunnel across a network that you don't trust.
 
 ## What's proved
-These take the store's tables on trust.
-- **No favor is spent twice or goes below zero.** After every change, each favor that a running job
-  counts on exists, and is held for that job alone. Settling spends exactly those, and ends the
-  booking.
+The proofs take the store on trust, including that a restart keeps the members and debts and empties
+everything else. They say nothing of a request that panics, whose change isn't saved.
+
+For every change to the relay's state, whichever command makes it (src/state.stet):
+- **No favor is spent twice or goes below zero.** Each favor that a running job counts on exists, and
+  is held for that job alone.
+- **Debts only move to pay for one running job,** between the worker and the caller that it was
+  booked for. That spends exactly the favors it held, or with none, leaves the caller owing one.
+  Queuing, starting or abandoning a job changes no debt.
 - **Settling through a member leaves their balance exactly as it was.** The worker's rises by one,
   and the caller's falls by one.
-- **Accounts that only help each other have no standing with anyone else.** If no outsider owes a
-  group anything, then none of them has any standing with an outsider, and no outsider comes to owe
-  them until one of them does a job for one.
-- Queuing, starting or abandoning a job changes no debt.
-- Of the turns that a worker's count has seen, at most one in ten goes to a newcomer out of order.
-  After nine usual turns, the first newcomer in line is next. That each member keeps their own count,
-  and who is a newcomer, are only tested.
+- **A job only starts in its turn.** Of other members' waiting jobs, a worker gets the oldest one of
+  those whose callers have the highest standing with it. No worker is idle while it could take a job.
+- **Newcomers go ahead of that order in at most one turn in ten.** Each turn is counted for its own
+  worker, and after nine usual ones, the oldest job of a newcomer is next. A member stops being a
+  newcomer exactly when a job of theirs is paid for.
+- **A call only gets a result as its own caller pays for it,** and a name's token never changes.
 
-That a job's chain leads from its worker to its caller, over free favors, is checked on every call.
+About invented accounts, for any group of members at all:
+- **They can't multiply real favors.** None of them has more standing with an outsider than all the
+  outsiders owe the group, so if that's nothing, they have none. What outsiders owe the group only
+  rises when one of them does a job for an outsider, and then by at most one.
+- **They pay for each place that they gain.** Outside the newcomers' share, an outside worker only
+  takes their job ahead of an older one if outsiders owe the group something. Finishing that job
+  lowers what the group is owed.
 
-The rest is only tested. Slow models check that a standing is the maximum flow, and that the caller
-who is owed most gets the turn. Simulations cover signing in, delivery, time limits, races, crashes
-and disk failures.
+About connections:
+- **A connection only calls, works or asks in the name that it signed in with.** It gets that name by
+  joining with it while it's free, or by showing a token with the right hash.
+- **A caller is only sent the outcome of its own call,** and a worker only finishes its own job. The
+  answer is stored for that job's call and no other.
+- **Secrets don't show.** What a worker answers makes no difference to the debts, the members, the
+  jobs that are running or other members' calls. A token makes none to how a JOIN, or a LOGIN that
+  doesn't guess it, ends. This says nothing of timing. The debts that FAVORS finds are exactly the
+  member's own.
+
+## What's checked on every call
+The searches for a flow and for a chain aren't proved. If either check fails, the request ends and
+changes nothing. That they don't fail is only tested.
+- Each flow is checked against a cut of the same size. It's proved that a standing which passes is
+  the true maximum flow over the whole ledger's free favors (src/groups.stet defines it).
+- A job's chain has to lead from its worker to its caller, over free favors, and can only be empty if
+  the caller has no standing.
+
+## What's only tested
+- That spending a chain lowers the standing by just one, and that a new job goes to the worker that
+  has been idle longest. Slow models check those, and the standings and turns too.
+- That tickets are issued in order of arrival, which is what "oldest" means above.
+- Reading commands, including a worker's answer, and writing the replies other than RESULT and LOST.
+  A model checks what each of several connections hears as they act at random.
+- That a result does arrive, that a token is never written to disk, and that a reply waits for the
+  disk. Simulations cover those, and time limits, races, restarts, crashes and disk failures.
+
+Nothing checks that a token is hard to guess. It's 16 random bytes.
 
 ## Speed
 Turns are decided one at a time, and each reads every debt that its worker can reach. With 10,000
@@ -76,6 +111,8 @@ members and 90,000 such debts, a turn took 45 ms, and the relay used 50 MB. It t
 waiting callers had been arranged to need a flow each. slow/large.py repeats those measurements.
 
 ## The code
-- **ledger** has the debts, **standing** the flows, **turns** the choice of a caller, and **board**
-  the live jobs. Nothing in them waits. **members** has names and tokens, and **state** stores it all.
+- **ledger** has the debts, **standing** and **flows** the flows, **turns** the choice of a caller,
+  and **board** the live jobs. Nothing in them waits. **members** has names and tokens, and **state**
+  stores it all.
 - **talk** handles a connection, with **protocol**, **relay**, **queries** and **places**.
+- **groups**, **fairness**, **changes**, **privacy** and src/proofs/ are only for proofs.
