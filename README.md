@@ -53,38 +53,42 @@ settled. Nothing is encrypted, so use a tunnel across a network that you don't t
 The proofs take the store on trust, including that a restart keeps the members and debts and empties
 everything else. They say nothing of a request that panics, whose change isn't saved.
 
+Here a job is *finished* once its worker answers, even with rubbish. The proofs don't stop anyone from
+earning favors that way, or from taking jobs and dropping them. REVIEWS.md lists such abuses.
+
 For every change to the relay's state, whichever command makes it (src/state.stet):
 - **No favor is spent twice or goes below zero.** Each favor that a running job counts on exists, and
   is held for that job alone.
-- **Debts only move to pay for one running job,** between the worker and the caller that it was
-  booked for. That spends exactly the favors it held, or with none, leaves the caller owing one.
-  Queuing, starting or abandoning a job changes no debt.
+- **Debts only move to pay for one running job,** between its own worker and caller. That spends
+  exactly the favors that the job held, or if it held none, leaves the caller owing one. Queuing,
+  starting or abandoning a job changes no debt.
 - **Settling through a member leaves their balance exactly as it was.** The worker's rises by one,
   and the caller's falls by one.
-- **A job only starts in its turn.** Of other members' waiting jobs, a worker gets the oldest one of
-  those whose callers have the highest standing with it. No worker is idle while it could take a job.
-- **Newcomers go ahead of that order in at most one turn in ten.** Each turn is counted for its own
-  worker, and after nine usual ones, the oldest job of a newcomer is next. A member stops being a
-  newcomer exactly when a job of theirs is paid for.
+- **A job only starts in its turn.** A worker serves the waiting caller who has the highest *standing*
+  with it, which is how much it owes them through all chains. In a tie, the oldest job goes first. No
+  worker is idle while another member's job is waiting.
+- **Newcomers go ahead of that order in at most one of a worker's turns in ten.** After nine usual
+  turns, the oldest job of a newcomer is next. A member stops being a newcomer exactly when a job of
+  theirs is paid for. Invented accounts are newcomers too, and can take that whole share.
 - **A call only gets a result as its own caller pays for it,** and a name's token never changes.
 
 About invented accounts, for any group of members at all:
-- **They can't multiply real favors.** None of them has more standing with an outsider than all the
-  outsiders owe the group, so if that's nothing, they have none. What outsiders owe the group only
-  rises when one of them does a job for an outsider, and then by at most one.
-- **They pay for each place that they gain.** Outside the newcomers' share, an outside worker only
-  takes their job ahead of an older one if outsiders owe the group something. Finishing that job
-  lowers what the group is owed.
+- **They can't multiply the favors that they've earned.** None of them has more standing with an
+  outsider than all the outsiders owe the group, so if that's nothing, they have none. What outsiders
+  owe the group only rises when one of them finishes a job for an outsider, and then by at most one.
+- **They pay for jumping the queue, if the job is finished.** Outside the newcomers' share, an outside
+  worker only takes their job ahead of an older one if outsiders owe the group something. Finishing
+  that job lowers what the group is owed. A job that's lost doesn't, so the same favor can jump again.
 
 About connections:
 - **A connection only calls, works or asks in the name that it signed in with.** It gets that name by
   joining with it while it's free, or by showing a token with the right hash.
 - **A caller is only sent the outcome of its own call,** and a worker only finishes its own job. The
   answer is stored for that job's call and no other.
-- **Secrets don't show.** What a worker answers makes no difference to the debts, the members, the
-  jobs that are running or other members' calls. A token makes none to how a JOIN, or a LOGIN that
-  doesn't guess it, ends. This says nothing of timing. The debts that FAVORS finds are exactly the
-  member's own.
+- **Results and tokens don't show in what others can look up,** timing aside. A worker's answer has no
+  effect on the debts, the members, running jobs or other members' calls. A token has none on a JOIN,
+  or on a LOGIN that doesn't guess it. A job's own text is no secret: any member's worker may get it.
+- **Looking up a member's debts finds all of theirs, and nobody else's.**
 
 ## What's checked on every call
 The searches for a flow and for a chain aren't proved. If either check fails, the request ends and
@@ -98,8 +102,9 @@ changes nothing. That they don't fail is only tested.
 - That spending a chain lowers the standing by just one, and that a new job goes to the worker that
   has been idle longest. Slow models check those, and the standings and turns too.
 - That tickets are issued in order of arrival, which is what "oldest" means above.
-- Reading commands, including a worker's answer, and writing the replies other than RESULT and LOST.
-  A model checks what each of several connections hears as they act at random.
+- That a call or an offer stays in line until it's served, and leaves when its connection ends.
+- Reading commands, including a worker's answer, and that the replies other than RESULT and LOST show
+  the right job, debts or standing. A model checks what several connections hear as they act at random.
 - That a result does arrive, that a token is never written to disk, and that a reply waits for the
   disk. Simulations cover those, and time limits, races, restarts, crashes and disk failures.
 
