@@ -1,5 +1,8 @@
 #!/usr/bin/env python3
-"""Tries the built relay on real sockets: its largest job, a crowd, a kill and a shutdown."""
+"""Tries the built relay on real sockets: its largest job, a crowd, a kill and a shutdown.
+
+It also has the callers who close just their sending side, since a scene can't do that.
+"""
 import asyncio
 import collections
 import os
@@ -70,6 +73,17 @@ async def call_many(name, caller, balances):
     assert await caller.ask("CALL " + "x" * (MAX_PAYLOAD + 1)) == "ERR bad"
 
 
+async def half_closed_caller_gets_its_result(tokens):
+    worker, caller = await login("m0", tokens["m0"]), await login("m1", tokens["m1"])
+    caller.writer.write(b"CALL 6*7\n")
+    assert await worker.ask("WORK") == "JOB m1 60 6*7"
+    caller.writer.write_eof()
+    await asyncio.sleep(0.2)
+    assert await worker.ask("DONE 42") == "OK"
+    assert await caller.reader.read() == b"RESULT m0 42\n"
+    worker.writer.close()
+
+
 async def main():
     relay = await start_relay()
     try:
@@ -88,6 +102,8 @@ async def main():
         relay = await start_relay()
         for name, token in tokens.items():
             assert await balance(name, token) == balances[name], name
+
+        await half_closed_caller_gets_its_result(tokens)
 
         relay.send_signal(signal.SIGTERM)
         assert await relay.wait() == 0
