@@ -6,6 +6,7 @@ It also has the callers who close just their sending side, since a scene can't d
 import asyncio
 import collections
 import os
+import random
 import signal
 
 PROGRAM, PORT = os.environ["PROGRAM"], int(os.environ["PORT"])
@@ -58,8 +59,9 @@ async def balance(name, token):
     return total
 
 
-async def reverse_jobs(worker):
+async def reverse_jobs(worker, most_seconds=0):
     while (line := await worker.ask("WORK")).startswith("JOB "):
+        await asyncio.sleep(random.uniform(0, most_seconds))
         assert await worker.ask("DONE " + line.split(" ", 3)[3][::-1]) == "OK"
 
 
@@ -84,6 +86,33 @@ async def half_closed_caller_gets_its_result(tokens):
     worker.writer.close()
 
 
+async def call_and_half_close(name, token):
+    """Whenever a caller closes its sending side, it pays for just the results that it hears."""
+    expected = await balance(name, token)
+    for _ in range(40):
+        caller, jobs = await login(name, token), ["abc", "def", "ghi"][:random.randint(1, 3)]
+        caller.writer.write("".join(f"CALL {job}\n" for job in jobs).encode())
+        await asyncio.sleep(random.choice([0, random.uniform(0, 0.03)]))
+        caller.writer.write_eof()
+        heard = [line.split() for line in (await caller.reader.read()).decode().splitlines()]
+        caller.writer.close()
+
+        results = [("RESULT", job[::-1]) for job in jobs]
+        assert [(status, answer) for status, _, answer in heard] == results[:len(heard)]
+        expected -= len(heard)
+        assert await balance(name, token) == expected, f"{name} paid for a result that it never got"
+
+
+async def half_close_at_any_moment(tokens):
+    # There are too few workers, so a job may be waiting, starting, running or done by then.
+    members = list(tokens.items())
+    workers = [await login(*member) for member in members[:4]]
+    working = [asyncio.create_task(reverse_jobs(worker, 0.01)) for worker in workers]
+    await asyncio.gather(*(call_and_half_close(*member) for member in members[4:14]))
+    for task in working:
+        assert task.cancel(), "a worker stopped early"
+
+
 async def main():
     relay = await start_relay()
     try:
@@ -104,6 +133,7 @@ async def main():
             assert await balance(name, token) == balances[name], name
 
         await half_closed_caller_gets_its_result(tokens)
+        await half_close_at_any_moment(tokens)
 
         relay.send_signal(signal.SIGTERM)
         assert await relay.wait() == 0
