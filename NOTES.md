@@ -30,7 +30,8 @@
 - A member's turns are counted over all of their connections, and from zero after a restart. A
   newcomers' turn is kept until a newcomer is waiting, but they don't pile up.
 - Hanging up, or closing just the sending side, withdraws a job or an offer that's still waiting.
-  A job that has started is paid for if it's finished, even if its caller has gone.
+  A job that has started is paid for if it's finished, even if its caller has gone. A caller who is
+  still reading gets its outcome, and then the connection closes without running any more lines.
 - A crash just after a job is settled can lose its result, though it has been paid for.
 - A shutdown turns away those who are waiting, and gives running jobs about three seconds.
 - A connection that's silent for a minute between requests is closed. Waiting for a job or a result

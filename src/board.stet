@@ -229,6 +229,17 @@ pub fn finish(edit state: State, offer: Ticket, answer: Payload) {
   state.board.end_call(assignment.call, offer, :done(booking.worker, answer))
 }
 
+// Takes back a call, unless its job has started. Returns whether it did.
+pub fn withdraw(edit state: State, call: Ticket) -> Bool {
+  // **A job that has started is never withdrawn,** since its caller will pay for it.
+  claim result == ((old state).board.call(call)?.stage is some(:waiting(_)))
+  claim state.board.call(call) == if result { none } else { (old state).board.call(call) }
+
+  if state.board.calls.get(call)?.stage is not some(:waiting(_)) { return false }
+  state.board.calls.remove(call)
+  true
+}
+
 // Forgets a call or an offer, at any stage. A job that its worker leaves is lost, and costs
 // nothing. This is safe to repeat.
 pub fn leave(edit state: State, ticket: Ticket) {

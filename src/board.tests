@@ -48,6 +48,16 @@ test "a caller who leaves a running job still pays for it" {
   expect state.board.calls.size() == 0
 }
 
+test "a call can only be withdrawn until its job starts" {
+  var state = state_with([])
+  call(edit state, 1, "bob")
+  call(edit state, 2, "cy")
+  expect withdraw(edit state, Ticket(1))
+  expect work(edit state, 3, "ann") == "cy"
+  expect not withdraw(edit state, Ticket(2))
+  expect state.board.stage("cy", Ticket(2)) == :running(Ticket(3))
+}
+
 test "a new job goes to the worker that has been idle longest, unless that's the caller's own" {
   var state = state_with([])
   for ticket, worker in ["ann", "bob", "cy"] { expect work(edit state, ticket, worker) is none }

@@ -1,6 +1,6 @@
 // Carries one job, from the caller's side or from the worker's.
 import tasks
-import server/listener { Connection, EndReason }
+import server/listener { Connection, EndReason, WaitResult }
 import server/rules
 import ./board { Payload, Ticket }
 import ./members { Name }
@@ -22,6 +22,10 @@ pub fn call(edit connection: Connection, caller: Name, job: Payload) {
     member == caller and any places.new() returned place { place.ticket == ticket }
   }
 
+  claim before board.withdraw(_, ticket) {
+    any places.new() returned place { place.ticket == ticket }
+  }
+
   claim before Connection.send(_, line) {
     any board.Board.stage(_, _, _) returned stage {
       match stage {
@@ -36,20 +40,48 @@ pub fn call(edit connection: Connection, caller: Name, job: Payload) {
   ticket = place.ticket
   database.change(rules.no_caller(), (state, _) => board.submit(edit state, ticket, caller, job))
 
+  // A caller who has closed its sending side may still be reading, so it's owed the outcome of a
+  // job that has started. So is one whose job is running at a shutdown.
+  var has_hung_up = false
   loop {
     match database.state().board.stage(caller, ticket)
         else panic("only this task removes its call") {
-      :done(worker, answer) => return connection.send("RESULT {worker} {answer}\n")
-      :lost(worker) => return connection.send("LOST {worker}\n")
-      :waiting(_) => if listener.is_draining() { fail EndReason.draining }
-      :running(_) => {}  // It may still be finished during a shutdown, and then it's paid for.
+      :done(worker, answer) => {
+        connection.send("RESULT {worker} {answer}\n")
+        break
+      }
+      :lost(worker) => {
+        connection.send("LOST {worker}\n")
+        break
+      }
+      :waiting(_) => {
+        if has_hung_up and withdraw(ticket) { fail EndReason.closed }
+        if listener.is_draining() and withdraw(ticket) { fail EndReason.draining }
+      }
+      :running(_) => {}
     }
 
-    wait_briefly(
+    wake = wait_briefly(
       edit connection,
       state => state.board.stage(caller, ticket) is some(:done(_, _) | :lost(_)),
     )
+    if wake is :peer_closed { has_hung_up = true }
   }
+
+  // A hang-up is only reported once, so a call that was sent ahead would never be withdrawn.
+  if has_hung_up {
+    connection.flush()
+    connection.mark_idle()
+    fail EndReason.closed
+  }
+}
+
+// This is false if the job has started since it was last seen waiting.
+fn withdraw(call: Ticket) -> Bool {
+  database.change(rules.no_caller(), (state, tx) => {
+    tx.allow_when_full()
+    board.withdraw(edit state, call)
+  })
 }
 
 pub fn work(edit connection: Connection, worker: Name, job_seconds: JobSeconds) {
@@ -75,7 +107,8 @@ fn wait_for_assignment(edit connection: Connection, offer: Ticket) -> board.Assi
   loop {
     if database.state().board.assignment(offer) is some(assignment) { return assignment }
     if listener.is_draining() { fail EndReason.draining }
-    wait_briefly(edit connection, state => state.board.assignment(offer) is not none)
+    wake = wait_briefly(edit connection, state => state.board.assignment(offer) is not none)
+    if wake is :peer_closed { fail EndReason.closed }
   }
 }
 
@@ -95,10 +128,8 @@ fn exchange(edit connection: Connection, message: Str, limit: Duration) -> Paylo
 }
 
 // Waits until `has_news` may be true, but only for a second, since a shutdown doesn't end the wait.
-fn wait_briefly(edit connection: Connection, has_news: pure fn(State) -> Bool) {
+fn wait_briefly(edit connection: Connection, has_news: pure fn(State) -> Bool) -> WaitResult {
   connection.flush()
   news = database.watch(has_news)
-  if connection.wait_for(news.key, 1s, () => news.is_due()) is :peer_closed {
-    fail EndReason.closed
-  }
+  connection.wait_for(news.key, 1s, () => news.is_due())
 }

@@ -77,7 +77,7 @@ async def call_many(name, caller, balances):
 
 async def half_closed_caller_gets_its_result(tokens):
     worker, caller = await login("m0", tokens["m0"]), await login("m1", tokens["m1"])
-    caller.writer.write(b"CALL 6*7\n")
+    caller.writer.write(b"CALL 6*7\nCALL never starts\n")
     assert await worker.ask("WORK") == "JOB m1 60 6*7"
     caller.writer.write_eof()
     await asyncio.sleep(0.2)
