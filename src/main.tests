@@ -402,6 +402,24 @@ test "a result that can't be saved is lost, and its favors are free again once t
   })
 }
 
+// Makes the store refuse every change, which it does once a sync has failed.
+fn break_disk() {
+  set_disk_fault(:error)
+  expect send("unlucky", "JOIN unlucky") == "ERR down"
+}
+
+test "a job whose caller hangs up while the disk is failing isn't run once it works" {
+  with_server(() => {
+    join_all(["ann", "bob"])
+    queue(["bob"])
+    break_disk()
+    close("bob")
+    wait(2s)
+    set_disk_fault(:ok)
+    expect send("ann", "WORK") == ""
+  })
+}
+
 test "a restart frees the favors that a running job held" {
   with_server(() => {
     token = start_job_through_bob()
