@@ -402,21 +402,60 @@ test "a result that can't be saved is lost, and its favors are free again once t
   })
 }
 
-// Makes the store refuse every change, which it does once a sync has failed.
-fn break_disk() {
+type OutageMs = Int where 100 <= it <= 3_000
+
+// Once a sync has failed, the store refuses every change until the disk works again.
+fn hang_up_in_outage(connections: [Str], outage: OutageMs) {
   set_disk_fault(:error)
   expect send("unlucky", "JOIN unlucky") == "ERR down"
+  for connection in connections { close(connection) }
+  wait(Duration.from_ms(outage))
+  set_disk_fault(:ok)
 }
 
 test "a job whose caller hangs up while the disk is failing isn't run once it works" {
   with_server(() => {
     join_all(["ann", "bob"])
     queue(["bob"])
-    break_disk()
-    close("bob")
-    wait(2s)
-    set_disk_fault(:ok)
+    hang_up_in_outage(["bob"], 2_000)
     expect send("ann", "WORK") == ""
+  })
+}
+
+test "those who arrive just after a disk failure are matched with exactly those who stayed" (
+  has_left: [Bool; 3],
+  outage: OutageMs,
+) {
+  (early, late) = (["ann", "bob", "cy"], ["di", "eve", "flo"])
+  left = [0, 1, 2].filter(i => has_left[i]).map(i => early[i])
+  stayed = early.filter(member => not left.has(member))
+  with_server(() => {
+    join_all(early[..] + late)
+    (first, second) = each(("CALL job", "WORK"), ("WORK", "CALL job"))
+    for member in early { expect send(member, first) == "" }
+    hang_up_in_outage(left, outage)
+
+    heard = tasks.map(late, member => send(member, second)).filter(line => line != "")
+    if second == "WORK" {
+      expect heard.sorted() == stayed.map(caller => "JOB {caller} 60 job")
+    } else {
+      expect heard == []
+      for worker in stayed { expect receive(worker).starts_with("JOB ") }
+    }
+  })
+}
+
+test "a job that's dropped in a disk failure holds no favor by the next turn" (outage: OutageMs) {
+  with_server(() => {
+    join_all(["bob", "cy", "taker"])
+    expect send("ann again", "LOGIN ann {join("ann")}") == "OK"
+    help("bob", "ann")
+    help("cy", "bob")
+    queue(["taker", "cy"])
+    expect send("ann", "WORK") == "JOB cy 60 job"
+    queue(["bob"])
+    hang_up_in_outage(["ann"], outage)
+    expect send("ann again", "WORK") == "JOB bob 60 job"
   })
 }
 
