@@ -48,7 +48,7 @@ fn run_listener(address: net.Address, job_seconds: JobSeconds) {
     port => Console.line("listening on {address.line_with_port(port)}"),
     connection => talk.handle_connection(edit connection, job_seconds),
     talk.send_goodbye,
-    background: places.clear_stranded,
+    background: places.keep_clearing_stranded,
   )
   if not has_listened { tasks.quit(1) }
 }
