@@ -1,6 +1,12 @@
 # Notes
 
 ## Open questions
+REVIEWS.md has what was seen for most of these, and some smaller questions.
+- **May invented accounts slow the relay down?** They can today. Turns are decided one at a time, and
+  a ring of 2,400 accounts made one take 26 s, again at will. Stopping that needs a limit on who may
+  join, or a standing that's cheaper than the spec's maximum flow.
+- **Should a lost job cost anyone anything?** It doesn't. So a worker can read and drop every job that
+  it's given, and a caller whose jobs never end can go first again and again on one favor.
 - **Should a long job be worth more than a short one?** Here every job has the same time limit and
   is worth one favor, so finishing it cancels one of the chains in the maximum flow. If jobs had
   sizes, a member who is owed 100 could pass one favor to each of 100 invented accounts, and each
@@ -9,6 +15,7 @@
   relay can't check the work, and a caller who could refuse a result would never have to pay.
 - **Who may join?** Anyone who can reach the relay. So invented accounts can crowd real newcomers
   out of the newcomers' share, and out of the turns that nobody is owed. They can't enlarge either.
+  They can also take every name for good, and one member can hold every connection of an address.
 
 ## Rules that must always hold
 1. A free worker takes the job of the caller it owes most, directly or through chains of members.
@@ -32,6 +39,8 @@
 - Hanging up, or closing just the sending side, withdraws a job or an offer that's still waiting.
   A job that has started is paid for if it's finished, even if its caller has gone. A caller who is
   still reading gets its outcome, and then the connection closes without running any more lines.
+- A hang-up may go unseen while more than about 64 KB of later lines are waiting to be read, so a job
+  or two from a large batch can still be run and paid for.
 - A crash just after a job is settled can lose its result, though it has been paid for.
 - A shutdown turns away those who are waiting, and gives running jobs about three seconds.
 - A connection that's silent for a minute between requests is closed. Waiting for a job or a result

@@ -106,7 +106,8 @@ changes nothing. That they don't fail is only tested.
 - Reading commands, including a worker's answer, and that the replies other than RESULT and LOST show
   the right job, debts or standing. A model checks what several connections hear as they act at random.
 - That a result does arrive, that a token is never written to disk, and that a reply waits for the
-  disk. Simulations cover those, and time limits, races, restarts, crashes and disk failures.
+  disk. Simulations cover those, and time limits, races, restarts, crashes and disk failures. A script
+  covers callers who close just their sending side.
 
 Nothing checks that a token is hard to guess. It's 16 random bytes.
 
@@ -114,6 +115,9 @@ Nothing checks that a token is hard to guess. It's 16 random bytes.
 Turns are decided one at a time, and each reads every debt that its worker can reach. With 10,000
 members and 90,000 such debts, a turn took 45 ms, and the relay used 50 MB. It took 1.2 s when 1,000
 waiting callers had been arranged to need a flow each. slow/large.py repeats those measurements.
+
+That isn't the worst case. A ring of 2,400 invented accounts with 640,000 debts among them made one
+turn take 26 s, and no other job could start or be paid for meanwhile.
 
 ## The code
 - **ledger** has the debts, **standing** and **flows** the flows, **turns** the choice of a caller,

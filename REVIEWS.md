@@ -7,7 +7,7 @@ chain of 10,000 members, 10,000 waiting calls, 5,000 STANDINGs at once, and ring
 accounts. Tried in scenes: a slow disk, and hanging up while the disk fails. I found no wrong standing
 or balance, and no way to act for another member or to get their result.
 
-### Bugs
+### Bugs, both since fixed
 1. **A caller who closes only its sending side pays for a result that it's never sent.** Ann sends
    `WORK`. Bob sends `LOGIN` and `CALL 6*7`, closes his sending side as `nc -N` does, and goes on
    reading. Ann gets the job and sends `DONE 42`. Bob should get `RESULT ann 42`, since NOTES.md only
@@ -22,9 +22,9 @@ or balance, and no way to act for another member or to get their result.
 Each of these was seen. The first four could each spoil a relay that strangers can reach.
 1. **Invented accounts can stall everyone.** A ring of 1,802 accounts, which is one day's joins from 19
    addresses, ran up 360,000 debts among themselves in under three minutes and helped nobody. One
-   `WORK` of theirs then held up every other job for 7 s, and twenty at once for 33 s. One address's
-   100 accounts did no harm. Should joining need an invitation, or should a standing only follow short
-   chains, which would no longer be the spec's maximum flow?
+   `WORK` of theirs then held up every other job for 7 s, and twenty at once for 33 s. With 2,402
+   accounts, one `WORK` took 26 s. One address's 100 accounts did no harm. Should joining need an
+   invitation, or should a standing only follow short chains, and so not be the spec's maximum flow?
 2. **Rubbish earns real favors.** A stranger who sent `WORK` and an empty `DONE` twenty times, without
    reading a job, had a standing of 20 with the caller. Should callers be able to name the workers
    that they accept, or to dispute a result?
