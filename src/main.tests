@@ -3,7 +3,7 @@ import random
 import tasks
 import server/scenarios {
   checkpoint, close, count_writes_containing, kill, power_loss, send_sigterm, set_disk_fault, start,
-  wait, write_bytes,
+  wait, write_bytes, write_file,
 }
 
 with scenarios
@@ -92,6 +92,86 @@ test "a bad line closes the connection, and the lines after it don't run" {
 test "nobody can call or work before signing in" {
   with_server(() => {
     expect send("stranger", each("CALL job", "WORK", "DONE answer")) == "ERR bad"
+  })
+}
+
+// ## Invitations
+
+const code_a = "aaaaaaaaaaaaaaaa"
+const code_b = "bbbbbbbbbbbbbbbb"
+const inviting: List<Text> = ["--listen", "127.0.0.1:8090", "--invites", "invites"]
+
+fn with_invitations(lines: Str, scenario: fn()) {
+  scenarios.run(main, settings: inviting, files: [("invites", lines.bytes)], scenario)
+}
+
+// Sends one line on a new connection, and hangs up.
+fn send_once(line: Str) -> Text {
+  reply = send("once", line)
+  close("once")
+  reply
+}
+
+fn has_token(reply: Str) -> Bool { reply.strip_prefix("OK ")?.size == 32 }
+
+test "with invitations, each code admits one member, and nobody else can join" {
+  with_invitations("{code_a}\n\n{code_b}\n{code_a}\n", () => {
+    expect send_once("JOIN ann") == "ERR denied"
+    expect send_once("JOIN ann cccccccccccccccc") == "ERR denied"
+    welcome = send_once("JOIN ann {code_a}")
+    expect has_token(welcome)
+    expect send_once("JOIN bob {code_a}") == "ERR denied"
+    expect send_once("JOIN ann {code_a}") == "ERR denied"
+    expect send_once("JOIN ann {code_b}") == "ERR taken"
+    expect has_token(send_once("JOIN bob {code_b}"))
+
+    kill()
+    start([])
+    expect send_once("JOIN cy {code_a}") == "ERR denied"
+    expect send_once("LOGIN ann {welcome.trim_prefix("OK ")}") == "OK"
+  })
+}
+
+test "of twenty who show a code at once, only one joins" {
+  with_invitations("{code_a}\n{code_b}\n", () => {
+    replies = simulate(only: [], () => {
+      tasks.map_index(20, i => send("client-{i}", "JOIN member-{i} {code_a}"))
+    })
+
+    expect replies.count(reply => has_token(reply)) == 1
+    expect replies.count(reply => reply == "ERR denied") == 19
+  })
+}
+
+test "with invitations, an address has no limit on its joins" {
+  codes = List.filled_by(101, i => "invitation-{i.zero_pad(5)}")
+  with_invitations("{code_b}\n{codes.join("\n")}", () => {
+    for i in 0..150 {
+      expect send_once("JOIN guesser unknown-code-{i.zero_pad(5)}") == "ERR denied"
+    }
+
+    for i, code in codes { expect has_token(send_once("JOIN member-{i} {code}")) }
+    expect has_token(send_once("JOIN last {code_b}"))
+  })
+}
+
+// What the relay says and exits with, if it's started with this file of invitations.
+fn start_inviting(file: Str) -> scenarios.CommandResult {
+  scenarios.run_command("--listen 127.0.0.1:8090 --invites {file}")
+}
+
+test "an open relay takes no code, and its members still sign in once it needs them" {
+  with_server(() => {
+    expect send_once("JOIN ann {code_a}") == "ERR bad"
+    token = join("ann")
+    send_sigterm()
+    write_file("invites", "short\n")
+    expect start_inviting("invites").exit_code == 2
+
+    write_file("invites", "")
+    start(inviting)
+    expect send_once("LOGIN ann {token}") == "OK"
+    expect send_once("JOIN bob") == "ERR denied"
   })
 }
 
