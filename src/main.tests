@@ -175,6 +175,67 @@ test "an open relay takes no code, and its members still sign in once it needs t
   })
 }
 
+test "a file of invitations that can't be read, or has a line that isn't a code, stops the relay" {
+  scenarios.run(main, autostart: false, () => {
+    line = each("a".repeat(15), "a".repeat(65), "A".repeat(16), "{code_b} ", " ", "é".repeat(16))
+    write_file("wrong", "{code_a}\n\n{line}\n")
+    write_file("binary", concat([code_a, [0xff]]))
+    for file in ["wrong", "binary", "missing"] {
+      ended = start_inviting(file)
+      expect ended.exit_code == 2
+      expect ended.stderr.contains(file) and not ended.stderr.contains(code_a)
+    }
+  })
+}
+
+type Restart = kill | power_loss | shutdown
+
+fn stop(how: Restart) {
+  match how {
+    :kill => kill()
+    :power_loss => power_loss()
+    :shutdown => send_sigterm()
+  }
+}
+
+// With this few names and codes, many steps use one that has been used before.
+test "a JOIN succeeds just if its name is free, and its code is listed and unused" (seed: Int) {
+  codes: List<Text> = [code_a, code_b, "0-9".repeat(6), "z".repeat(64)]
+  var listed = copy codes[..2], used = Set<Text>(), joined = Set<Int>(), rng = random.new(seed)
+  with_invitations(listed.join("\n"), () => {
+    for _ in 0..30 {
+      if rng.below(5) == 0 {
+        stop(Restart.all[rng.below(3)])
+        listed = List.filled_by(rng.below(6), _ => codes[rng.below(4)])
+        write_file("invites", listed.join(["\n", "\r\n", "\n\n"][rng.below(3)]))
+        start([])
+        continue
+      }
+
+      (member, code) = (rng.below(4), (codes + ["", "short", "{code_a} x"])[rng.below(7)])
+      reply = send_once("JOIN member-{member} {code}".trim_end())
+      if not listed.has(code) or used.has(code) {
+        expect reply == "ERR denied"
+      } else if joined.add(member) {
+        expect has_token(reply)
+        used.add(code)
+      } else {
+        expect reply == "ERR taken"
+      }
+    }
+  })
+}
+
+test "whatever fails during a JOIN, its code is used up just if its member was saved" {
+  with_invitations("{code_a}\n{code_b}\n", () => {
+    told = simulate(() => send("ann", "JOIN ann {code_a}"))
+    is_code_used = send_once("JOIN bob {code_a}") == "ERR denied"
+    is_name_taken = send_once("JOIN ann {code_b}") == "ERR taken"
+    expect is_code_used == is_name_taken
+    if has_token(told) { expect is_code_used }
+  })
+}
+
 // ## Jobs
 
 test "a job reaches an idle worker, and its result goes only to its caller" {
@@ -233,12 +294,7 @@ test "a restart leaves a newcomer one, and doesn't make one of a member who has 
     for _ in 0..11 { help("bob", "ann") }
     help("bob", "taker")
 
-    match each("kill", "power loss", "shutdown") {
-      "kill" => kill()
-      "power loss" => power_loss()
-      else => send_sigterm()
-    }
-
+    stop(each(Restart.all))
     start([])
     for i, member in members {
       close(member)
