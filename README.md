@@ -27,6 +27,25 @@ Then, in bash, let Ann work for Bob:
     hear 4                         # RESULT ann 42
     say 3 'STANDING bob'; hear 3   # OK 1
 
+## Who may join
+Start the relay with `--invites FILE`, and joining takes one of the codes in that file. It's read at
+the start. Each line that isn't empty is a code: 16 to 64 of `a-z`, `0-9` and `-`. Any other line, or
+a file that can't be read, stops the relay with exit code 2. Make the codes hard to guess, since
+guesses aren't limited:
+
+    for i in $(seq 20); do openssl rand -hex 16; done > invites
+
+A code admits one member, ever, however often it's listed, and a JOIN that's refused doesn't use it
+up. Members who have already joined can sign in with or without the option.
+
+**Without it the relay is open, and one person can spoil it.** Anyone who can reach it can invent 100
+accounts a day from each address. Those gain no standing, but they can:
+- stall everyone, by running up debts among themselves (see Speed);
+- take all of the newcomers' turns, so that a real newcomer gets none;
+- take all 10,000 names for good, or the 100 joins of everyone who shares their tunnel.
+
+Someone who is given many codes can do the same, so hand them out one at a time.
+
 ## The protocol
 It's lines of UTF-8 over TCP. A connection signs in once, and then does one thing at a time, so open
 several to call or work in parallel.
@@ -34,6 +53,7 @@ several to call or work in parallel.
 | Send | Get |
 |-|-|
 | `JOIN name` | `OK token`, and you're signed in. A name is 1 to 32 of `a-z`, `0-9` and `-`. |
+| `JOIN name code` | The same, on a relay with invitations. A missing, unknown or used code gets `ERR denied`, even if the name is taken. |
 | `LOGIN name token` | `OK` |
 | `CALL text` | In time, `RESULT worker text`. Or `LOST worker`, if the worker left or ran out of time, which costs you nothing and isn't retried. |
 | `WORK` | In time, `JOB caller seconds text`. Answer within that many seconds. |
@@ -45,9 +65,10 @@ A job or a result is up to 64 KiB of text, with no control characters or line se
 agree among themselves on what it means, so a worker should treat it as untrusted.
 
 Any request may get `ERR word`, and then the connection closes. The words are `bad` (line), `taken`
-(name), `denied` (sign-in), `often` (over 100 joins a day from one address), `late` (answer), `full`
-(10,000 members, or too many connections) and `down`. After `down`, a job may or may not have been
-settled. Nothing is encrypted, so use a tunnel across a network that you don't trust.
+(name), `denied` (token or code), `often` (over 100 joins a day from one address, on an open relay),
+`late` (answer), `full` (10,000 members, or too many connections) and `down`. After `down`, a change
+may or may not have been saved. Nothing is encrypted, so use a tunnel across a network that you don't
+trust.
 
 ## What's proved
 The proofs take the store on trust, including that a restart keeps the members and debts and empties
@@ -121,7 +142,7 @@ turn take 26 s, and no other job could start or be paid for meanwhile.
 
 ## The code
 - **ledger** has the debts, **standing** and **flows** the flows, **turns** the choice of a caller,
-  and **board** the live jobs. Nothing in them waits. **members** has names and tokens, and **state**
-  stores it all.
+  and **board** the live jobs. Nothing in them waits. **members** has names, tokens and used codes,
+  and **state** stores it all. **invitations** reads the host's codes.
 - **talk** handles a connection, with **protocol**, **relay**, **queries** and **places**.
 - **groups**, **fairness**, **changes**, **privacy** and src/proofs/ are only for proofs.

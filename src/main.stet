@@ -1,4 +1,4 @@
-// favors --listen HOST:PORT [--data DIR] [--job-seconds N]
+// favors --listen HOST:PORT [--data DIR] [--job-seconds N] [--invites FILE]
 //
 // A relay that lends members' computers to each other's jobs. README.md describes its protocol.
 import cli
@@ -8,6 +8,7 @@ import tasks
 import server/listener
 import server/saved_state
 import ./board
+import ./invitations { Admission }
 import ./ledger
 import ./members
 import ./places { TicketRoll, Tickets }
@@ -38,29 +39,38 @@ data Options is cli.Cli {
   listen: net.Address,  // where members connect
   data: cli.File?,  // the folder that holds the members and their favors (data by default)
   job_seconds: JobSeconds = 60,  // how long a worker has to finish a job
+  invites: cli.File?,  // the codes that let people join, one on each line (anyone may by default)
 }
 
-fn run_listener(address: net.Address, job_seconds: JobSeconds) {
+fn read_admission(invites: cli.File?) -> Admission {
+  file = invites else return :open
+  :invited(invitations.read(file.path()) catch e {
+    fail cli.invalid("favors", "--invites {file}: {e}")
+  })
+}
+
+fn run_listener(address: net.Address, admission: Admission, job_seconds: JobSeconds) {
   has_listened = listener.serve(
     address.host,
     address.port,
     talk.options,
     port => Console.line("listening on {address.line_with_port(port)}"),
-    connection => talk.handle_connection(edit connection, job_seconds),
+    connection => talk.handle_connection(edit connection, admission, job_seconds),
     talk.send_goodbye,
     background: places.keep_clearing_stranded,
   )
   if not has_listened { tasks.quit(1) }
 }
 
-// The exit code is 2 for a bad option, 3 if the data is in use, 4 if it's damaged, and 1 for any
-// other failure.
+// The exit code is 2 for a bad option or file of invitations, 3 if the data is in use, 4 if it's
+// damaged, and 1 for any other failure.
 fn main() {
   system.private_file_modes()  // so that this machine's other users can't read what it saves
   options = cli.read<Options>("favors")
+  admission = read_admission(options.invites)
   data: Path = options.data?.path() else "data"
   with saved_state.Store = database.open_in(data, saved_state.Options {}),
       Tickets = TicketRoll.new() {
-    database.upkeep().run(() => run_listener(options.listen, options.job_seconds))
+    database.upkeep().run(() => run_listener(options.listen, admission, options.job_seconds))
   }
 }

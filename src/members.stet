@@ -2,6 +2,7 @@
 import codec
 import sha256
 import server/store
+import ./invitations { Code }
 import ./refusal { Refusal }
 
 const max_members = 10_000
@@ -15,7 +16,11 @@ fn is_name(text: Str) -> Bool {
 // Only a hash of the token is saved, so a copy of the data doesn't let anyone sign in.
 data Member { token_hash: [u8; 32], is_newcomer: Bool = true }
 
-pub type Members { rows: store.Table<Name, Member> = store.Table(max_rows: max_members) }
+pub type Members {
+  rows: store.Table<Name, Member> = store.Table(max_rows: max_members),
+  used_codes: store.Table<Code, Name> = store.Table(),
+}
+
 pub Members is store.Tables { may edit }
 
 pub fn Members.new() -> Members { Members {} }
@@ -24,18 +29,30 @@ pub spec fn Members.token_hash(self, name: Name) -> [u8; 32]? { @rows.row(name)?
 
 pub spec fn Members.was_helped(self, name: Name) -> Bool { @rows.row(name)?.is_newcomer == false }
 
+pub spec fn Members.admitted_by(self, code: Code) -> Name? { @used_codes.row(code) }
+
 pub fn new_token() -> Text { codec.hex(Random.bytes(16)) }
 
-pub fn Members.join(edit self, name: Name, token: Str) {
-  // A free name can be had while there's room, and a name that's taken never can.
-  claim succeeds == (old @token_hash(name) is none and old @rows.size() < 10_000)
+// Uses up the invitation, if there is one.
+pub fn Members.join(edit self, name: Name, token: Str, invitation: Code? = none) {
+  // A free name can be had while there's room. A name that's taken never can, and **a code that
+  // has admitted one member never admits another.**
+  spec is_used = invitation is some(code) and old @admitted_by(code) is not none
+  claim succeeds == (not is_used and old @token_hash(name) is none and old @rows.size() < 10_000)
+  claim every code: Code {
+    @admitted_by(code)
+      == if succeeds and invitation == code { name } else { old @admitted_by(code) }
+  }
+
   claim if succeeds {
     @token_hash(name) == sha256.sha256(token) and not @was_helped(name)
   }
 
+  if invitation is some(code) and @used_codes.has(code) { fail Refusal.denied }
   if @rows.has(name) { fail Refusal.taken }
   if @rows.size() >= max_members { fail Refusal.full }
   @rows.insert(name, Member { token_hash: sha256.sha256(token) })
+  if invitation is some(code) { @used_codes.insert(code, name) }
 }
 
 pub fn Members.has_token(self, name: Name, token: Str) -> Bool {

@@ -2,6 +2,7 @@
 // can be told. Nothing calls this code.
 import sha256
 import ./board { Payload, Ticket, booking_id }
+import ./invitations { Code }
 import ./members { Members, Name }
 import ./refusal { Refusal }
 import ./state { State }
@@ -40,13 +41,14 @@ pub fn hides_token(
   tokens: (Text, Text),
   name: Name,
   guess: Str,
+  codes: (Code?, Code?),
 ) -> ProofOnly<Bool> fails nothing {
   proved require sha256.sha256(guess) != sha256.sha256(tokens.0)
   proved require sha256.sha256(guess) != sha256.sha256(tokens.1)
   claim result
 
-  one = outcomes(copy members, owner, tokens.0, name, guess)
-  other = outcomes(copy members, owner, tokens.1, name, guess)
+  one = outcomes(copy members, owner, tokens.0, name, guess, codes)
+  other = outcomes(copy members, owner, tokens.1, name, guess, codes)
   proof_only(one == other)
 }
 
@@ -57,14 +59,15 @@ fn outcomes(
   token: Str,
   name: Name,
   guess: Str,
+  codes: (Code?, Code?),
 ) -> (Refusal?, Bool, Refusal?) {
   // allow(lost-edit): this is a dry run.
-  first = refusal_to_join(edit members, owner, token)
+  first = refusal_to_join(edit members, owner, token, codes.0)
   is_let_in = members.has_token(name, guess)
-  (first, is_let_in, refusal_to_join(edit members, name, guess))
+  (first, is_let_in, refusal_to_join(edit members, name, guess, codes.1))
 }
 
-fn refusal_to_join(edit members: Members, name: Name, token: Str) -> Refusal? {
-  members.join(name, token) catch refusal { return refusal }
+fn refusal_to_join(edit members: Members, name: Name, token: Str, code: Code?) -> Refusal? {
+  members.join(name, token, code) catch refusal { return refusal }
   none
 }

@@ -6,7 +6,7 @@ const max_payload_size = 64 << 10
 pub const max_line_size = "CALL ".size + max_payload_size
 
 pub type Command =
-  | join(name: Name)
+  | join(name: Name, code: Text?)
   | login(name: Name, token: Text)
   | call(job: Payload)
   | work
@@ -16,7 +16,10 @@ pub type Command =
 
 pub fn parse(line: [u8]) -> Command? {
   match (try line.utf8()).cut(' ') {
-    ("JOIN", some(name)) => :join(try Name.of(name))
+    ("JOIN", some(rest)) => {
+      (name, code) = rest.cut(' ')
+      :join(try Name.of(name), code)
+    }
     ("LOGIN", some(rest)) => {
       (name, token) = rest.cut(' ')
       :login(try Name.of(name), try token)
@@ -40,12 +43,13 @@ fn parse_payload(text: Str) -> Payload? {
   Frozen.of(Text(text))
 }
 
-expect parse("JOIN ann-2") == :join("ann-2")
+expect parse("JOIN ann-2") == :join("ann-2", none)
+expect parse("JOIN a b") == :join("a", "b")
 expect parse("LOGIN ann 0f") == :login("ann", "0f")
 expect parse("CALL  2 × 3 ") is some(:call(job)) and job == Frozen.of(" 2 × 3 ")
 expect parse("DONE") is some(:done(answer)) and answer.is_empty()
 
-expect parse(each("", "JOIN", "JOIN ", "JOIN Ann", "JOIN a b", "join ann", "LOGIN ann")) is none
+expect parse(each("", "JOIN", "JOIN ", "JOIN Ann", "JOIN A b", "join ann", "LOGIN ann")) is none
 expect parse("JOIN {"a".repeat(33)}") is none
 expect parse(each("WORK now", "DONE 6\rLOST bob", "CALL a\u{2028}b")) is none
 expect parse(concat(["CALL ", [0xff]])) is none

@@ -2,7 +2,7 @@
 pub type Refusal =
   | bad     // The line isn't a command, or isn't one that can be sent now.
   | taken   // A member already has that name.
-  | denied  // The name or the token is wrong.
+  | denied  // The name, the token or the invitation is wrong.
   | often   // This address has joined too often.
   | late    // The worker ran out of time.
   | full    // There's no room for another member or connection.

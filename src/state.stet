@@ -3,6 +3,7 @@ import server/saved_state
 import server/store
 import ./board { Board, Ticket }
 import ./changes
+import ./invitations { Code }
 import ./ledger { Ledger }
 import ./members { Members, Name }
 
@@ -42,6 +43,13 @@ pub State is saved_state.Stored {
       // **A name is never taken over or given up.**
       proved require every name: Name {
         if before.members.token_hash(name) is some(hash) { after.members.token_hash(name) == hash }
+      }
+
+      // **A code that has been used stays used.**
+      proved require every code: Code {
+        if before.members.admitted_by(code) is some(name) {
+          after.members.admitted_by(code) == name
+        }
       }
 
       // **A result is only for the member who paid for it.**

@@ -5,6 +5,7 @@ import server/listener { Connection, EndReason }
 import server/rate
 import server/rules
 import server/saved_state
+import ./invitations { Admission, Code }
 import ./members { Name }
 import ./protocol { Command }
 import ./queries
@@ -21,8 +22,12 @@ pub const options: listener.Options = listener.Options {
 }
 
 // Any refusal closes the connection, so the lines that were sent after a bad one never run.
-pub fn handle_connection(edit connection: Connection, job_seconds: JobSeconds) {
-  serve_member(edit connection, job_seconds) catch e {
+pub fn handle_connection(
+  edit connection: Connection,
+  admission: Admission,
+  job_seconds: JobSeconds,
+) {
+  serve_member(edit connection, admission, job_seconds) catch e {
     match e {
       EndReason(reason) => fail reason
       Refusal(refusal) => connection.send(error_line(refusal))
@@ -45,15 +50,15 @@ pub fn send_goodbye(socket: net.Conn, reason: EndReason) {
 
 fn error_line(refusal: Refusal) -> Text { "ERR {refusal.name}\n" }
 
-fn serve_member(edit connection: Connection, job_seconds: JobSeconds) {
-  member = sign_in(edit connection)
+fn serve_member(edit connection: Connection, admission: Admission, job_seconds: JobSeconds) {
+  member = sign_in(edit connection, admission)
   loop {
     match read_command(edit connection) {
       :call(job) => relay.call(edit connection, member, job)
       :work => relay.work(edit connection, member, job_seconds)
       :favors => connection.send(queries.favors(member))
       :standing(worker) => connection.send(queries.standing(worker, member))
-      :join(_) | :login(_, _) | :done(_) => fail Refusal.bad
+      :join(_, _) | :login(_, _) | :done(_) => fail Refusal.bad
     }
   }
 }
@@ -63,15 +68,24 @@ fn read_command(edit connection: Connection) -> Command {
   protocol.parse(connection.read_line(protocol.max_line_size)) else fail Refusal.bad
 }
 
-fn sign_in(edit connection: Connection) -> Name {
+fn sign_in(edit connection: Connection, admission: Admission) -> Name {
   // **A connection only gets a name by showing its token, or by joining with it.**
   claim if succeeds {
     any read_command(_) returned command {
       match command {
         :login(name, token) =>
           name == result and members.Members.has_token(name: name, token: token) returned true
-        :join(name) => name == result and members.Members.join(name: name) returned _
+        :join(name, _) => name == result and members.Members.join(name: name) returned _
         else => false
+      }
+    }
+  }
+
+  // **With invitations, nobody joins without showing one of the host's codes,** and using it up.
+  claim before members.Members.join(_, name, _, invitation) {
+    if admission is :invited(codes) {
+      invitation is some(code) and codes.has(code) and any read_command(_) returned command {
+        command is :join(asked, some(shown)) and asked == name and shown == code
       }
     }
   }
@@ -79,10 +93,10 @@ fn sign_in(edit connection: Connection) -> Name {
   claim if succeeds { saved_state.Database.change never failed }
 
   match read_command(edit connection) {
-    :join(name) => {
-      if not rate.spend(joins_per_address, "{connection.source()}", 1) { fail Refusal.often }
+    :join(name, shown) => {
+      invitation = admit(connection, admission, shown)
       token = members.new_token()
-      database.change(rules.no_caller(), (state, _) => state.members.join(name, token))
+      database.change(rules.no_caller(), (state, _) => state.members.join(name, token, invitation))
       connection.send("OK {token}\n")
       name
     }
@@ -92,5 +106,18 @@ fn sign_in(edit connection: Connection) -> Name {
       name
     }
     else => fail Refusal.bad
+  }
+}
+
+// Fails unless this connection may try to join. Returns the code that its JOIN would use up.
+fn admit(connection: Connection, admission: Admission, shown: Text?) -> Code? {
+  match (admission, shown) {
+    (:open, none) => {
+      if not rate.spend(joins_per_address, "{connection.source()}", 1) { fail Refusal.often }
+      none
+    }
+    (:open, some(_)) => fail Refusal.bad
+    (:invited(codes), some(text)) if Code.of(text) is some(code) and codes.has(code) => code
+    (:invited(_), _) => fail Refusal.denied
   }
 }
