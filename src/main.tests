@@ -435,6 +435,31 @@ test "a worker can be silent for all of a time limit that's over a minute, and n
   })
 }
 
+// ## A member's share of the connections
+
+// Leaves this many more of ann's connections waiting on a request. Their names are "ann-0" and on.
+fn park(token: Str, count: Size, request: Str) {
+  for i in 0..count {
+    expect send("ann-{i}", "LOGIN ann {token}\n{request}") == "OK"
+  }
+}
+
+test "a member can have 200 connections, counting the one that joined, and others still get in" {
+  with_server(() => {
+    token = join("ann")
+    queue(["ann"])
+    park(token, 199, "CALL job")
+    expect send_once("LOGIN ann {token}") == "ERR full"
+    expect send_once("LOGIN ann wrong") == "ERR denied"
+    expect has_token(send_once("JOIN bob"))
+
+    close("ann-7")
+    wait(2s)
+    expect send("first", "LOGIN ann {token}") == "OK"
+    expect send("second", "LOGIN ann {token}") == "ERR full"
+  })
+}
+
 // ## Questions
 
 test "a member can see their own favors and standing, which follow each settlement" {
