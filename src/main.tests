@@ -460,6 +460,78 @@ test "a member can have 200 connections, counting the one that joined, and other
   })
 }
 
+test "of several who sign in at once, only as many get in as there are places" {
+  with_server(() => {
+    token = join("ann")
+    park(token, 197, "WORK")
+    replies =
+      simulate(only: [], () => tasks.map_index(5, i => send("new-{i}", "LOGIN ann {token}")))
+    expect replies.sorted() == ["ERR full", "ERR full", "ERR full", "OK", "OK"]
+  })
+}
+
+type Progress = signed_in | waiting | running | finished
+
+type Ending =
+  | hangs_up(Progress)
+  | hangs_up_in_outage(Progress)
+  | sends_bad_line
+  | sends_long_line
+  | falls_silent
+
+// Takes a connection this far with a CALL or a WORK, which is matched with one of the helper's.
+fn make_progress(connection: Str, request: Str, progress: Progress) {
+  if progress is :signed_in { return }
+  expect send(connection, request) == ""
+  if progress is :waiting { return }
+
+  (worker, caller) = if request == "WORK" { (connection, "helper") } else { ("helper", connection) }
+  job = send("helper", if request == "WORK" { "CALL job" } else { "WORK" }) + receive(connection)
+  expect job.starts_with("JOB ")
+  if progress is :running { return }
+
+  expect send(worker, "DONE answer") == "OK"
+  expect receive(caller).starts_with("RESULT ")
+}
+
+// A job's limit is long here, so that a place which is only freed by the job's end would show.
+test "however a connection ends, and whatever it was doing, just its own place is free again" (
+  endings: [Ending; 8],
+) {
+  with_job_seconds(3_600, () => {
+    (request, parked) = each(("CALL job", "WORK"), ("WORK", "CALL job"))
+    token = join("ann")
+    login = "LOGIN ann {token}"
+    close("ann")
+    park(token, 199, parked)
+
+    for round, ending in endings {
+      last = "last-{round}"
+      expect send(last, login) == "OK"
+      expect has_token(send("helper", "JOIN helper-{round}"))
+      if ending is :hangs_up(progress) | :hangs_up_in_outage(progress) {
+        make_progress(last, request, progress)
+      }
+
+      expect send_once(login) == "ERR full"
+      match ending {
+        :hangs_up(_) => close(last)
+        :hangs_up_in_outage(_) => hang_up_in_outage([last], 2_000)
+        :sends_bad_line => expect send(last, "HELLO") == "ERR bad"
+        :sends_long_line => expect send(last, "x".repeat(70_000)) == "ERR bad"
+        :falls_silent => wait(61s)
+      }
+
+      wait(100ms)
+      expect send("next", login) == "OK"
+      expect send_once(login) == "ERR full"
+      close("next")
+      close("helper")
+      wait(2s)
+    }
+  })
+}
+
 // ## Questions
 
 test "a member can see their own favors and standing, which follow each settlement" {
@@ -568,7 +640,7 @@ type OutageMs = Int where 100 <= it <= 3_000
 // Once a sync has failed, the store refuses every change until the disk works again.
 fn hang_up_in_outage(connections: [Str], outage: OutageMs) {
   set_disk_fault(:error)
-  expect send("unlucky", "JOIN unlucky") == "ERR down"
+  expect send_once("JOIN unlucky") == "ERR down"
   for connection in connections { close(connection) }
   wait(Duration.from_ms(outage))
   set_disk_fault(:ok)
