@@ -70,6 +70,23 @@ Any request may get `ERR word`, and then the connection closes. The words are `b
 may or may not have been saved. Nothing is encrypted, so use a tunnel across a network that you don't
 trust.
 
+## Connections
+A member may have 200 connections signed in at once, counting the one that joined. A further LOGIN
+with the right token gets `ERR full`. A place is free again once its connection ends, even if a job
+that it called for is still running. One that vanishes without closing is left to TCP's keepalive.
+
+A connection that hasn't signed in belongs to no member, and has only these limits:
+- It's closed after a minute of silence, a line of over 65,541 bytes, or a first line that doesn't
+  sign it in. Each byte starts the minute again.
+- It shares the relay's total with all the others. That's about three quarters of the process's limit
+  on open files (14,936 out of 20,000), or one for each 512 KiB of memory if that's fewer.
+- Once three quarters of the total is taken, an Internet address that holds half of it gets no more.
+  An address on the relay's machine or a private network, such as a tunnel's, may hold all of it.
+- When the relay is full, a new connection can replace one that has gone 5 seconds without sending
+  its first line, or sooner in a flood. Otherwise it gets `ERR full`.
+
+So someone who keeps opening connections can still crowd others out, even with invitations.
+
 ## What's proved
 The proofs take the store on trust, including that a restart keeps the members and debts and empties
 everything else. They say nothing of a request that panics, whose change isn't saved.
@@ -144,5 +161,5 @@ turn take 26 s, and no other job could start or be paid for meanwhile.
 - **ledger** has the debts, **standing** and **flows** the flows, **turns** the choice of a caller,
   and **board** the live jobs. Nothing in them waits. **members** has names, tokens and used codes,
   and **state** stores it all. **invitations** reads the host's codes.
-- **talk** handles a connection, with **protocol**, **relay**, **queries** and **places**.
+- **talk** handles a connection, with **protocol**, **relay**, **queries**, **places** and **seats**.
 - **groups**, **fairness**, **changes**, **privacy** and src/proofs/ are only for proofs.

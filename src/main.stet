@@ -15,19 +15,30 @@ import ./places { TicketRoll, Tickets }
 import ./privacy  // so that its proofs are checked
 import ./queries
 import ./relay { JobSeconds }
+import ./seats { SeatRoll, Seats }
 import ./state { database }
 import ./talk
 
 // **A connection acts only in the name that it signed in with.**
-claim before board.submit(_, _, caller, _) inside talk.serve_member { talk.sign_in returned caller }
-claim before relay.work(_, worker, _) inside talk.serve_member { talk.sign_in returned worker }
-
-claim before board.Board.stage(_, member, _) inside talk.serve_member {
-  talk.sign_in returned member
+claim before board.submit(_, _, caller, _) inside talk.serve_member {
+  any talk.sign_in(_, _) returned seat { seat.member == caller }
 }
 
-claim before queries.favors(member) inside talk.serve_member { talk.sign_in returned member }
-claim before queries.standing(_, caller) inside talk.serve_member { talk.sign_in returned caller }
+claim before relay.work(_, worker, _) inside talk.serve_member {
+  any talk.sign_in(_, _) returned seat { seat.member == worker }
+}
+
+claim before board.Board.stage(_, member, _) inside talk.serve_member {
+  any talk.sign_in(_, _) returned seat { seat.member == member }
+}
+
+claim before queries.favors(member) inside talk.serve_member {
+  any talk.sign_in(_, _) returned seat { seat.member == member }
+}
+
+claim before queries.standing(_, caller) inside talk.serve_member {
+  any talk.sign_in(_, _) returned seat { seat.member == caller }
+}
 
 // There's no way round the claims on signing in, offering work and being paid for it.
 claim never uses members.Members.join except [talk.sign_in]
@@ -70,7 +81,8 @@ fn main() {
   admission = read_admission(options.invites)
   data: Path = options.data?.path() else "data"
   with saved_state.Store = database.open_in(data, saved_state.Options {}),
-      Tickets = TicketRoll.new() {
+      Tickets = TicketRoll.new(),
+      Seats = SeatRoll.new() {
     database.upkeep().run(() => run_listener(options.listen, admission, options.job_seconds))
   }
 }

@@ -5,5 +5,5 @@ pub type Refusal =
   | denied  // The name, the token or the invitation is wrong.
   | often   // This address has joined too often.
   | late    // The worker ran out of time.
-  | full    // There's no room for another member or connection.
+  | full    // There's no room for another member or connection, or this member has too many.
   | down    // The relay can't save a change, or is shutting down.

@@ -7,19 +7,22 @@ import ./members { Name }
 import ./places
 import ./protocol
 import ./refusal { Refusal }
+import ./seats { Seat }
 import ./state { State, database }
 
 pub type JobSeconds = Int where 1 <= it <= 86_400
 
-pub fn call(edit connection: Connection, caller: Name, job: Payload) {
+pub fn call(edit connection: Connection, seat: Seat, job: Payload) {
   // **A caller is told the outcome of the job that it sent,** and nothing else.
   claim places.new.calls.size <= 1
   claim before board.submit(_, ticket, member, text) {
-    member == caller and text == job and any places.new() returned place { place.ticket == ticket }
+    member == seat.member
+      and text == job
+      and any places.new() returned place { place.ticket == ticket }
   }
 
   claim before board.Board.stage(_, member, ticket) {
-    member == caller and any places.new() returned place { place.ticket == ticket }
+    member == seat.member and any places.new() returned place { place.ticket == ticket }
   }
 
   claim before board.withdraw(_, ticket) {
@@ -36,6 +39,7 @@ pub fn call(edit connection: Connection, caller: Name, job: Payload) {
     }
   }
 
+  caller = seat.member
   place = places.new()
   ticket = place.ticket
   database.change(rules.no_caller(), (state, _) => board.submit(edit state, ticket, caller, job))
@@ -65,7 +69,11 @@ pub fn call(edit connection: Connection, caller: Name, job: Payload) {
       edit connection,
       state => state.board.stage(caller, ticket) is some(:done(_, _) | :lost(_)),
     )
-    if wake is :peer_closed { has_hung_up = true }
+    if wake is :peer_closed {
+      // It may well have gone, and a job can run for a day, so its member gets the seat back now.
+      seat.give_up()
+      has_hung_up = true
+    }
   }
 
   // A hang-up is only reported once, so a call that was sent ahead would never be withdrawn.

@@ -11,6 +11,7 @@ import ./protocol { Command }
 import ./queries
 import ./refusal { Refusal }
 import ./relay { JobSeconds }
+import ./seats { Seat }
 import ./state { database }
 
 const joins_per_address = rate.Rate { name: "joins", n: 100, per: 24h }
@@ -51,10 +52,11 @@ pub fn send_goodbye(socket: net.Conn, reason: EndReason) {
 fn error_line(refusal: Refusal) -> Text { "ERR {refusal.name}\n" }
 
 fn serve_member(edit connection: Connection, admission: Admission, job_seconds: JobSeconds) {
-  member = sign_in(edit connection, admission)
+  seat = sign_in(edit connection, admission)
+  member = seat.member
   loop {
     match read_command(edit connection) {
-      :call(job) => relay.call(edit connection, member, job)
+      :call(job) => relay.call(edit connection, seat, job)
       :work => relay.work(edit connection, member, job_seconds)
       :favors => connection.send(queries.favors(member))
       :standing(worker) => connection.send(queries.standing(worker, member))
@@ -68,14 +70,14 @@ fn read_command(edit connection: Connection) -> Command {
   protocol.parse(connection.read_line(protocol.max_line_size)) else fail Refusal.bad
 }
 
-fn sign_in(edit connection: Connection, admission: Admission) -> Name {
+fn sign_in(edit connection: Connection, admission: Admission) -> Seat {
   // **A connection only gets a name by showing its token, or by joining with it.**
   claim if succeeds {
     any read_command(_) returned command {
       match command {
-        :login(name, token) =>
-          name == result and members.Members.has_token(name: name, token: token) returned true
-        :join(name, _) => name == result and members.Members.join(name: name) returned _
+        :login(name, token) => name == result.member
+          and members.Members.has_token(name: name, token: token) returned true
+        :join(name, _) => name == result.member and members.Members.join(name: name) returned _
         else => false
       }
     }
@@ -97,13 +99,15 @@ fn sign_in(edit connection: Connection, admission: Admission) -> Name {
       invitation = admit(connection, admission, shown)
       token = members.new_token()
       database.change(rules.no_caller(), (state, _) => state.members.join(name, token, invitation))
+      seat = seats.new(name)
       connection.send("OK {token}\n")
-      name
+      seat
     }
     :login(name, token) => {
       if not database.state().members.has_token(name, token) { fail Refusal.denied }
+      seat = seats.new(name)
       connection.send("OK\n")
-      name
+      seat
     }
     else => fail Refusal.bad
   }
