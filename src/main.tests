@@ -91,7 +91,8 @@ test "a bad line closes the connection, and the lines after it don't run" {
 
 test "nobody can call or work before signing in" {
   with_server(() => {
-    expect send("stranger", each("CALL job", "WORK", "DONE answer")) == "ERR bad"
+    expect send("stranger", each("CALL job", "WORK", "DONE answer", "REFUSE ann", "REFUSED"))
+      == "ERR bad"
   })
 }
 
@@ -501,19 +502,19 @@ test "however a connection ends, and whatever it was doing, just its own place i
   with_job_seconds(3_600, () => {
     (request, parked) = each(("CALL job", "WORK"), ("WORK", "CALL job"))
     token = join("ann")
-    login = "LOGIN ann {token}"
+    sign_in = "LOGIN ann {token}"
     close("ann")
     park(token, 199, parked)
 
     for round, ending in endings {
       last = "last-{round}"
-      expect send(last, login) == "OK"
+      expect send(last, sign_in) == "OK"
       expect has_token(send("helper", "JOIN helper-{round}"))
       if ending is :hangs_up(progress) | :hangs_up_in_outage(progress) {
         make_progress(last, request, progress)
       }
 
-      expect send_once(login) == "ERR full"
+      expect send_once(sign_in) == "ERR full"
       match ending {
         :hangs_up(_) => close(last)
         :hangs_up_in_outage(_) => hang_up_in_outage([last], 2_000)
@@ -523,8 +524,8 @@ test "however a connection ends, and whatever it was doing, just its own place i
       }
 
       wait(100ms)
-      expect send("next", login) == "OK"
-      expect send_once(login) == "ERR full"
+      expect send("next", sign_in) == "OK"
+      expect send_once(sign_in) == "ERR full"
       close("next")
       close("helper")
       wait(2s)
@@ -547,6 +548,88 @@ test "a member can see their own favors and standing, which follow each settleme
     expect send("bob", "FAVORS") == "OK 1\nann bob 1"
     expect send("cy", "FAVORS") == "OK 0"
     expect send("cy", "STANDING ann") == "OK 0"
+  })
+}
+
+// ## Refusing a member
+
+// Signs in on a further connection.
+fn login(connection: Str, member: Str, token: Str) {
+  expect send(connection, "LOGIN {member} {token}") == "OK"
+}
+
+test "a job passes over a worker whom its caller refuses, and keeps its place with the others" {
+  with_server(() => {
+    join_all(["cheat", "bob"])
+    for member in ["ann", "cy"] { login("{member} again", member, join(member)) }
+    for worker in ["cheat", "bob"] { expect send(worker, "WORK") == "" }
+    expect send("ann", "REFUSE cheat") == "OK"
+    expect send("ann", "CALL a") == ""
+    expect receive("bob") == "JOB ann 60 a"
+
+    expect send("ann again", "CALL b") == ""
+    expect send("cy", "CALL c") == ""
+    expect receive("cheat") == "JOB cy 60 c"
+    expect send("cy again", "WORK") == "JOB ann 60 b"
+  })
+}
+
+test "jobs start once neither member refuses the other, with the longest idle worker first" {
+  with_server(() => {
+    _ = join("ann")
+    (bob, cy) = (join("bob"), join("cy"))
+    for _ in 0..2 { help("cy", "bob") }
+    for job in ["c1", "c2"] { expect send(job, "LOGIN cy {cy}\nCALL {job}") == "OK" }
+    expect send("ann", "CALL a") == ""
+    expect send("bob", "REFUSE cy") == "OK"
+    expect send("cy", "STANDING bob") == "OK 2"
+
+    workers = ["first", "second", "third"]
+    for worker in workers { login(worker, "bob", bob) }
+    expect workers.map(worker => send(worker, "WORK")) == ["JOB ann 60 a", "", ""]
+    expect send("cy", "ACCEPT bob") == "OK"
+    expect workers.map(worker => receive(worker)) == ["", "", ""]
+    expect send("bob", "ACCEPT cy") == "OK"
+    expect workers.map(worker => receive(worker)) == ["", "JOB cy 60 c1", "JOB cy 60 c2"]
+
+    for worker in workers { expect send(worker, "DONE answer") == "OK" }
+    expect send("bob", "FAVORS") == "OK 1\nann bob 1"
+    expect send("cy", "FAVORS") == "OK 0"
+  })
+}
+
+test "a chain still passes through a member who is refused" {
+  with_server(() => {
+    join_all(["ann", "bob", "cy", "dan"])
+    help("bob", "ann")
+    help("cy", "bob")
+    expect send("ann", "REFUSE bob") == "OK"
+    queue(["bob", "dan", "cy"])
+    serve("ann", "cy")
+    for member in ["ann", "cy"] { expect send(member, "FAVORS") == "OK 0" }
+    serve("ann", "dan")
+  })
+}
+
+test "refusing leaves a running job to be paid for, and the list outlasts a crash" {
+  with_server(() => {
+    (ann, cheat) = (join("ann"), join("cheat"))
+    _ = join("bob")
+    queue(["ann"])
+    expect send("cheat", "WORK") == "JOB ann 60 job"
+    login("ann again", "ann", ann)
+    for name in ["cheat", "cheat", "bob"] { expect send("ann again", "REFUSE {name}") == "OK" }
+    expect send("cheat", "DONE x") == "OK"
+    expect receive("ann") == "RESULT cheat x"
+    expect send("ann", "FAVORS") == "OK 1\nann cheat 1"
+
+    stop(each(Restart.all))
+    start([])
+    expect send_once("LOGIN ann {ann}\nREFUSED") == "OK\nOK 2\nbob\ncheat"
+    expect send_once("LOGIN cheat {cheat}\nREFUSED") == "OK\nOK 0"
+    for line in ["REFUSE ann", "ACCEPT ann", "REFUSE zed", "ACCEPT zed"] {
+      expect send_once("LOGIN ann {ann}\n{line}") == "OK\nERR bad"
+    }
   })
 }
 
