@@ -633,6 +633,17 @@ test "refusing leaves a running job to be paid for, and the list outlasts a cras
   })
 }
 
+test "a list is shown in byte order, and only to its owner" {
+  with_server(() => {
+    names = ["b", "a0", "aa", "a-", "9", "a", "-", "ann-2"]
+    join_all(names[..] + ["ann"])
+    for name in names { expect send("ann", "REFUSE {name}") == "OK" }
+    expect send("ann", "REFUSED") == "OK 8\n-\n9\na\na-\na0\naa\nann-2\nb"
+    for name in names { expect send(name, "REFUSED") == "OK 0" }
+    expect send("a", "REFUSED ann") == "ERR bad"
+  })
+}
+
 // ## Races and failures
 
 test "of several workers who come free at once, only one spends a favor that they share" {
@@ -775,6 +786,64 @@ test "a job that's dropped in a disk failure holds no favor by the next turn" (o
   })
 }
 
+test "an ACCEPT just after a disk failure starts no job for someone who has left" (
+  outage: OutageMs,
+) {
+  with_server(() => {
+    _ = join("bob")
+    login("ann again", "ann", join("ann"))
+    expect send("ann", "REFUSE bob") == "OK"
+    (request, other) = each(("CALL job", "WORK"), ("WORK", "CALL job"))
+    expect send("ann", request) == "" and send("bob", other) == ""
+    hang_up_in_outage(["bob"], outage)
+    expect send("ann again", "ACCEPT bob") == "OK"
+    wait(2s)
+    expect receive("ann") == ""
+  })
+}
+
+test "whatever fails, a change to a list that was answered OK is kept" {
+  with_server(() => {
+    join_all(["bob", "cy"])
+    token = join("ann")
+    expect send("ann", "REFUSE bob") == "OK"
+    (line, changed) = each(("REFUSE cy", "OK\nOK 2\nbob\ncy"), ("ACCEPT bob", "OK\nOK 0"))
+    told = simulate(() => send("ann", line))
+    listed = send_once("LOGIN ann {token}\nREFUSED")
+    expect listed == changed or (told != "OK" and listed == "OK\nOK 1\nbob")
+  })
+}
+
+test "a repeated REFUSE or ACCEPT isn't answered until the first is on disk" {
+  with_server(() => {
+    _ = join("bob")
+    login("ann again", "ann", join("ann"))
+    set_disk_fault(:slow(5s))
+    for line in ["REFUSE bob", "ACCEPT bob"] {
+      for connection in ["ann", "ann again"] { expect send(connection, line) == "" }
+      wait(20s)
+      for connection in ["ann", "ann again"] { expect receive(connection) == "OK" }
+    }
+  })
+}
+
+test "a worker who arrives during an ACCEPT doesn't pass one who was idle" {
+  with_server(() => {
+    (ann, bob) = (join("ann"), join("bob"))
+    expect send("ann", "REFUSE bob") == "OK"
+    for caller in ["a", "b"] {
+      expect send(caller, "LOGIN ann {ann}\nCALL {caller}") == "OK"
+    }
+
+    for worker in ["first", "second"] { expect send(worker, "LOGIN bob {bob}\nWORK") == "OK" }
+    simulate(only: [], () => {
+      expect tasks.all(() => send("ann", "ACCEPT bob"), () => send("bob", "WORK")) == ("OK", "")
+    })
+
+    expect (receive("first"), receive("second")) == ("JOB ann 60 a", "JOB ann 60 b")
+  })
+}
+
 test "a restart frees the favors that a running job held" {
   with_server(() => {
     token = start_job_through_bob()
@@ -833,6 +902,11 @@ type Crowd {
   tokens: List<Text>,
   clients: List<Client> = List.filled(6, Client {}),
   balances: [Int; 3] = [0; 3],
+  refuses: [[Bool; 3]; 3] = [[false; 3]; 3],
+}
+
+fn Crowd.may_serve(self, worker: Size, caller: Size) -> Bool {
+  worker != caller and not @refuses[worker][caller] and not @refuses[caller][worker]
 }
 
 fn say(client: Size, line: Str) -> Text {
@@ -879,10 +953,22 @@ fn Crowd.check_balance(self, client: Size, member: Size) {
   expect balance == @balances[member]
 }
 
+fn Crowd.edit_list(edit self, client: Size, member: Size, other: Size, is_refused: Bool) {
+  reply = say(client, "{if is_refused { "REFUSE" } else { "ACCEPT" }} {crowd[other]}\nREFUSED\n")
+  if other == member {
+    expect reply == "ERR bad\n"
+    return @hang_up(client)
+  }
+
+  @refuses[member][other] = is_refused
+  lines = [0, 1, 2].filter(i => @refuses[member][i]).map(i => "{crowd[i]}\n")
+  expect reply == "OK\nOK {lines.size}\n{lines.join("")}"
+}
+
 // Returns what the client heard that's still to be checked.
 fn Crowd.act(edit self, client: Size, step: Int, edit rng: random.Rng) -> Text {
   Client { member, activity, .. } = copy @clients[client]
-  match (member, activity, rng.below(12)) {
+  match (member, activity, rng.below(16)) {
     (some(_), _, 0) => @hang_up(client)
     (none, _, 1..=3) | (_, :ready, 1) => @sign_in(client, rng.below(3), rng.below(3))
     (none, _, _) => {
@@ -898,6 +984,8 @@ fn Crowd.act(edit self, client: Size, step: Int, edit rng: random.Rng) -> Text {
       @clients[client].activity = :calling(Job { sender: owner, text: "{step}" })
       return say(client, "CALL {step}\n")
     }
+    (some(owner), :ready, 8) => @edit_list(client, owner, rng.below(3), true)
+    (some(owner), :ready, 9..=11) => @edit_list(client, owner, rng.below(3), false)
     (some(_), :ready, _) => {
       @clients[client].activity = :offering
       return say(client, "WORK\n")
@@ -926,7 +1014,7 @@ fn Crowd.check_heard(edit self, client: Size, heard: Str) {
   for caller in 0..@clients.size {
     :calling(job) = copy @clients[caller].activity else continue
     if heard != "JOB {crowd[job.sender]} 60 {job.text}\n" { continue }
-    expect @clients[client].member != job.sender
+    expect @clients[client].member is some(worker) and @may_serve(worker, job.sender)
     @clients[caller].activity = :awaiting(job)
     @clients[client].activity = :running(job)
     return
@@ -938,7 +1026,7 @@ fn Crowd.check_heard(edit self, client: Size, heard: Str) {
 test "each connection acts only for its own member, and hears only its own results" (seed: Int) {
   with_server(() => {
     var model = Crowd { tokens: crowd.map(member => join(member)) }, rng = random.new(seed)
-    for step in 0..80 {
+    for step in 0..120 {
       actor = rng.below(model.clients.size)
       early = model.act(actor, step, edit rng)
       for client in 0..model.clients.size {
@@ -946,10 +1034,11 @@ test "each connection acts only for its own member, and hears only its own resul
         model.check_heard(client, heard)
       }
 
-      // No worker is left idle while another member's job is waiting.
-      for worker in model.clients.filter(client => client.activity is :offering) {
-        expect model.clients.all(other => {
-          other.activity is not :calling(_) or other.member == worker.member
+      // No worker is left idle while a job that it may take is waiting.
+      for client in model.clients {
+        Client { member: some(worker), activity: :offering, .. } = client else continue
+        expect not model.clients.any(other => {
+          other.activity is :calling(job) and model.may_serve(worker, job.sender)
         })
       }
     }
