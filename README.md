@@ -42,7 +42,9 @@ up. Members who have already joined can sign in with or without the option.
 accounts a day from each address. Those gain no standing, but they can:
 - stall everyone, by running up debts among themselves (see Speed);
 - take all of the newcomers' turns, so that a real newcomer gets none;
-- take all 10,000 names for good, or the 100 joins of everyone who shares their tunnel.
+- take all 10,000 names for good, or the 100 joins of everyone who shares their tunnel;
+- come back under a new name when they're refused, or fill the relay's memory with their own lists;
+- hold 200 connections each, and so all of them.
 
 Someone who is given many codes can do the same, so hand them out one at a time.
 
@@ -60,6 +62,9 @@ several to call or work in parallel.
 | `DONE text` | `OK`, once the favor is on disk. |
 | `STANDING worker` | `OK n`: how much that member owes you through all chains, leaving out favors that running jobs hold. |
 | `FAVORS` | `OK n`, and n lines of `debtor creditor count`: what you owe and are owed directly. |
+| `REFUSE name` | `OK`, once that member is on your list, on disk. Your own name, or one that's no member's, gets `ERR bad`. |
+| `ACCEPT name` | The same, once they're off it. |
+| `REFUSED` | `OK n`, and n lines with the names on your list, in byte order. Nobody else is shown it. |
 
 A job or a result is up to 64 KiB of text, with no control characters or line separators. Members
 agree among themselves on what it means, so a worker should treat it as untrusted.
@@ -69,6 +74,15 @@ Any request may get `ERR word`, and then the connection closes. The words are `b
 `late` (answer), `full` (10,000 members, or too many connections) and `down`. After `down`, a change
 may or may not have been saved. Nothing is encrypted, so use a tunnel across a network that you don't
 trust.
+
+## Refusing a member
+If a member drops your jobs, answers them with rubbish or sends you jobs that never end, refuse them.
+While either of two members refuses the other, no job starts between them, in either direction. The
+worker chooses as if that job weren't waiting, even on a newcomers' turn, and the job keeps its place
+with other workers. One that's already running ends and is paid for as usual.
+
+Refusing changes no debt or standing, and chains still pass through both of you. After an ACCEPT,
+idle workers that now have a job to take get their turns at once, longest idle first.
 
 ## Connections
 A member may have 200 connections signed in at once, counting the one that joined. A further LOGIN
@@ -160,6 +174,7 @@ turn take 26 s, and no other job could start or be paid for meanwhile.
 ## The code
 - **ledger** has the debts, **standing** and **flows** the flows, **turns** the choice of a caller,
   and **board** the live jobs. Nothing in them waits. **members** has names, tokens and used codes,
-  and **state** stores it all. **invitations** reads the host's codes.
+  **blocklists** has who refuses whom, and **state** stores it all. **invitations** reads the host's
+  codes.
 - **talk** handles a connection, with **protocol**, **relay**, **queries**, **places** and **seats**.
 - **groups**, **fairness**, **changes**, **privacy** and src/proofs/ are only for proofs.

@@ -1,9 +1,11 @@
 // The live jobs and the workers, and how they're matched. Nothing here waits, and nothing is saved,
 // since each row belongs to an open connection.
 import server/store
+import ./blocklists { Blocklists }
 import ./fairness
 import ./ledger { Booking, BookingId, Ledger, Link }
 import ./members { Name }
+import ./refusal { Refusal }
 import ./standing { Standings }
 import ./state { State }
 import ./turns { Caller, Rota }
@@ -56,9 +58,14 @@ pub spec fn Board.idle_worker(self, offer: Ticket) -> Name? { @idle.row(offer) }
 pub spec fn Board.rota(self, worker: Name) -> Rota? { @rotas.row(worker) }
 
 // Whose job this is, if it's waiting and this worker may take it.
-pub spec fn Board.waiting_for(self, worker: Name, call: Ticket) -> Name? {
+pub spec fn Board.waiting_for(self, lists: Blocklists, worker: Name, call: Ticket) -> Name? {
   row = try @call(call)
-  if row.stage is :waiting(_) and row.caller != worker { row.caller } else { none }
+  is_refused = lists.refuses(worker, row.caller) or lists.refuses(row.caller, worker)
+  if row.stage is :waiting(_) and row.caller != worker and not is_refused {
+    row.caller
+  } else {
+    none
+  }
 }
 
 // Each job that's been handed out is booked for its caller, and a running call is that job's own.
@@ -74,23 +81,23 @@ pub spec fn Board.is_consistent(self, ledger: Ledger) -> Bool {
 }
 
 // No idle worker has a job that it could take.
-pub spec fn Board.is_matched(self) -> Bool {
+pub spec fn Board.is_matched(self, lists: Blocklists) -> Bool {
   every offer: Ticket {
     if @idle_worker(offer) is some(worker) {
-      every call: Ticket { @waiting_for(worker, call) is none }
+      every call: Ticket { @waiting_for(lists, worker, call) is none }
     }
   }
 }
 
 // The relay starts with an empty board, whatever was saved.
-pub proof fn starts_consistent(ledger: Ledger) {
+pub proof fn starts_consistent(ledger: Ledger, lists: Blocklists) {
   require every id: BookingId { ledger.booking(id) is none }
-  claim Board.new().is_consistent(ledger) and Board.new().is_matched()
+  claim Board.new().is_consistent(ledger) and Board.new().is_matched(lists)
 }
 
 // ## Changes
 
-// Queues a job. If another member's worker is idle, the one that has waited longest takes it.
+// Queues a job. Of the idle workers that may take it, the one that has waited longest does.
 pub fn submit(edit state: State, call: Ticket, caller: Name, job: Payload) {
   claim every link: Link { state.ledger.owed(link) == old state.ledger.owed(link) }
 
@@ -102,18 +109,24 @@ pub fn submit(edit state: State, call: Ticket, caller: Name, job: Payload) {
   }
 
   state.board.calls.insert(call, Call { caller, stage: :waiting(job) })
-  idle = state.board.idle.all().first_where(row => row.value() != caller) else return
+  idle = state.board.idle.all().first_where(row => {
+    row.value() != caller and not state.blocklists.keep_apart(row.value(), caller)
+  }) else return
+
   (offer, worker) = (idle.key(), idle.value())
   state.board.idle.remove(offer)
   come_free(edit state, offer, worker)
 }
 
-// Gives a worker a job, or leaves it idle if no other member has one waiting.
+// Gives a worker a job, or leaves it idle if none that it may take is waiting.
 pub fn come_free(edit state: State, offer: Ticket, worker: Name) {
   claim every link: Link { state.ledger.owed(link) == old state.ledger.owed(link) }
 
   // A worker is left idle only if there's no job for it.
-  spec has_job = any call: Ticket { (old state).board.waiting_for(worker, call) is not none }
+  spec has_job = any call: Ticket {
+    (old state).board.waiting_for((old state).blocklists, worker, call) is not none
+  }
+
   claim if not has_job {
     state.board.idle_worker(offer) == worker and identical(state.ledger, old state.ledger)
   }
@@ -126,7 +139,7 @@ pub fn come_free(edit state: State, offer: Ticket, worker: Name) {
   }
 
   if state.board.idle.has(offer) { panic("each offer has a ticket of its own") }
-  candidates = state.board.oldest_job_of_each_caller(worker)
+  candidates = state.board.oldest_job_of_each_caller(state.blocklists, worker)
   if candidates.is_empty() { return state.board.idle.insert(offer, worker) }
 
   standings = Standings.of(state.ledger, worker)
@@ -147,10 +160,10 @@ pub fn come_free(edit state: State, offer: Ticket, worker: Name) {
   state.board.assignments.insert(offer, chosen)
 }
 
-// The longest waiting comes first, and the worker's own jobs are left out.
-fn Board.oldest_job_of_each_caller(self, worker: Name) -> List<Assignment> {
+// The longest waiting comes first, and the jobs that this worker may not take are left out.
+fn Board.oldest_job_of_each_caller(self, lists: Blocklists, worker: Name) -> List<Assignment> {
   claim every job in result {
-    job.caller != worker
+    @waiting_for(lists, worker, job.call) == job.caller
       and @call(job.call) == Call { caller: job.caller, stage: :waiting(job.job) }
   }
 
@@ -159,7 +172,7 @@ fn Board.oldest_job_of_each_caller(self, worker: Name) -> List<Assignment> {
   }
 
   claim every call: Ticket {
-    if @waiting_for(worker, call) is some(caller) {
+    if @waiting_for(lists, worker, call) is some(caller) {
       any job in result { job.caller == caller and job.call <= call }
     }
   }
@@ -167,7 +180,7 @@ fn Board.oldest_job_of_each_caller(self, worker: Name) -> List<Assignment> {
   var jobs = List<Assignment>(), seen = Set<Name>()
   for row in @calls.all() {
     invariant every job in jobs {
-      job.caller != worker
+      @waiting_for(lists, worker, job.call) == job.caller
         and @call(job.call) == Call { caller: job.caller, stage: :waiting(job.job) }
     }
 
@@ -182,19 +195,22 @@ fn Board.oldest_job_of_each_caller(self, worker: Name) -> List<Assignment> {
     }
 
     invariant every name: Name {
-      if seen.has(name) {
+      if seen.has(name) and not lists.refuses(worker, name) and not lists.refuses(name, worker) {
         any job in jobs { job.caller == name }
       }
     }
 
     invariant every call: Ticket {
-      if @waiting_for(worker, call) is some(caller) and not _rest.rows_left().has(call) {
+      if @waiting_for(lists, worker, call) is some(caller) and not _rest.rows_left().has(call) {
         any job in jobs { job.caller == caller and job.call <= call }
       }
     }
 
     Call { caller, stage } = row.value()
-    if stage is :waiting(job) and caller != worker and seen.add(caller) {
+    if stage is :waiting(job)
+        and caller != worker
+        and seen.add(caller)
+        and not lists.keep_apart(worker, caller) {
       jobs.push(Assignment { call: row.key(), caller, job })
     }
   }
@@ -250,6 +266,32 @@ pub fn leave(edit state: State, ticket: Ticket) {
   assignment = state.board.take_assignment(ticket) else return
   booking = state.ledger.release(booking_id(ticket))
   state.board.end_call(assignment.call, ticket, :lost(booking.worker))
+}
+
+// From now on no job starts between these two. One that's running goes on.
+pub fn refuse(edit state: State, member: Name, other: Name) {
+  check_other(state, member, other)
+  state.blocklists.add(member, other)
+}
+
+// Takes a name off a member's list, and gives a turn to each idle worker that now has a job to
+// take, longest idle first. That's all one change, so that no later offer can get in among them.
+pub fn accept(edit state: State, member: Name, other: Name) {
+  check_other(state, member, other)
+  state.blocklists.remove(member, other)
+
+  // Once one of a member's workers is left idle, there's no job for the rest.
+  var may_have_job = Set.of([member, other])
+  for (offer, worker) in state.board.idle.all().to_list() {
+    if not may_have_job.has(worker) { continue }
+    state.board.idle.remove(offer)
+    come_free(edit state, offer, worker)
+    if state.board.idle.has(offer) { may_have_job.swap_remove(worker) }
+  }
+}
+
+fn check_other(state: State, member: Name, other: Name) {
+  if other == member or not state.members.has(other) { fail Refusal.bad }
 }
 
 fn Board.take_assignment(edit self, offer: Ticket) -> Assignment? {

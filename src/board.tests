@@ -68,10 +68,10 @@ test "a new job goes to the worker that has been idle longest, unless that's the
 // ## A model, written from the rules in NOTES.md
 
 // A step that names an open ticket does so by its position among them.
-type Step = call(Who) | work(Who) | finish(Size) | leave(Size)
+type Step = call(Who) | work(Who) | finish(Size) | leave(Size) | refuse(Who, Who) | accept(Who, Who)
 
 data Open { ticket: Int, member: Who }
-data Run { ticket: Int, worker: Who, caller: Who }
+data Run { ticket: Int, call: Int, worker: Who, caller: Who }
 
 type Model {
   waiting: List<Open> = [],
@@ -80,13 +80,19 @@ type Model {
   balances: [Int; 6] = [0; 6],
   was_helped: [Bool; 6] = [false; 6],
   usual_turns: [Int; 6] = [0; 6],
+  refusals: Set<(Who, Who)> = Set(),
 }
 
-// Matches idle workers with jobs until no pair is left, going by the ledger before the step.
+fn Model.may_serve(self, worker: Who, caller: Who) -> Bool {
+  worker != caller and not @refusals.has((worker, caller)) and not @refusals.has((caller, worker))
+}
+
+// Matches idle workers with jobs until no pair is left, going by the ledger before the step. Only
+// an ACCEPT starts several jobs, and then each worker has just one caller to choose from.
 fn Model.match_up(edit self, ledger: Ledger) {
   for offer in copy @idle {
     worker = offer.member
-    jobs = @waiting.filter(job => job.member != worker)
+    jobs = @waiting.filter(job => @may_serve(worker, job.member))
     var chosen = copy jobs.max_by(job => (slow_standing(ledger, worker, job.member), -job.ticket))
       else continue
 
@@ -98,7 +104,7 @@ fn Model.match_up(edit self, ledger: Ledger) {
 
     @waiting.retain(job => job != chosen)
     @idle.retain(other => other != offer)
-    @running.push(Run { ticket: offer.ticket, worker, caller: chosen.member })
+    @running.push(Run { ticket: offer.ticket, call: chosen.ticket, worker, caller: chosen.member })
   }
 }
 
@@ -131,6 +137,18 @@ fn take_step(edit state: State, edit model: Model, ticket: Int, step: Step) {
       model.idle.retain(offer => offer.ticket != gone)
       model.running.retain(run => run.ticket != gone)
     }
+    :refuse(member, other) | :accept(member, other) if member == other => {
+      expect refuse(edit state, names[member], names[other]) fails :bad
+      expect accept(edit state, names[member], names[other]) fails :bad
+    }
+    :refuse(member, other) => {
+      refuse(edit state, names[member], names[other])
+      model.refusals.add((member, other))
+    }
+    :accept(member, other) => {
+      accept(edit state, names[member], names[other])
+      model.refusals.swap_remove((member, other))
+    }
   }
 }
 
@@ -143,8 +161,10 @@ fn check_against_model(debts: [Debt], steps: [Step]) {
     take_step(edit state, edit model, ticket, step)
     model.match_up(before)
 
-    assigned = state.board.assignments.all().to_list().map(row => (Int(row.0), row.1.caller))
-    expect assigned == model.running.map(run => (run.ticket, names[run.caller])).sorted()
+    assigned = state.board.assignments.all()
+      .map(row => { (Int(row.key()), Int(row.value().call), row.value().caller) })
+
+    expect assigned == model.running.map(run => (run.ticket, run.call, names[run.caller])).sorted()
     expect names.map(name => balance(state.ledger, name)) == model.balances[..]
   }
 
@@ -171,6 +191,23 @@ test "the board agrees with the model on long runs" {
     0..=5 => :call(rng.below(6))
     6..=9 => :work(rng.below(2))
     10 => :finish(rng.below(100))
+    else => :leave(rng.below(1_000))
+  })
+
+  check_against_model(debts, steps)
+}
+
+// Here few members act, and they often change their lists, so that jobs and offers pile up between
+// two of them and one ACCEPT starts several.
+test "the board agrees with the model as members refuse and accept each other" (seed: Int) {
+  var rng = random.new(seed)
+  debts = List.filled_by(12, _ => Debt { debtor: rng.below(6), creditor: rng.below(6), favors: 3 })
+  steps: List<Step> = List.filled_by(200, _ => match rng.below(16) {
+    0..=4 => :call(rng.below(4))
+    5..=9 => :work(rng.below(3))
+    10..=11 => :refuse(rng.below(4), rng.below(4))
+    12..=13 => :accept(rng.below(4), rng.below(4))
+    14 => :finish(rng.below(100))
     else => :leave(rng.below(1_000))
   })
 

@@ -17,7 +17,7 @@ pub spec fn is_fair_turn(before: State, after: State, offer: Ticket, worker: Nam
     and (not booking.chain.is_empty() or standing(before.ledger, worker, job.caller) == 0)
     and is_counted(before, after, worker, is_newcomers)
     and every call: Ticket {
-      if after.board.waiting_for(worker, call) is some(caller) {
+      if after.board.waiting_for(after.blocklists, worker, call) is some(caller) {
         rank(before, worker, job.caller) > rank(before, worker, caller)
           or (rank(before, worker, job.caller) == rank(before, worker, caller) and job.call < call)
       }
@@ -56,7 +56,7 @@ pub proof fn passing_is_paid_for(
 ) {
   require is_fair_turn(before, after, offer, booking.worker)
   require after.ledger.booking(booking_id(offer)) == booking
-  require after.board.waiting_for(booking.worker, passed) is not none
+  require after.board.waiting_for(after.blocklists, booking.worker, passed) is not none
   require after.board.assignment(offer) is some(job) and passed < job.call
   require group.has(booking.caller), not group.has(booking.worker)
   claim (usual_in_a_row(before, booking.worker) >= 9 and usual_in_a_row(after, booking.worker) == 0)

@@ -7,6 +7,7 @@ import system
 import tasks
 import server/listener
 import server/saved_state
+import ./blocklists
 import ./board
 import ./invitations { Admission }
 import ./ledger
@@ -40,9 +41,21 @@ claim before queries.standing(_, caller) inside talk.serve_member {
   any talk.sign_in(_, _) returned seat { seat.member == caller }
 }
 
+claim before blocklists.Blocklists.add(_, member, _) inside talk.serve_member {
+  any talk.sign_in(_, _) returned seat { seat.member == member }
+}
+
+claim before blocklists.Blocklists.remove(_, member, _) inside talk.serve_member {
+  any talk.sign_in(_, _) returned seat { seat.member == member }
+}
+
+claim before blocklists.Blocklists.list_of(_, member) inside talk.serve_member {
+  any talk.sign_in(_, _) returned seat { seat.member == member }
+}
+
 // There's no way round the claims on signing in, offering work and being paid for it.
 claim never uses members.Members.join except [talk.sign_in]
-claim never uses board.come_free except [relay.work, board.submit]
+claim never uses board.come_free except [relay.work, board.submit, board.accept]
 claim never uses board.finish except [relay.work]
 claim never uses ledger.Ledger.settle except [board.finish]
 

@@ -55,6 +55,8 @@ pub fn Members.join(edit self, name: Name, token: Str, invitation: Code? = none)
   if invitation is some(code) { @used_codes.insert(code, name) }
 }
 
+pub fn Members.has(self, name: Name) -> Bool { @rows.has(name) }
+
 pub fn Members.has_token(self, name: Name, token: Str) -> Bool {
   // **Only the token that a member joined with is accepted,** as far as its hash can tell.
   claim result == (@token_hash(name) == sha256.sha256(token))

@@ -50,8 +50,9 @@ fn take_off_board(ticket: Ticket) {
   })
 }
 
-// This fails if the store is still refusing changes.
-fn clear_stranded() {
+// Call this before any change that can start a job. It fails if the store is still refusing
+// changes.
+pub fn clear_stranded() {
   while Tickets.next_stranded() is some(ticket) {
     take_off_board(ticket)
     Tickets.remove_stranded(ticket)

@@ -13,6 +13,9 @@ pub type Command =
   | done(answer: Payload)
   | favors
   | standing(worker: Name)
+  | refuse(other: Name)
+  | accept(other: Name)
+  | refused
 
 pub fn parse(line: [u8]) -> Command? {
   match (try line.utf8()).cut(' ') {
@@ -29,6 +32,9 @@ pub fn parse(line: [u8]) -> Command? {
     ("DONE", text) => :done(try parse_payload(text else ""))
     ("FAVORS", none) => :favors
     ("STANDING", some(worker)) => :standing(try Name.of(worker))
+    ("REFUSE", some(other)) => :refuse(try Name.of(other))
+    ("ACCEPT", some(other)) => :accept(try Name.of(other))
+    ("REFUSED", none) => :refused
     else => none
   }
 }
@@ -52,4 +58,5 @@ expect parse("DONE") is some(:done(answer)) and answer.is_empty()
 expect parse(each("", "JOIN", "JOIN ", "JOIN Ann", "JOIN A b", "join ann", "LOGIN ann")) is none
 expect parse("JOIN {"a".repeat(33)}") is none
 expect parse(each("WORK now", "DONE 6\rLOST bob", "CALL a\u{2028}b")) is none
+expect parse(each("REFUSE", "REFUSE a b", "ACCEPT ", "ACCEPT Ann", "REFUSED ann")) is none
 expect parse(concat(["CALL ", [0xff]])) is none

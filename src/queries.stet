@@ -1,4 +1,4 @@
-// The replies to a member's questions about their own favors.
+// The replies to a member's questions about their own favors and list.
 import cores
 import ./members { Name }
 import ./refusal { Refusal }
@@ -21,4 +21,11 @@ pub fn standing(worker: Name, caller: Name) -> Text {
   owed =
     cores.compute(() => Standings.of(state.ledger, worker).owed_to(caller)) else fail Refusal.down
   "OK {owed}\n"
+}
+
+pub fn refused(member: Name) -> Text {
+  names = database.state().blocklists.list_of(member)
+  var reply = "OK {names.size}\n"
+  for name in names { reply.add("{name}\n") }
+  reply
 }

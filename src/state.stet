@@ -1,6 +1,7 @@
 // All that the relay knows, in one store, so that a change is made whole or not at all.
 import server/saved_state
 import server/store
+import ./blocklists { Blocklists }
 import ./board { Board, Ticket }
 import ./changes
 import ./invitations { Code }
@@ -10,6 +11,7 @@ import ./members { Members, Name }
 pub type State {
   pub members: Members = Members.new(),
   pub ledger: Ledger = Ledger.new(),
+  pub blocklists: Blocklists = Blocklists.new(),
   pub board: Board = Board.new(),
 }
 
@@ -37,8 +39,10 @@ pub State is saved_state.Stored {
       // An offer stays with the member who made it.
       proved require every offer: Ticket { changes.keeps_worker(before, after, offer) }
 
-      // **No worker is left idle while another member's job is waiting.**
-      proved require if before.board.is_matched() { after.board.is_matched() }
+      // **No worker is left idle while a job that it may take is waiting.**
+      proved require if before.board.is_matched(before.blocklists) {
+        after.board.is_matched(after.blocklists)
+      }
 
       // **A name is never taken over or given up.**
       proved require every name: Name {

@@ -5,8 +5,10 @@ import server/listener { Connection, EndReason }
 import server/rate
 import server/rules
 import server/saved_state
+import ./board
 import ./invitations { Admission, Code }
 import ./members { Name }
+import ./places
 import ./protocol { Command }
 import ./queries
 import ./refusal { Refusal }
@@ -60,6 +62,16 @@ fn serve_member(edit connection: Connection, admission: Admission, job_seconds: 
       :work => relay.work(edit connection, member, job_seconds)
       :favors => connection.send(queries.favors(member))
       :standing(worker) => connection.send(queries.standing(worker, member))
+      :refuse(other) => {
+        database.change(rules.no_caller(), (state, _) => board.refuse(edit state, member, other))
+        connection.send("OK\n")
+      }
+      :accept(other) => {
+        places.clear_stranded()
+        database.change(rules.no_caller(), (state, _) => board.accept(edit state, member, other))
+        connection.send("OK\n")
+      }
+      :refused => connection.send(queries.refused(member))
       :join(_, _) | :login(_, _) | :done(_) => fail Refusal.bad
     }
   }
