@@ -1,5 +1,5 @@
 #!/usr/bin/env python3
-"""Times a turn on a full relay, whose ledger was shaped to make ranking slow.
+"""Times a turn, an ACCEPT and a REFUSED on a full relay, whose ledger was shaped to make ranking slow.
 
 Usage: slow/large.py PROGRAM PORT. It needs Linux, where all of 127.0.0.0/8 is local.
 """
@@ -67,6 +67,34 @@ def time_turn(title, callers):
     time.sleep(1)
 
 
+def time_accept(title, one, other):
+    """Two members fill their other connections with calls and offers, and one ACCEPT starts them."""
+    client = login(one)
+    assert client.ask(f"REFUSE m{other}") == "OK"
+    callers, workers = [login(other) for _ in range(199)], [login(one) for _ in range(199)]
+    for caller, worker in zip(callers, workers):
+        caller.send("CALL job")
+        worker.send("WORK")
+    time.sleep(1)
+    start = time.monotonic()
+    assert client.ask(f"ACCEPT m{other}") == "OK"
+    print(f"{title}: {1000 * (time.monotonic() - start):.0f} ms")
+    assert all(worker.read() == f"JOB m{other} 60 job" for worker in workers)
+    for each in [client, *callers, *workers]:
+        each.file.close()
+    time.sleep(1)
+
+
+def time_longest_list():
+    client, others = login(MEMBERS - 1), sorted(f"m{number}" for number in range(MEMBERS - 1))
+    for other in others:
+        assert client.ask(f"REFUSE {other}") == "OK"
+    start = time.monotonic()
+    assert client.ask("REFUSED") == f"OK {len(others)}"
+    assert [client.read() for _ in others] == others
+    print(f"a list of everyone: {1000 * (time.monotonic() - start):.0f} ms")
+
+
 def main():
     with ThreadPoolExecutor(16) as pool:
         for number, greeting in enumerate(pool.map(join, range(MEMBERS))):
@@ -86,12 +114,16 @@ def main():
     hub_client = login(hub)
     for member in [*left, *gates]:
         owe([hub_client], member)
+    hub_client.file.close()
     owe([login(0)], hub, 5)
 
     time_turn("one caller", right[:1])
     time_turn(f"{SIDE} callers behind one bottleneck", right)
     time_turn(f"{CALLERS} callers who are owed nothing", range(8000, 8000 + CALLERS))
     time_turn(f"{CALLERS} callers with a bottleneck each", gated)
+    time_accept("an ACCEPT that starts 199 jobs, for a worker who owes nobody", 9000, 9001)
+    time_accept("the same, for a worker who reaches every debt", hub, right[0])
+    time_longest_list()
 
 
 resource.setrlimit(resource.RLIMIT_NOFILE, (8192, 8192))
