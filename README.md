@@ -102,11 +102,11 @@ A connection that hasn't signed in belongs to no member, and has only these limi
 So someone who keeps opening connections can still crowd others out, even with invitations.
 
 ## What's proved
-The proofs take the store on trust, including that a restart keeps the members and debts and empties
-everything else. They say nothing of a request that panics, whose change isn't saved.
+The proofs take the store on trust, including that a restart keeps the members, used codes, debts and
+lists, and empties everything else. They say nothing of a request that panics, whose change isn't saved.
 
 Here a job is *finished* once its worker answers, even with rubbish. The proofs don't stop anyone from
-earning favors that way, or from taking jobs and dropping them. REVIEWS.md lists such abuses.
+earning favors that way, or from taking jobs and dropping them. The defense is to refuse them.
 
 For every change to the relay's state, whichever command makes it (src/state.stet):
 - **No favor is spent twice or goes below zero.** Each favor that a running job counts on exists, and
@@ -116,13 +116,23 @@ For every change to the relay's state, whichever command makes it (src/state.ste
   starting or abandoning a job changes no debt.
 - **Settling through a member leaves their balance exactly as it was.** The worker's rises by one,
   and the caller's falls by one.
-- **A job only starts in its turn.** A worker serves the waiting caller who has the highest *standing*
-  with it, which is how much it owes them through all chains. In a tie, the oldest job goes first. No
-  worker is idle while another member's job is waiting.
+- **No job starts between two members while either refuses the other.** The next two rules are about
+  the jobs that a worker may take, which are all but those and its own member's.
+- **A job only starts in its turn,** even when an ACCEPT starts several. A worker serves the waiting
+  caller who has the highest *standing* with it, which is how much it owes them through all chains. In
+  a tie, the oldest job goes first. No worker is idle while a job that it may take is waiting.
 - **Newcomers go ahead of that order in at most one of a worker's turns in ten.** After nine usual
   turns, the oldest job of a newcomer is next. A member stops being a newcomer exactly when a job of
   theirs is paid for. Invented accounts are newcomers too, and can take that whole share.
-- **A call only gets a result as its own caller pays for it,** and a name's token never changes.
+- **A call only gets a result as its own caller pays for it.** A name's token never changes, and a
+  code that has been used stays used.
+
+About joining and refusing:
+- **With invitations, nobody joins without showing a code from the list that was read at the start.**
+  A JOIN is saved just if its code is unused, its name is free and there's room. That uses up its code
+  and no other, so **no code admits two members.**
+- **A REFUSE or an ACCEPT changes at most one entry of its sender's own list,** and no debt. A REFUSE changes
+  nothing else at all.
 
 About invented accounts, for any group of members at all:
 - **They can't multiply the favors that they've earned.** None of them has more standing with an
@@ -140,7 +150,9 @@ About connections:
 - **Results and tokens don't show in what others can look up,** timing aside. A worker's answer has no
   effect on the debts, the members, running jobs or other members' calls. A token has none on a JOIN,
   or on a LOGIN that doesn't guess it. A job's own text is no secret: any member's worker may get it.
-- **Looking up a member's debts finds all of theirs, and nobody else's.**
+- **Looking up a member's debts or list finds all of theirs, and nobody else's.**
+- **No member holds more than 200 seats,** and they're only refused one if they hold that many. Signing
+  in takes a seat, and a caller that gives its seat up early runs no more lines.
 
 ## What's checked on every call
 The searches for a flow and for a chain aren't proved. If either check fails, the request ends and
@@ -151,12 +163,16 @@ changes nothing. That they don't fail is only tested.
   the caller has no standing.
 
 ## What's only tested
-- That spending a chain lowers the standing by just one, and that a new job goes to the worker that
-  has been idle longest. Slow models check those, and the standings and turns too.
+- That spending a chain lowers the standing by just one, and that after a CALL or an ACCEPT the
+  worker that has been idle longest goes first. Slow models check those, and the standings and turns
+  too.
+- That a connection's seat is freed when it ends, and not before it hangs up.
+- That the list of codes is the one in the host's file, which error a refused JOIN gets, and the order
+  of REFUSED's names.
 - That tickets are issued in order of arrival, which is what "oldest" means above.
 - That a call or an offer stays in line until it's served, and leaves when its connection ends.
 - Reading commands, including a worker's answer, and that the replies other than RESULT and LOST show
-  the right job, debts or standing. A model checks what several connections hear as they act at random.
+  the right job, debts, standing or list. A model checks what several connections hear as they act at random.
 - That a result does arrive, that a token is never written to disk, and that a reply waits for the
   disk. Simulations cover those, and time limits, races, restarts, crashes and disk failures. A script
   covers callers who close just their sending side.
@@ -169,7 +185,11 @@ members and 90,000 such debts, a turn took 45 ms, and the relay used 50 MB. It t
 waiting callers had been arranged to need a flow each. slow/large.py repeats those measurements.
 
 That isn't the worst case. A ring of 2,400 invented accounts with 640,000 debts among them made one
-turn take 26 s, and no other job could start or be paid for meanwhile.
+turn take 26 s, and no other job could start or be paid for meanwhile. Invitations are what stops that.
+
+An ACCEPT takes as long as all the turns that it gives, and holds up other changes as they do. On a
+slower machine, where the 45 ms turn took 80 ms, one that started 199 jobs took 10 s if their worker
+reached all 90,000 debts, and 7 ms if it owed nobody.
 
 ## The code
 - **ledger** has the debts, **standing** and **flows** the flows, **turns** the choice of a caller,

@@ -12,6 +12,22 @@ pub spec fn Blocklists.refuses(self, member: Name, other: Name) -> Bool {
   @entries.row((member, other)) is not none
 }
 
+// This one entry is as given, and every other is as it was.
+pub spec fn Blocklists.sets(
+  self,
+  before: Blocklists,
+  member: Name,
+  other: Name,
+  is_refused: Bool,
+) -> Bool {
+  every owner: Name {
+    every name: Name {
+      @refuses(owner, name)
+        == if owner == member and name == other { is_refused } else { before.refuses(owner, name) }
+    }
+  }
+}
+
 pub fn Blocklists.keep_apart(self, one: Name, other: Name) -> Bool {
   claim result == (@refuses(one, other) or @refuses(other, one))
 

@@ -2,6 +2,7 @@
 // since each row belongs to an open connection.
 import server/store
 import ./blocklists { Blocklists }
+import ./changes
 import ./fairness
 import ./ledger { Booking, BookingId, Ledger, Link }
 import ./members { Name }
@@ -108,14 +109,17 @@ pub fn submit(edit state: State, call: Ticket, caller: Name, job: Payload) {
     else => false
   }
 
+  // It doesn't wait if an idle worker may take it.
+  claim if (old state).board.is_matched((old state).blocklists) {
+    state.board.is_matched(state.blocklists)
+  }
+
   state.board.calls.insert(call, Call { caller, stage: :waiting(job) })
   idle = state.board.idle.all().first_where(row => {
     row.value() != caller and not state.blocklists.keep_apart(row.value(), caller)
   }) else return
 
-  (offer, worker) = (idle.key(), idle.value())
-  state.board.idle.remove(offer)
-  come_free(edit state, offer, worker)
+  take_idle_turn(edit state, idle.key(), idle.value())
 }
 
 // Gives a worker a job, or leaves it idle if none that it may take is waiting.
@@ -136,6 +140,16 @@ pub fn come_free(edit state: State, offer: Ticket, worker: Name) {
   claim if has_job {
     state.board.assignment(offer) is some(job)
       and (old state).board.call(job.call) == Call { caller: job.caller, stage: :waiting(job.job) }
+  }
+
+  // No other job starts or ends, and no other offer is touched.
+  claim if has_job {
+    changes.starts(old state, state, offer) and state.board.idle_worker(offer) is none
+  }
+
+  claim changes.keeps_bookings(old state, state)
+  claim every other: Ticket {
+    other == offer or state.board.idle_worker(other) == (old state).board.idle_worker(other)
   }
 
   if state.board.idle.has(offer) { panic("each offer has a ticket of its own") }
@@ -270,6 +284,13 @@ pub fn leave(edit state: State, ticket: Ticket) {
 
 // From now on no job starts between these two. One that's running goes on.
 pub fn refuse(edit state: State, member: Name, other: Name) {
+  // Any other member can be refused, and that changes nothing but this one entry.
+  claim succeeds == (other != member and (old state).members.token_hash(other) is not none)
+  claim identical(state, State { ..old state, blocklists: state.blocklists })
+  claim if succeeds {
+    state.blocklists.sets((old state).blocklists, member, other, true)
+  }
+
   check_other(state, member, other)
   state.blocklists.add(member, other)
 }
@@ -277,17 +298,67 @@ pub fn refuse(edit state: State, member: Name, other: Name) {
 // Takes a name off a member's list, and gives a turn to each idle worker that now has a job to
 // take, longest idle first. That's all one change, so that no later offer can get in among them.
 pub fn accept(edit state: State, member: Name, other: Name) {
+  // Any other member can be accepted, and no other entry changes.
+  claim succeeds == (other != member and (old state).members.token_hash(other) is not none)
+  claim if succeeds {
+    state.blocklists.sets((old state).blocklists, member, other, false)
+  }
+
+  // **Each job that it starts is in its turn,** and no worker is left idle with one to take.
+  claim if succeeds {
+    any states: List<State> { changes.starts_in_turn(old state, state, states) }
+  }
+
+  claim if succeeds and (old state).board.is_matched((old state).blocklists) {
+    state.board.is_matched(state.blocklists)
+  }
+
+  // It moves no debt, and ends no job.
+  claim changes.keeps_debts(old state, state)
+  claim every call: Ticket { changes.only_starts(old state, state, call) }
+
   check_other(state, member, other)
   state.blocklists.remove(member, other)
+  spec start = state
+  spec var states: List<State> = [state]
 
   // Once one of a member's workers is left idle, there's no job for the rest.
   var may_have_job = Set.of([member, other])
-  for (offer, worker) in state.board.idle.all().to_list() {
+  offers = state.board.idle.all().to_list()
+  for done, (offer, worker) in offers {
+    invariant identical(state.blocklists, start.blocklists)
+    invariant changes.starts_in_turn(old state, state, states)
+    invariant every call: Ticket { changes.only_starts(old state, state, call) }
+    invariant every i in done..offers.size { state.board.idle_worker(offers[i].0) == offers[i].1 }
+    invariant every ticket: Ticket {
+      if state.board.idle_worker(ticket) is some(name) {
+        not may_have_job.has(name) or any i in done..offers.size { offers[i].0 == ticket }
+      }
+    }
+
+    invariant if (old state).board.is_matched((old state).blocklists) {
+      every ticket: Ticket {
+        if state.board.idle_worker(ticket) is some(name) and not may_have_job.has(name) {
+          every call: Ticket {
+            state.board.waiting_for(state.blocklists, name, call) is none
+          }
+        }
+      }
+    }
+
     if not may_have_job.has(worker) { continue }
-    state.board.idle.remove(offer)
-    come_free(edit state, offer, worker)
+    take_idle_turn(edit state, offer, worker)
+    spec states += [state]
     if state.board.idle.has(offer) { may_have_job.swap_remove(worker) }
   }
+}
+
+// An offer that gets no job keeps its ticket, and so its place in line.
+fn take_idle_turn(edit state: State, offer: Ticket, worker: Name) {
+  claim if (old state).board.idle_worker(offer) == worker { changes.is_one_turn(old state, state) }
+
+  state.board.idle.remove(offer)
+  come_free(edit state, offer, worker)
 }
 
 fn check_other(state: State, member: Name, other: Name) {

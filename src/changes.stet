@@ -1,5 +1,5 @@
 // Terms for the rules in state.stet, which hold for every change that any command makes.
-import ./board { Ticket, booking_id }
+import ./board { Call, Ticket, booking_id }
 import ./fairness
 import ./ledger { BookingId, Link }
 import ./members { Name }
@@ -38,6 +38,46 @@ pub spec fn starts(before: State, after: State, offer: Ticket) -> Bool {
     }
 }
 
+// The change can be split at these states, with at most one turn from each to the next. Each turn
+// is judged by the lists as they end up, and by the favors and jobs that the earlier ones left.
+pub spec fn starts_in_turn(before: State, after: State, states: [State]) -> Bool {
+  states.size > 0
+    and identical(states[0], State { ..before, blocklists: after.blocklists })
+    and identical(states[states.size - 1], after)
+    and every i in 1..states.size { is_one_turn(states[i - 1], states[i]) }
+}
+
+// At most one job has started, fairly, and nothing else that a turn is judged by has changed.
+pub spec fn is_one_turn(before: State, after: State) -> Bool {
+  (keeps_turns(before, after) or any offer: Ticket { starts(before, after, offer) })
+    and keeps_debts(before, after)
+    and identical(after.blocklists, before.blocklists)
+    and keeps_bookings(before, after)
+    and (every offer: Ticket {
+      after.board.idle_worker(offer) is none
+        or after.board.idle_worker(offer) == before.board.idle_worker(offer)
+    })
+    and every call: Ticket {
+      after.board.call(call)?.stage is not some(:waiting(_))
+        or after.board.call(call) == before.board.call(call)
+    }
+}
+
+// Each job that was running still is, and holds the same favors.
+pub spec fn keeps_bookings(before: State, after: State) -> Bool {
+  (not before.ledger.is_sound() or after.ledger.is_sound()) and every id: BookingId {
+    before.ledger.booking(id) is none or after.ledger.booking(id) == before.ledger.booking(id)
+  }
+}
+
+// If this job has just started, neither its worker nor its caller refuses the other.
+pub spec fn heeds_lists(before: State, after: State, id: BookingId) -> Bool {
+  booking = after.ledger.booking(id) else return true
+  not is_newly_booked(before, after, id)
+    or not (after.blocklists.refuses(booking.worker, booking.caller)
+      or after.blocklists.refuses(booking.caller, booking.worker))
+}
+
 spec fn is_newly_booked(before: State, after: State, id: BookingId) -> Bool {
   after.ledger.booking(id) is some(booking) and before.ledger.booking(id) != booking
 }
@@ -45,6 +85,15 @@ spec fn is_newly_booked(before: State, after: State, id: BookingId) -> Bool {
 pub spec fn keeps_worker(before: State, after: State, offer: Ticket) -> Bool {
   worker = before.board.idle_worker(offer) else return true
   (after.board.idle_worker(offer) else worker) == worker
+}
+
+// This call is as it was, unless it was waiting and has started.
+pub spec fn only_starts(before: State, after: State, call: Ticket) -> Bool {
+  after.board.call(call) == before.board.call(call)
+    or before.board.call(call) is some(Call { caller, stage: :waiting(_) })
+      and after.board.call(call) is some(row)
+      and row.caller == caller
+      and row.stage is :running(_)
 }
 
 // A call keeps its caller. It only gets a result as that caller pays the worker who ran it, and

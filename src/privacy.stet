@@ -24,6 +24,7 @@ pub fn hides_result(
   proof_only(
     identical(one.ledger, other.ledger)
       and identical(one.members, other.members)
+      and identical(one.blocklists, other.blocklists)
       and one.board.assignment(ticket) == other.board.assignment(ticket)
       and one.board.stage(viewer, ticket) == other.board.stage(viewer, ticket),
   )

@@ -39,6 +39,9 @@ pub fn call(edit connection: Connection, seat: Seat, job: Payload) {
     }
   }
 
+  // A connection that has given up its seat runs no more lines.
+  claim if succeeds { Seat.give_up never called }
+
   caller = seat.member
   place = places.new()
   ticket = place.ticket
@@ -48,6 +51,8 @@ pub fn call(edit connection: Connection, seat: Seat, job: Payload) {
   // job that has started. So is one whose job is running at a shutdown.
   var has_hung_up = false
   loop {
+    invariant has_hung_up or Seat.give_up never called
+
     match database.state().board.stage(caller, ticket)
         else panic("only this task removes its call") {
       :done(worker, answer) => {

@@ -26,10 +26,11 @@ spec fn SeatRoll.has(self, member: Name, number: Int) -> Bool {
   @taken.get(member) is some(numbers) and numbers.has(number)
 }
 
-fn SeatRoll.issue(edit self, member: Name) -> Seat? {
+// Returns the new seat's number.
+fn SeatRoll.issue(edit self, member: Name) -> Int? {
   // A member is only turned away for their own seats, and each new one counts.
   claim (result is none) == (old @count(member) == 200)
-  claim if result is some(seat) { seat.member == member and @has(member, seat.number) }
+  claim if result is some(number) { @has(member, number) }
   claim every name: Name {
     @count(name) == old @count(name) + (if name == member and result is not none { 1 } else { 0 })
   }
@@ -38,7 +39,7 @@ fn SeatRoll.issue(edit self, member: Name) -> Seat? {
   if numbers.size >= seats_per_member { return none }
   @issued += 1
   numbers.add(@issued)
-  Seat { member, number: @issued }
+  @issued
 }
 
 fn SeatRoll.release(edit self, member: Name, number: Int) {
@@ -53,7 +54,10 @@ fn SeatRoll.release(edit self, member: Name, number: Int) {
   numbers.swap_remove(number)
 }
 
-pub fn new(member: Name) -> Seat { Seats.issue(member) else fail Refusal.full }
+pub fn new(member: Name) -> Seat {
+  number = Seats.issue(member) else fail Refusal.full
+  Seat { member, number }
+}
 
 // Frees the seat early, for a connection that will run no more lines.
 pub fn Seat.give_up(self) { Seats.release(@member, @number) }

@@ -5,7 +5,7 @@ import ./blocklists { Blocklists }
 import ./board { Board, Ticket }
 import ./changes
 import ./invitations { Code }
-import ./ledger { Ledger }
+import ./ledger { BookingId, Ledger }
 import ./members { Members, Name }
 
 pub type State {
@@ -32,9 +32,14 @@ pub State is saved_state.Stored {
       proved require changes.keeps_debts(before, after)
         or any offer: Ticket { changes.settles(before, after, offer) }
 
-      // **A job only starts in its turn,** and nothing else touches a worker's count of turns.
+      // **A job only starts in its turn,** and nothing else touches a worker's count of turns. An
+      // ACCEPT can start several, one after another.
       proved require changes.keeps_turns(before, after)
         or any offer: Ticket { changes.starts(before, after, offer) }
+        or any states: List<State> { changes.starts_in_turn(before, after, states) }
+
+      // **No job starts between two members while either refuses the other.**
+      proved require every id: BookingId { changes.heeds_lists(before, after, id) }
 
       // An offer stays with the member who made it.
       proved require every offer: Ticket { changes.keeps_worker(before, after, offer) }
