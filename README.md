@@ -175,7 +175,7 @@ changes nothing. That they don't fail is only tested.
   the right job, debts, standing or list. A model checks what several connections hear as they act at random.
 - That a result does arrive, that a token is never written to disk, and that a reply waits for the
   disk. Simulations cover those, and time limits, races, restarts, crashes and disk failures. A script
-  covers callers who close just their sending side.
+  covers callers who close just their sending side, and connections that are reset.
 
 Nothing checks that a token is hard to guess. It's 16 random bytes.
 

@@ -1,16 +1,19 @@
 #!/usr/bin/env python3
 """Tries the built relay on real sockets: its largest job, a crowd, a kill and a shutdown.
 
-It also has the callers who close just their sending side, since a scene can't do that.
+It also has resets, and the callers who close just their sending side, since a scene can't do those.
 """
 import asyncio
 import collections
 import os
 import random
+import resource
 import signal
+import socket
+import struct
 
 PROGRAM, PORT = os.environ["PROGRAM"], int(os.environ["PORT"])
-MAX_PAYLOAD = 64 << 10
+MAX_PAYLOAD, MAX_MEMBERS = 64 << 10, 10_000
 
 
 class Client:
@@ -29,9 +32,9 @@ class Client:
         return await self.read()
 
 
-async def start_relay():
+async def start_relay(*options):
     relay = await asyncio.create_subprocess_exec(
-        PROGRAM, "--listen", f"127.0.0.1:{PORT}", stdout=asyncio.subprocess.PIPE)
+        PROGRAM, "--listen", f"127.0.0.1:{PORT}", *options, stdout=asyncio.subprocess.PIPE)
     assert (await relay.stdout.readline()).startswith(b"listening")
     return relay
 
@@ -113,6 +116,58 @@ async def half_close_at_any_moment(tokens):
         assert task.cancel(), "a worker stopped early"
 
 
+def reset(writer):
+    linger = struct.pack("ii", 1, 0)
+    writer.get_extra_info("socket").setsockopt(socket.SOL_SOCKET, socket.SO_LINGER, linger)
+    writer.transport.abort()
+
+
+async def ask_once(line):
+    client = await Client.connect()
+    reply = await client.ask(line)
+    client.writer.close()
+    return reply
+
+
+async def ended_callers_free_their_places(tokens):
+    """All of a member's 200 connections end while their jobs run, and 200 more can then sign in."""
+    caller, worker = [(name, tokens[name]) for name in ["m98", "m99"]]
+    callers = [await login(*caller) for _ in range(200)]
+    workers = [await login(*worker) for _ in range(200)]
+    for client in callers:
+        client.writer.write(b"CALL job\n")
+    for client in workers:
+        assert await client.ask("WORK") == "JOB m98 60 job"
+    assert await ask_once("LOGIN %s %s" % caller) == "ERR full"
+
+    endings = [reset, asyncio.StreamWriter.close, asyncio.StreamWriter.write_eof]
+    for number, client in enumerate(callers):
+        endings[number % 3](client.writer)
+    await asyncio.sleep(2)
+    later = [await login(*caller) for _ in range(200)]
+    assert await ask_once("LOGIN %s %s" % caller) == "ERR full"
+
+    for client in workers:
+        assert await client.ask("DONE answer") == "OK"
+    for client in callers[2::3]:
+        assert await client.read() == "RESULT m99 answer"
+    for client in callers + workers + later:
+        client.writer.close()
+
+
+async def invitations_fill_the_relay(codes, room):
+    """Each code is shown twice at once, and a JOIN that finds no room leaves its code unused."""
+    async def join_twice(number):
+        lines = [f"JOIN {side}{number} {codes[number]}" for side in "ab"]
+        refusal, welcome = sorted(await asyncio.gather(*map(ask_once, lines)))
+        assert refusal == "ERR denied" and welcome.startswith("OK ")
+
+    for first in range(0, room, 100):
+        await asyncio.gather(*map(join_twice, range(first, min(first + 100, room))))
+    for _ in range(2):
+        assert await ask_once(f"JOIN late {codes[room]}") == "ERR full"
+
+
 async def main():
     relay = await start_relay()
     try:
@@ -134,12 +189,21 @@ async def main():
 
         await half_closed_caller_gets_its_result(tokens)
         await half_close_at_any_moment(tokens)
+        await ended_callers_free_their_places(tokens)
 
         relay.send_signal(signal.SIGTERM)
         assert await relay.wait() == 0
+
+        codes = [f"{number:064}" for number in range(MAX_MEMBERS)]
+        with open("invites", "w") as file:
+            file.write("\n".join(codes))
+        relay = await start_relay("--invites", "invites")
+        await invitations_fill_the_relay(codes, MAX_MEMBERS - len(tokens))
     finally:
         if relay.returncode is None:
             relay.kill()
+            await relay.wait()
 
 
+resource.setrlimit(resource.RLIMIT_NOFILE, (2048, resource.getrlimit(resource.RLIMIT_NOFILE)[1]))
 asyncio.run(asyncio.wait_for(main(), 120))
