@@ -1,9 +1,11 @@
 # Notes
 
 ## Open questions
-- **May invited members still crowd out the rest?** Each has at most 200 connections, so it takes
-  many of them. But a connection that hasn't signed in belongs to no member, so anyone who can reach
-  the relay can still fill it with those. README.md gives their limits.
+- **May a stranger still crowd everyone out?** A connection that hasn't signed in belongs to no
+  member, so anyone who can reach the relay can still fill it with those. README.md gives their limits.
+- **Should a caller who has closed just its sending side count among the 200?** It doesn't, though it
+  still gets its result. The relay can't tell it from one that has gone, so counting it would let
+  ended connections lock a member out for as long as their jobs run.
 - **Should the host be able to put someone out?** Taking a used code off the list does nothing to its
   member. The others can each refuse them, and on an open relay they can then join under a new name.
 
@@ -48,7 +50,7 @@ And the rest:
   A job that has started is paid for if it's finished, even if its caller has gone. A caller who is
   still reading gets its outcome, and then the connection closes without running any more lines.
 - A caller who hangs up, or closes just the sending side, stops counting among its member's 200 at
-  once, even while its job runs. The relay can't tell those two apart.
+  once, even while its job runs.
 - A crash just after a job is settled can lose its result, though it has been paid for.
 - A shutdown turns away those who are waiting, and gives running jobs about three seconds.
 - A connection that's silent for a minute between requests is closed. Waiting for a job or a result

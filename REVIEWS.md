@@ -18,7 +18,10 @@ or balance, and no way to act for another member or to get their result.
    should wait, since hanging up withdraws a waiting job. She got `JOB bob 60 job`, which he'd have to
    pay for. With the roles swapped, Ann's call went to the worker who had left, and she got `LOST bob`.
 
-### For the owner to decide
+### For the owner to decide, all since decided
+The answer to 1 and 6 was invitations, to 4 a limit of 200 connections for each member, and to 2, 3
+and 5 a way to refuse a member. The rest stays as it was, and NOTES.md lists it as settled.
+
 Each of these was seen. The first four could each spoil a relay that strangers can reach.
 1. **Invented accounts can stall everyone.** A ring of 1,802 accounts, which is one day's joins from 19
    addresses, ran up 360,000 debts among themselves in under three minutes and helped nobody. One
