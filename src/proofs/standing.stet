@@ -16,6 +16,8 @@ proof fn flow_is_owed(standings: Standings, caller: Name, node: Size, flow: grap
     if groups.parts(group, standings.worker, caller) { flow.total <= groups.inflow(ledger, group) }
   } by {
     cut = standings.nodes.entry_list().map(entry => not group.has(entry.key))
+
+    // The flow is no more than the cut around this group.
     prove flow.total <= flows.cut_size(standings.network.edges, cut)
 
     // That cut counts some of the links that enter the group, so the group's inflow is no less.
