@@ -103,7 +103,8 @@ So someone who keeps opening connections can still crowd others out, even with i
 
 ## What's proved
 The proofs take the store on trust, including that a restart keeps the members, used codes, debts and
-lists, and empties everything else. They say nothing of a request that panics, whose change isn't saved.
+lists, and empties everything else. They say nothing of a request that panics, whose change isn't
+saved.
 
 Here a job is *finished* once its worker answers, even with rubbish. The proofs don't stop anyone from
 earning favors that way, or from taking jobs and dropping them. The defense is to refuse them.
@@ -117,7 +118,7 @@ For every change to the relay's state, whichever command makes it (src/state.ste
 - **Settling through a member leaves their balance exactly as it was.** The worker's rises by one,
   and the caller's falls by one.
 - **No job starts between two members while either refuses the other.** The next two rules are about
-  the jobs that a worker may take, which are all but those and its own member's.
+  the jobs that a worker may take, so they leave those out, and its own member's too.
 - **A job only starts in its turn,** even when an ACCEPT starts several. A worker serves the waiting
   caller who has the highest *standing* with it, which is how much it owes them through all chains. In
   a tie, the oldest job goes first. No worker is idle while a job that it may take is waiting.
@@ -131,8 +132,8 @@ About joining and refusing:
 - **With invitations, nobody joins without showing a code from the list that was read at the start.**
   A JOIN is saved just if its code is unused, its name is free and there's room. That uses up its code
   and no other, so **no code admits two members.**
-- **A REFUSE or an ACCEPT changes at most one entry of its sender's own list,** and no debt. A REFUSE changes
-  nothing else at all.
+- **A REFUSE or an ACCEPT only edits its sender's own list,** and at most one entry of that. It moves
+  no debt, and a REFUSE changes nothing else at all.
 
 About invented accounts, for any group of members at all:
 - **They can't multiply the favors that they've earned.** None of them has more standing with an
@@ -151,8 +152,8 @@ About connections:
   effect on the debts, the members, running jobs or other members' calls. A token has none on a JOIN,
   or on a LOGIN that doesn't guess it. A job's own text is no secret: any member's worker may get it.
 - **Looking up a member's debts or list finds all of theirs, and nobody else's.**
-- **No member holds more than 200 seats,** and they're only refused one if they hold that many. Signing
-  in takes a seat, and a caller that gives its seat up early runs no more lines.
+- **No member holds more than 200 *seats*,** which is how signed-in connections are counted, and they're
+  only refused one if they hold that many. A caller that gives its seat up early runs no more lines.
 
 ## What's checked on every call
 The searches for a flow and for a chain aren't proved. If either check fails, the request ends and
@@ -166,13 +167,14 @@ changes nothing. That they don't fail is only tested.
 - That spending a chain lowers the standing by just one, and that after a CALL or an ACCEPT the
   worker that has been idle longest goes first. Slow models check those, and the standings and turns
   too.
-- That a connection's seat is freed when it ends, and not before it hangs up.
+- That each connection holds one seat from when it signs in until it hangs up or ends.
 - That the list of codes is the one in the host's file, which error a refused JOIN gets, and the order
   of REFUSED's names.
 - That tickets are issued in order of arrival, which is what "oldest" means above.
 - That a call or an offer stays in line until it's served, and leaves when its connection ends.
 - Reading commands, including a worker's answer, and that the replies other than RESULT and LOST show
-  the right job, debts, standing or list. A model checks what several connections hear as they act at random.
+  the right job, debts, standing or list. A model checks what several connections hear as they act at
+  random.
 - That a result does arrive, that a token is never written to disk, and that a reply waits for the
   disk. Simulations cover those, and time limits, races, restarts, crashes and disk failures. A script
   covers callers who close just their sending side, and connections that are reset.
@@ -187,9 +189,9 @@ waiting callers had been arranged to need a flow each. slow/large.py repeats tho
 That isn't the worst case. A ring of 2,400 invented accounts with 640,000 debts among them made one
 turn take 26 s, and no other job could start or be paid for meanwhile. Invitations are what stops that.
 
-An ACCEPT takes as long as all the turns that it gives, and holds up other changes as they do. On a
-slower machine, where the 45 ms turn took 80 ms, one that started 199 jobs took 10 s if their worker
-reached all 90,000 debts, and 7 ms if it owed nobody.
+An ACCEPT takes as long as all the turns that it gives, and no other job starts or is paid for until
+it's done. On a slower machine, where the 45 ms turn took 80 ms, one that started 199 jobs took 7 to
+10 s if their worker reached all 90,000 debts, and 7 ms if it owed nobody.
 
 ## The code
 - **ledger** has the debts, **standing** and **flows** the flows, **turns** the choice of a caller,
