@@ -1,13 +1,9 @@
 # Notes
 
 ## Open questions
-- **May a stranger still crowd everyone out?** A connection that hasn't signed in belongs to no
-  member, so anyone who can reach the relay can still fill it with those. README.md gives their limits.
-- **Should a caller who has closed just its sending side count among the 200?** It doesn't, though it
-  still gets its result. The relay can't tell it from one that has gone, so counting it would let
-  ended connections lock a member out for as long as their jobs run.
-- **Should the host be able to put someone out?** Taking a used code off the list does nothing to its
-  member. The others can each refuse them, and on an open relay they can then join under a new name.
+- **Should a worker who lends to nobody ever have a newcomers' turn?** That turn comes after nine
+  others, and a job that's held back uses up none. So with `LIMIT * 0`, a worker who has taken fewer
+  than nine turns since the last restart serves no stranger, however long it's idle.
 
 ## Rules that must always hold
 1. Of the jobs that it may take, a free worker takes that of the caller it owes most, directly or
@@ -18,12 +14,17 @@
 4. A favor is never spent twice, even by jobs that run at once, and never goes below zero.
 5. When a job is settled through me, what I'm owed less what I owe stays exactly the same.
 6. A job that isn't finished costs me nothing, and one that I'm told is finished stays on record.
-7. Nobody else can act in my name, get my job's result, or be shown whom I refuse.
+7. Nobody else can act in my name, get my job's result, be shown whom I refuse, or set or list my
+   limits.
 8. With invitations, nobody joins without a code from the host, and no code admits two members, even
    at once or across a crash.
 9. Nobody has more than 200 connections signed in, and ended ones never lock a member out.
 10. No job starts between two members while either refuses the other. Among the rest, turns are as
     fair as rules 1 and 2 say.
+11. Outside the newcomers' turn, no loan starts that would take a limit's use past it, even when jobs
+    run at once or takers come back under new names. A loan is a job that starts when its caller has
+    no standing with its worker, so a limit never holds back a caller who has some.
+12. No worker is idle while a job that it may take is waiting.
 
 ## Other rules
 The owner has settled these:
@@ -35,6 +36,11 @@ The owner has settled these:
   two from a large batch can then still be run and paid for, and until it's seen, the connection
   counts among its member's 200.
 - A pause of the relay's machine across a job's deadline may lose that job.
+- Connections that haven't signed in have only the limits in README.md, so a stranger can still fill
+  the relay with them.
+- A caller who hangs up, or closes just the sending side, stops counting among its member's 200 at
+  once, even while its job runs.
+- The host can't put a member out. Taking a used code off the list does nothing to its member.
 
 And the rest:
 - A worker never gets a job from its own member.
@@ -43,14 +49,15 @@ And the rest:
 - A job that a worker may not take doesn't use up a turn, or the newcomers' turn.
 - A job's chain is chosen when it starts. One that starts with no chain leaves the caller in debt,
   even if a chain appears before it ends, so two members can owe each other.
+- A job is a loan or not from when it starts. A running loan counts toward whichever limit covers
+  its caller now, even if that was set later or the caller has hung up.
+- A job that a limit holds back waits for as long as its caller does, and gets no error.
 - A newcomer's job spends a chain too, if there is one.
 - A member's turns are counted over all of their connections, and from zero after a restart. A
   newcomers' turn is kept until a newcomer is waiting, but they don't pile up.
 - Hanging up, or closing just the sending side, withdraws a job or an offer that's still waiting.
   A job that has started is paid for if it's finished, even if its caller has gone. A caller who is
   still reading gets its outcome, and then the connection closes without running any more lines.
-- A caller who hangs up, or closes just the sending side, stops counting among its member's 200 at
-  once, even while its job runs.
 - A crash just after a job is settled can lose its result, though it has been paid for.
 - A shutdown turns away those who are waiting, and gives running jobs about three seconds.
 - A connection that's silent for a minute between requests is closed. Waiting for a job or a result
