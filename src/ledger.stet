@@ -1,8 +1,8 @@
 // Who owes whom how many favors. One finished job is worth one favor.
 //
 // A job is booked when it starts, which holds a favor on each link of the chain that will pay for
-// it, so that no other job can count on those. Then it's either settled or released. Debts are
-// saved, but bookings and holds aren't, since no job outlasts a restart.
+// it, so that no other job can count on those. A job with no chain is a loan. Then it's either
+// settled or released. Debts are saved, but the rest isn't, since no job outlasts a restart.
 import server/store
 import ./members { Name }
 
@@ -32,9 +32,16 @@ pub type BookingId = distinct Int
 pub data Booking { worker: Name, caller: Name, chain: List<Link> }
   where worker != caller and (chain.is_empty() or is_chain(chain, worker, caller))
 
+pub fn Booking.is_loan(self) -> Bool { @chain.is_empty() }
+
+// The link that a loan adds a favor to, if it's finished.
+pub fn Booking.debt(self) -> Link { Link { debtor: @caller, creditor: @worker } }
+
 pub type Ledger {
   debts: store.Table<DebtKey, Count, store.InMemory, DebtIndexes> = store.Table(),
   holds: store.Table<Link, Count, store.Unsaved> = store.Table(),
+  // How many loans are running, by their worker and then their caller.
+  loans: store.Table<(Name, Name), Count, store.Unsaved> = store.Table(),
   bookings: store.Table<BookingId, Booking, store.Unsaved> = store.Table(),
 }
 
@@ -56,6 +63,24 @@ fn Ledger.held(self, link: Link) -> Int { @holds.get(link) else 0 }
 
 // The favors that no running job is counting on.
 pub fn Ledger.free(self, link: Link) -> Int { @owed(link) - @held(link) }
+
+fn Ledger.running_loans(self, link: Link) -> Int { @loans.get((link.creditor, link.debtor)) else 0 }
+
+// The favors that are owed on a link, whether or not they're held, and the loans that are running.
+pub fn Ledger.lent(self, link: Link) -> Int { @owed(link) + @running_loans(link) }
+
+// The links on which a member has lent anything.
+pub fn Ledger.lent_links(self, creditor: Name) -> List<Link> {
+  claim every link: Link {
+    result.has(link) == (link.creditor == creditor and @lent(link) > 0)
+  }
+
+  claim result.all_distinct(link => link)
+
+  owed = @debts.all_with_key(it => it.creditor, creditor).keys().map(link_at)
+  running = @loans.all().under(creditor).keys().map(key => Link { debtor: key.1, creditor: key.0 })
+  owed + running.filter(link => @owed(link) == 0)
+}
 
 // The debtor's links that have a free favor.
 pub fn Ledger.free_links(self, debtor: Name) -> List<Link> {
@@ -102,14 +127,25 @@ pub spec fn Ledger.promised(self, link: Link) -> Int {
   @bookings.entries().sum(entry => entry.1.chain.count_of(link))
 }
 
-// Each favor that's promised to a job exists, and is held for that job alone.
-pub spec fn Ledger.is_sound(self) -> Bool {
-  every link: Link { @promised(link) == @held(link) <= @owed(link) }
+// How many loans on this link are booked.
+spec fn Ledger.booked_loans(self, link: Link) -> Int {
+  @bookings.entries().sum(entry => entry.1.lends(link))
 }
 
-// The relay starts with no bookings or holds, whatever debts were saved.
+pub spec fn Booking.lends(self, link: Link) -> Int {
+  if @chain.is_empty() and link.debtor == @caller and link.creditor == @worker { 1 } else { 0 }
+}
+
+// Each favor that's promised to a job exists, and is held for that job alone. Each loan is counted.
+pub spec fn Ledger.is_sound(self) -> Bool {
+  every link: Link {
+    @promised(link) == @held(link) <= @owed(link) and @running_loans(link) == @booked_loans(link)
+  }
+}
+
+// The relay starts with no bookings, holds or loans, whatever debts were saved.
 pub proof fn starts_sound(ledger: Ledger) {
-  require ledger.bookings.size() == 0, ledger.holds.size() == 0
+  require ledger.bookings.size() == 0, ledger.holds.size() == 0, ledger.loans.size() == 0
   claim ledger.is_sound()
 }
 
@@ -195,6 +231,7 @@ pub fn Ledger.book(edit self, id: BookingId, booking: Booking) {
     @holds.put(link, @held(link) + 1)
   }
 
+  if booking.is_loan() { @count_loans(booking.debt(), 1) }
   @bookings.insert(id, booking)
 }
 
@@ -217,7 +254,14 @@ pub fn Ledger.release(edit self, id: BookingId) -> Booking {
     if left == 0 { @holds.remove(link) } else { @holds.put(link, left) }
   }
 
+  if booking.is_loan() { @count_loans(booking.debt(), -1) }
   booking
+}
+
+fn Ledger.count_loans(edit self, link: Link, change: Int) {
+  key = (link.creditor, link.debtor)
+  running = @running_loans(link) + change
+  if running == 0 { @loans.remove(key) } else { @loans.put(key, running) }
 }
 
 // Pays for a finished job, and returns its booking. That cancels a favor on each link of its chain,
@@ -236,8 +280,8 @@ pub fn Ledger.settle(edit self, id: BookingId) -> Booking {
   }
 
   booking = @release(id)
-  if booking.chain.is_empty() {
-    link = Link { debtor: booking.caller, creditor: booking.worker }
+  if booking.is_loan() {
+    link = booking.debt()
     @debts.put(link.key(), @owed(link) + 1)
   } else {
     @cancel_along(booking.chain)

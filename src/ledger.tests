@@ -27,6 +27,23 @@ test "a booked favor is still owed, but isn't free until it's released" {
   expect ledger.owed(link("bob", "cy")) == 1 and ledger.free(link("bob", "cy")) == 1
 }
 
+test "what's lent counts held favors and running loans, and not what's owed in return" {
+  var ledger = ledger_of([("ann", "bob", 2), ("bob", "cy", 1), ("bob", "ann", 5)])
+  ledger.book(BookingId(1), ann_for_cy())
+  for id, caller in ["ann", "di", "di"] {
+    ledger.book(BookingId(10 + id), Booking { worker: "bob", caller, chain: [] })
+  }
+
+  expect ledger.lent_links("bob") == [link("ann", "bob"), link("di", "bob")]
+  expect ledger.lent_links("bob").map(link => ledger.lent(link)) == [3, 2]
+  expect ledger.lent(link("cy", "ann")) == 0
+
+  _ = ledger.settle(BookingId(10))
+  for id in [11, 12] { _ = ledger.release(BookingId(id)) }
+  expect ledger.lent_links("bob") == [link("ann", "bob")] and ledger.lent(link("ann", "bob")) == 3
+  expect ledger.loans.size() == 0
+}
+
 expect is_chain([link("a", "b"), link("b", "c")], "a", "c")
 expect not is_chain([link("a", "b"), link("x", "c")], "a", "c")
 expect not is_chain([link("a", "b")], "a", "c") and not is_chain([link("b", "c")], "a", "c")
