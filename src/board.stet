@@ -5,8 +5,8 @@ import ./blocklists { Blocklists }
 import ./changes
 import ./fairness
 import ./ledger { Booking, BookingId, Ledger, Link }
+import ./limits { Amount, Scope }
 import ./members { Name }
-import ./refusal { Refusal }
 import ./standing { Standings }
 import ./state { State }
 import ./turns { Caller, Rota }
@@ -291,7 +291,7 @@ pub fn refuse(edit state: State, member: Name, other: Name) {
     state.blocklists.sets((old state).blocklists, member, other, true)
   }
 
-  check_other(state, member, other)
+  state.members.check_other(member, other)
   state.blocklists.add(member, other)
 }
 
@@ -317,7 +317,7 @@ pub fn accept(edit state: State, member: Name, other: Name) {
   claim changes.keeps_debts(old state, state)
   claim every call: Ticket { changes.only_starts(old state, state, call) }
 
-  check_other(state, member, other)
+  state.members.check_other(member, other)
   state.blocklists.remove(member, other)
   spec start = state
   spec var states: List<State> = [state]
@@ -353,16 +353,18 @@ pub fn accept(edit state: State, member: Name, other: Name) {
   }
 }
 
+// Sets one of a member's limits, or removes it if the amount is none.
+pub fn set_limit(edit state: State, member: Name, scope: Scope, amount: Amount?) {
+  if Name.of(scope) is some(other) { state.members.check_other(member, other) }
+  state.limits.set(member, scope, amount)
+}
+
 // An offer that gets no job keeps its ticket, and so its place in line.
 fn take_idle_turn(edit state: State, offer: Ticket, worker: Name) {
   claim if (old state).board.idle_worker(offer) == worker { changes.is_one_turn(old state, state) }
 
   state.board.idle.remove(offer)
   come_free(edit state, offer, worker)
-}
-
-fn check_other(state: State, member: Name, other: Name) {
-  if other == member or not state.members.has(other) { fail Refusal.bad }
 }
 
 fn Board.take_assignment(edit self, offer: Ticket) -> Assignment? {

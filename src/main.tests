@@ -91,8 +91,8 @@ test "a bad line closes the connection, and the lines after it don't run" {
 
 test "nobody can call or work before signing in" {
   with_server(() => {
-    expect send("stranger", each("CALL job", "WORK", "DONE answer", "REFUSE ann", "REFUSED"))
-      == "ERR bad"
+    line = each("CALL job", "WORK", "DONE answer", "REFUSE ann", "REFUSED", "LIMIT * 0", "LIMITS")
+    expect send("stranger", line) == "ERR bad"
   })
 }
 
@@ -644,6 +644,94 @@ test "a list is shown in byte order, and only to its owner" {
   })
 }
 
+// ## Limits on lending
+
+// Each member's token. A connection that's opened with `open` is named after what it's for.
+type Club { tokens: Map<Text, Text> }
+
+fn Club.new(members: [Str]) -> Club {
+  Club { tokens: Map.of(members, member => (Text(member), join(member))) }
+}
+
+// Sends a request on a new connection, and returns the reply so far.
+fn Club.open(self, connection: Str, member: Str, request: Str) -> Text {
+  login(connection, member, @tokens[member])
+  send(connection, request)
+}
+
+fn Club.ask(self, member: Str, request: Str) -> Text {
+  reply = @open("once", member, request)
+  close("once")
+  reply
+}
+
+fn Club.limit(self, member: Str, limits: [Str]) {
+  for limit in limits { expect @ask(member, "LIMIT {limit}") == "OK" }
+}
+
+// Each job has a connection of its own, which is named after its text.
+fn Club.call(self, member: Str, jobs: [Str]) {
+  for job in jobs { expect @open(job, member, "CALL {job}") == "" }
+}
+
+fn finish(worker: Str) { expect send(worker, "DONE answer") == "OK" }
+
+test "limits outlast a crash, which ends their running loans, and cover those who join later" {
+  with_server(() => {
+    club = Club(["ann", "bob", "cy"])
+    club.limit("ann", ["bob 1000000", "* 3", "cy off"])
+    help("ann", "cy")
+    club.call("cy", ["c"])
+    expect send("ann", "WORK") == "JOB cy 60 c"
+    expect club.ask("ann", "LIMITS") == "OK 2\n* 3 2\nbob 1000000 0"
+
+    stop(each(Restart.all))
+    start([])
+    expect club.ask("ann", "LIMITS") == "OK 2\n* 3 1\nbob 1000000 0"
+    expect club.ask("bob", "LIMITS") == "OK 0"
+    expect Club(["dan"]).ask("dan", "ROOM ann") == "OK 2"
+    for limit in [
+      "bob 1000001", "bob -1", "bob 01", "bob", "ann 1", "zed 1", "ann off", "zed off",
+    ] {
+      expect club.ask("ann", "LIMIT {limit}") == "ERR bad"
+    }
+
+    for worker in ["ann", "*", "zed"] { expect club.ask("ann", "ROOM {worker}") == "ERR bad" }
+  })
+}
+
+test "limits are shown in byte order, and only to their owner" {
+  with_server(() => {
+    names = ["b", "a0", "off", "a-", "9", "a", "-", "ann-2"]
+    club = Club(names[..] + ["ann"])
+    for name in names[..] + ["*"] { club.limit("ann", ["{name} 1"]) }
+    lines = ["*", "-", "9", "a", "a-", "a0", "ann-2", "b", "off"].map(name => "{name} 1 0")
+    expect club.ask("ann", "LIMITS") == "OK 9\n{lines.join("\n")}"
+    for name in names { expect club.ask(name, "LIMITS") == "OK 0" }
+  })
+}
+
+test "a limit's use counts held favors and running loans, and not what's owed in return" {
+  with_server(() => {
+    club = Club(["ann", "bob", "cy"])
+    club.limit("ann", ["* 5"])
+    club.call("bob", ["b"])
+    club.call("ann", ["a1", "a2"])
+    expect club.open("first", "bob", "WORK") == "JOB ann 60 a1"
+    expect send("ann", "WORK") == "JOB bob 60 b"
+    for worker in ["first", "ann"] { finish(worker) }
+    expect send("bob", "FAVORS") == "OK 2\nbob ann 1\nann bob 1"
+
+    expect send("bob", "WORK") == "JOB ann 60 a2"
+    club.call("cy", ["c"])
+    expect send("ann", "WORK") == "JOB cy 60 c"
+    expect club.ask("ann", "LIMITS") == "OK 1\n* 5 2"
+    club.limit("ann", ["cy 0"])
+    expect club.ask("ann", "LIMITS") == "OK 2\n* 5 1\ncy 0 1"
+    expect ["bob", "cy"].map(caller => club.ask(caller, "ROOM ann")) == ["OK 4", "OK 0"]
+  })
+}
+
 // ## Races and failures
 
 test "of several workers who come free at once, only one spends a favor that they share" {
@@ -814,12 +902,23 @@ test "whatever fails, a change to a list that was answered OK is kept" {
   })
 }
 
-test "a repeated REFUSE or ACCEPT isn't answered until the first is on disk" {
+test "whatever fails, a limit that was answered OK is kept" {
+  with_server(() => {
+    club = Club(["ann"])
+    club.limit("ann", ["* 1"])
+    (line, changed) = each(("LIMIT * 2", "OK 1\n* 2 0"), ("LIMIT * off", "OK 0"))
+    told = simulate(() => send("ann", line))
+    listed = club.ask("ann", "LIMITS")
+    expect listed == changed or (told != "OK" and listed == "OK 1\n* 1 0")
+  })
+}
+
+test "a repeated REFUSE, ACCEPT or LIMIT isn't answered until the first is on disk" {
   with_server(() => {
     _ = join("bob")
     login("ann again", "ann", join("ann"))
     set_disk_fault(:slow(5s))
-    for line in ["REFUSE bob", "ACCEPT bob"] {
+    for line in each(["REFUSE bob", "ACCEPT bob"], ["LIMIT bob 1", "LIMIT bob off"]) {
       for connection in ["ann", "ann again"] { expect send(connection, line) == "" }
       wait(20s)
       for connection in ["ann", "ann again"] { expect receive(connection) == "OK" }

@@ -9,7 +9,7 @@ const max_members = 10_000
 
 pub type Name = Text where is_name(it)
 
-fn is_name(text: Str) -> Bool {
+pub fn is_name(text: Str) -> Bool {
   1 <= text.size <= 32 and text.bytes.all(byte => byte is 'a'..='z' | '0'..='9' | '-')
 }
 
@@ -55,7 +55,10 @@ pub fn Members.join(edit self, name: Name, token: Str, invitation: Code? = none)
   if invitation is some(code) { @used_codes.insert(code, name) }
 }
 
-pub fn Members.has(self, name: Name) -> Bool { @rows.has(name) }
+// A member can only refuse, limit or ask about someone else who is a member.
+pub fn Members.check_other(self, member: Name, other: Name) {
+  if other == member or not @rows.has(other) { fail Refusal.bad }
+}
 
 pub fn Members.has_token(self, name: Name, token: Str) -> Bool {
   // **Only the token that a member joined with is accepted,** as far as its hash can tell.

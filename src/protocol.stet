@@ -1,5 +1,6 @@
 // Parses the lines that clients send. README.md describes them.
 import ./board { Payload }
+import ./limits { Amount, Scope }
 import ./members { Name }
 
 const max_payload_size = 64 << 10
@@ -16,6 +17,9 @@ pub type Command =
   | refuse(other: Name)
   | accept(other: Name)
   | refused
+  | limit(scope: Scope, amount: Amount?)
+  | limits
+  | room(worker: Name)
 
 pub fn parse(line: [u8]) -> Command? {
   match (try line.utf8()).cut(' ') {
@@ -35,8 +39,20 @@ pub fn parse(line: [u8]) -> Command? {
     ("REFUSE", some(other)) => :refuse(try Name.of(other))
     ("ACCEPT", some(other)) => :accept(try Name.of(other))
     ("REFUSED", none) => :refused
+    ("LIMIT", some(rest)) => {
+      (scope, amount) = rest.cut(' ')
+      :limit(try Scope.of(scope), if amount == "off" { none } else { try parse_amount(try amount) })
+    }
+    ("LIMITS", none) => :limits
+    ("ROOM", some(worker)) => :room(try Name.of(worker))
     else => none
   }
+}
+
+// An amount has just one spelling, with no sign or leading zero.
+fn parse_amount(text: Str) -> Amount? {
+  amount = try Amount.of(try text.to_int())
+  if text == "{amount}" { amount } else { none }
 }
 
 // A payload is passed on to another member, whose client might take a control character such as CR,
@@ -54,9 +70,15 @@ expect parse("JOIN a b") == :join("a", "b")
 expect parse("LOGIN ann 0f") == :login("ann", "0f")
 expect parse("CALL  2 × 3 ") is some(:call(job)) and job == Frozen.of(" 2 × 3 ")
 expect parse("DONE") is some(:done(answer)) and answer.is_empty()
+expect parse("LIMIT * 0") == :limit("*", 0)
+expect parse("LIMIT off 1000000") == :limit("off", 1_000_000)
+expect parse("LIMIT bob off") == :limit("bob", none)
 
 expect parse(each("", "JOIN", "JOIN ", "JOIN Ann", "JOIN A b", "join ann", "LOGIN ann")) is none
 expect parse("JOIN {"a".repeat(33)}") is none
 expect parse(each("WORK now", "DONE 6\rLOST bob", "CALL a\u{2028}b")) is none
 expect parse(each("REFUSE", "REFUSE a b", "ACCEPT ", "ACCEPT Ann", "REFUSED ann")) is none
+expect parse("LIMIT bob {each("", "00", "+1", "-0", "1_0", "1 ", " 1", "1 2", "OFF")}") is none
+expect parse("LIMIT bob {"9".repeat(30)}") is none
+expect parse(each("LIMIT", "LIMIT *", "LIMIT  1", "LIMIT ** 1", "LIMITS ann", "ROOM")) is none
 expect parse(concat(["CALL ", [0xff]])) is none

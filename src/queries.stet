@@ -1,4 +1,4 @@
-// The replies to a member's questions about their own favors and list.
+// The replies to a member's questions about their own favors, list and limits.
 import cores
 import ./members { Name }
 import ./refusal { Refusal }
@@ -28,4 +28,24 @@ pub fn refused(member: Name) -> Text {
   var reply = "OK {names.size}\n"
   for name in names { reply.add("{name}\n") }
   reply
+}
+
+pub fn limits(member: Name) -> Text {
+  state = database.state()
+  entries = state.limits.list_of(member)
+  var reply = "OK {entries.size}\n"
+  for (scope, amount) in entries {
+    reply.add("{scope} {amount} {state.limits.use_of(state.ledger, member, scope)}\n")
+  }
+
+  reply
+}
+
+pub fn room(worker: Name, caller: Name) -> Text {
+  state = database.state()
+  state.members.check_other(caller, worker)
+  match state.limits.room(state.ledger, worker, state.limits.scope_of(worker, caller)) {
+    some(loans) => "OK {loans}\n"
+    none => "OK off\n"
+  }
 }

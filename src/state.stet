@@ -6,12 +6,14 @@ import ./board { Board, Ticket }
 import ./changes
 import ./invitations { Code }
 import ./ledger { BookingId, Ledger }
+import ./limits { Limits }
 import ./members { Members, Name }
 
 pub type State {
   pub members: Members = Members.new(),
   pub ledger: Ledger = Ledger.new(),
   pub blocklists: Blocklists = Blocklists.new(),
+  pub limits: Limits = Limits.new(),
   pub board: Board = Board.new(),
 }
 

@@ -72,6 +72,15 @@ fn serve_member(edit connection: Connection, admission: Admission, job_seconds: 
         connection.send("OK\n")
       }
       :refused => connection.send(queries.refused(member))
+      :limit(scope, amount) => {
+        database.change(rules.no_caller(), (state, _) => {
+          board.set_limit(edit state, member, scope, amount)
+        })
+
+        connection.send("OK\n")
+      }
+      :limits => connection.send(queries.limits(member))
+      :room(worker) => connection.send(queries.room(worker, member))
       :join(_, _) | :login(_, _) | :done(_) => fail Refusal.bad
     }
   }
