@@ -77,9 +77,8 @@ pub fn Ledger.lent_links(self, creditor: Name) -> List<Link> {
 
   claim result.all_distinct(link => link)
 
-  owed = @debts.all_with_key(it => it.creditor, creditor).keys().map(link_at)
   running = @loans.all().under(creditor).keys().map(key => Link { debtor: key.1, creditor: key.0 })
-  owed + running.filter(link => @owed(link) == 0)
+  @links_to(creditor) + running.filter(link => @owed(link) == 0)
 }
 
 // The debtor's links that have a free favor.
@@ -92,6 +91,25 @@ pub fn Ledger.free_links(self, debtor: Name) -> List<Link> {
   claim result.all_distinct(link => link)
 
   @debts.all().under(debtor).keys().map(link_at).filter(link => @free(link) > 0)
+}
+
+// The links on which a member is owed a free favor.
+pub fn Ledger.free_links_to(self, creditor: Name) -> List<Link> {
+  claim every link: Link {
+    result.has(link) == (link.creditor == creditor and @free(link) > 0)
+  }
+
+  @links_to(creditor).filter(link => @free(link) > 0)
+}
+
+fn Ledger.links_to(self, creditor: Name) -> List<Link> {
+  claim every link: Link {
+    result.has(link) == (link.creditor == creditor and @owed(link) > 0)
+  }
+
+  claim result.all_distinct(link => link)
+
+  @debts.all_with_key(it => it.creditor, creditor).keys().map(link_at)
 }
 
 // The links on which a member owes, and then those on which they're owed.
