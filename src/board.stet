@@ -3,6 +3,7 @@
 import server/store
 import ./blocklists { Blocklists }
 import ./changes
+import ./debtors
 import ./fairness
 import ./ledger { Booking, BookingId, Ledger, Link }
 import ./limits { Amount, Scope }
@@ -115,11 +116,37 @@ pub fn submit(edit state: State, call: Ticket, caller: Name, job: Payload) {
   }
 
   state.board.calls.insert(call, Call { caller, stage: :waiting(job) })
-  idle = state.board.idle.all().first_where(row => {
-    row.value() != caller and not state.blocklists.keep_apart(row.value(), caller)
-  }) else return
+  (offer, worker) = longest_idle_for(state, caller) else return
+  take_idle_turn(edit state, offer, worker)
 
-  take_idle_turn(edit state, idle.key(), idle.value())
+  // If that has brought the newcomers' turn due, it may free a job that a limit was holding back.
+  if state.limits.has_any(worker) and state.board.rota_of(worker).is_newcomers_turn() {
+    give_turns(edit state, Set.of([worker]))
+  }
+}
+
+// The first idle offer that may take this caller's jobs, and whose it is.
+fn longest_idle_for(state: State, caller: Name) -> (Ticket, Name)? {
+  var asked = Set<Name>(), owing: Set<Name>? = none
+  for row in state.board.idle.all() {
+    worker = row.value()
+    if worker == caller or not asked.add(worker) or state.blocklists.keep_apart(worker, caller) {
+      continue
+    }
+
+    if may_not_borrow(state, worker, [caller]).is_empty() { return (row.key(), worker) }
+    if owing is none { owing = debtors.of(state.ledger, [caller]) }
+    if owing is some(members) and members.has(worker) { return (row.key(), worker) }
+  }
+
+  none
+}
+
+// Those of the callers for whom this worker may not start a loan.
+fn may_not_borrow(state: State, worker: Name, callers: [Name]) -> Set<Name> {
+  is_newcomers_turn = state.board.rota_of(worker).is_newcomers_turn()
+  state.limits.out_of_room(state.ledger, worker, callers)
+    .filter(caller => not (is_newcomers_turn and state.members.is_newcomer(caller)))
 }
 
 // Gives a worker a job, or leaves it idle if none that it may take is waiting.
@@ -153,16 +180,23 @@ pub fn come_free(edit state: State, offer: Ticket, worker: Name) {
   }
 
   if state.board.idle.has(offer) { panic("each offer has a ticket of its own") }
-  candidates = state.board.oldest_job_of_each_caller(state.blocklists, worker)
-  if candidates.is_empty() { return state.board.idle.insert(offer, worker) }
+  jobs = state.board.oldest_job_of_each_caller(state.blocklists, worker)
+  names = jobs.map(job => job.caller)
+  barred = may_not_borrow(state, worker, names)
+
+  // Many idle workers may be asked in one change, so this doesn't read all that each of them owes.
+  if names.all(name => barred.has(name)) and not debtors.of(state.ledger, names).has(worker) {
+    return state.board.idle.insert(offer, worker)
+  }
 
   standings = Standings.of(state.ledger, worker)
+  candidates = jobs.filter(job => not barred.has(job.caller) or standings.owes(job.caller))
   callers = candidates.map(candidate => Caller {
     name: candidate.caller,
     is_newcomer: state.members.is_newcomer(candidate.caller),
   })
 
-  var rota = state.board.rotas.get(worker) else Rota.new()
+  var rota = state.board.rota_of(worker)
   chosen = candidates[rota.take_turn(standings, callers)]
   state.board.rotas.put(worker, rota)
 
@@ -174,7 +208,7 @@ pub fn come_free(edit state: State, offer: Ticket, worker: Name) {
   state.board.assignments.insert(offer, chosen)
 }
 
-// The longest waiting comes first, and the jobs that this worker may not take are left out.
+// The longest waiting comes first, and this worker's own jobs and refused ones are left out.
 fn Board.oldest_job_of_each_caller(self, lists: Blocklists, worker: Name) -> List<Assignment> {
   claim every job in result {
     @waiting_for(lists, worker, job.call) == job.caller
@@ -295,8 +329,7 @@ pub fn refuse(edit state: State, member: Name, other: Name) {
   state.blocklists.add(member, other)
 }
 
-// Takes a name off a member's list, and gives a turn to each idle worker that now has a job to
-// take, longest idle first. That's all one change, so that no later offer can get in among them.
+// Takes a name off a member's list, and starts the jobs that this allows.
 pub fn accept(edit state: State, member: Name, other: Name) {
   // Any other member can be accepted, and no other entry changes.
   claim succeeds == (other != member and (old state).members.token_hash(other) is not none)
@@ -319,11 +352,25 @@ pub fn accept(edit state: State, member: Name, other: Name) {
 
   state.members.check_other(member, other)
   state.blocklists.remove(member, other)
+  give_turns(edit state, Set.of([member, other]))
+}
+
+// Sets one of a member's limits, or removes it if the amount is none, and starts the jobs that this
+// allows. Even a lower limit can allow one, by taking someone's debt out of the shared limit.
+pub fn set_limit(edit state: State, member: Name, scope: Scope, amount: Amount?) {
+  if Name.of(scope) is some(other) { state.members.check_other(member, other) }
+  state.limits.set(member, scope, amount)
+  give_turns(edit state, Set.of([member]))
+}
+
+// Gives a turn to each of these members' idle workers that has a job to take, longest idle first.
+// That's in the same change as its cause, so that no later offer can get in among them.
+fn give_turns(edit state: State, take may_have_job: Set<Name>) {
   spec start = state
   spec var states: List<State> = [state]
 
-  // Once one of a member's workers is left idle, there's no job for the rest.
-  var may_have_job = Set.of([member, other])
+  // Once one of a member's workers is left idle, there's no job for the rest, since only their own
+  // turns could bring the newcomers' turn due.
   offers = state.board.idle.all().to_list()
   for done, (offer, worker) in offers {
     invariant identical(state.blocklists, start.blocklists)
@@ -353,12 +400,6 @@ pub fn accept(edit state: State, member: Name, other: Name) {
   }
 }
 
-// Sets one of a member's limits, or removes it if the amount is none.
-pub fn set_limit(edit state: State, member: Name, scope: Scope, amount: Amount?) {
-  if Name.of(scope) is some(other) { state.members.check_other(member, other) }
-  state.limits.set(member, scope, amount)
-}
-
 // An offer that gets no job keeps its ticket, and so its place in line.
 fn take_idle_turn(edit state: State, offer: Ticket, worker: Name) {
   claim if (old state).board.idle_worker(offer) == worker { changes.is_one_turn(old state, state) }
@@ -366,6 +407,8 @@ fn take_idle_turn(edit state: State, offer: Ticket, worker: Name) {
   state.board.idle.remove(offer)
   come_free(edit state, offer, worker)
 }
+
+fn Board.rota_of(self, worker: Name) -> Rota { @rotas.get(worker) else Rota.new() }
 
 fn Board.take_assignment(edit self, offer: Ticket) -> Assignment? {
   assignment = try @assignments.get(offer)

@@ -24,6 +24,8 @@ pub fn Limits.set(edit self, lender: Name, scope: Scope, amount: Amount?) {
   }
 }
 
+pub fn Limits.has_any(self, lender: Name) -> Bool { @entries.count_under(lender) > 0 }
+
 // They're in byte order, so the shared one is first.
 pub fn Limits.list_of(self, lender: Name) -> List<(Scope, Amount)> {
   @entries.all().under(lender).to_list().map(row => (row.0.1, row.1))
@@ -46,4 +48,12 @@ pub fn Limits.use_of(self, ledger: Ledger, lender: Name, scope: Scope) -> Int {
 pub fn Limits.room(self, ledger: Ledger, lender: Name, scope: Scope) -> Int? {
   amount = try @entries.get((lender, scope))
   max(amount - @use_of(ledger, lender, scope), 0)
+}
+
+// Those of the borrowers whom a limit covers that has no room.
+pub fn Limits.out_of_room(self, ledger: Ledger, lender: Name, borrowers: [Name]) -> Set<Name> {
+  if not @has_any(lender) { return Set() }
+  scopes = Set.of(borrowers.map(borrower => @scope_of(lender, borrower)))
+  used_up = scopes.filter(scope => @room(ledger, lender, scope) == 0)
+  Set.of(borrowers).filter(borrower => used_up.has(@scope_of(lender, borrower)))
 }

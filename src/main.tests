@@ -732,7 +732,101 @@ test "a limit's use counts held favors and running loans, and not what's owed in
   })
 }
 
+test "a shared limit covers those with none of their own, and a member's own takes their debt out" {
+  with_server(() => {
+    club = Club(["ann", "bob", "cy", "dan", "eve"])
+    club.limit("ann", ["* 2", "bob 1"])
+    queue(["cy", "dan", "eve", "bob"])
+    for caller in ["cy", "dan", "bob"] { serve("ann", caller) }
+    expect send("ann", "WORK") == ""
+    expect club.ask("ann", "LIMITS") == "OK 2\n* 2 2\nbob 1 1"
+
+    club.limit("ann", ["cy 0"])
+    expect receive("ann") == "JOB eve 60 job"
+    expect club.ask("ann", "LIMITS") == "OK 3\n* 2 2\nbob 1 1\ncy 0 1"
+    club.limit("ann", ["cy off"])
+    expect club.ask("ann", "LIMITS") == "OK 2\n* 2 3\nbob 1 1"
+  })
+}
+
+fn Club.debts(self) -> Set<Text> {
+  Set.of(
+    @tokens.keys().flat_map(member => @ask(member, "FAVORS").lines()[1..].map(line => Text(line)))
+  )
+}
+
+test "a limit doesn't hold back a caller who has standing, but one favor only passes one job" {
+  with_server(() => {
+    club = Club(["ann", "bob", "cy", "dan"])
+    help("bob", "ann")
+    help("cy", "bob")
+    club.limit("ann", ["* 0"])
+    club.call("dan", ["d"])
+    club.call("cy", ["c1", "c2"])
+    expect club.open("first", "ann", "WORK") == "JOB cy 60 c1"
+    expect club.open("second", "ann", "WORK") == ""
+
+    finish("first")
+    expect club.debts().is_empty()
+    expect receive("second") == ""
+    expect send("bob", "WORK") == "JOB dan 60 d"
+  })
+}
+
+test "the newcomers' turn ignores limits, and goes to an idle worker as soon as it's due" {
+  with_server(() => {
+    club = Club(["ann", "bob", "cy", "dan"])
+    club.limit("ann", ["* 0", "bob 100"])
+    club.call("cy", ["c"])
+    club.call("dan", ["d"])
+    for _ in 0..8 { help("ann", "bob") }
+
+    workers = ["first", "second", "third"]
+    for worker in workers { expect club.open(worker, "ann", "WORK") == "" }
+    club.call("bob", ["b9"])
+    expect workers.map(worker => receive(worker)) == ["JOB bob 60 b9", "JOB cy 60 c", ""]
+    for worker in workers[..2] { finish(worker) }
+    expect receive("third") == ""
+    expect club.ask("ann", "LIMITS") == "OK 2\n* 0 1\nbob 100 9"
+  })
+}
+
+test "a job passes over a worker with no room, and a new limit leaves a running job to be paid for" {
+  with_server(() => {
+    club = Club(["ann", "bob", "cy", "dan"])
+    club.limit("ann", ["* 0"])
+    club.limit("cy", ["bob 5"])
+    expect send("bob", "REFUSE cy") == "OK"
+    workers = ["ann", "cy", "dan"]
+    for worker in workers { expect send(worker, "WORK") == "" }
+    club.call("bob", ["b1", "b2"])
+    expect workers.map(worker => receive(worker)) == ["", "", "JOB bob 60 b1"]
+    expect workers.map(worker => send("bob", "ROOM {worker}")) == ["OK 0", "OK 5", "OK off"]
+
+    club.limit("ann", ["* off"])
+    expect receive("ann") == "JOB bob 60 b2"
+    club.limit("ann", ["bob 0"])
+    finish("ann")
+    expect receive("b2") == "RESULT ann answer"
+    expect send("ann", "LIMITS") == "OK 1\nbob 0 1"
+  })
+}
+
 // ## Races and failures
+
+test "workers and takers who arrive at once start no more loans than the shared limit allows" {
+  with_server(() => {
+    club = Club(["ann", "taker-0", "taker-1", "taker-2"])
+    club.limit("ann", ["* 2"])
+    for i in 0..3 { login("worker-{i}", "ann", club.tokens["ann"]) }
+    heard = simulate(only: [], () => tasks.map_index(6, i => {
+      if i < 3 { send("worker-{i}", "WORK") } else { send("taker-{i - 3}", "CALL job") }
+    }))
+
+    expect heard.count(line => line.starts_with("JOB ")) == 2
+    expect send("ann", "LIMITS") == "OK 1\n* 2 2"
+  })
+}
 
 test "of several workers who come free at once, only one spends a favor that they share" {
   with_server(() => {

@@ -125,6 +125,9 @@ fn Standings.flow_to(self, caller: Name) -> graph.Flow {
   flow
 }
 
+// Whether the caller has any standing, which takes no flow to tell.
+pub fn Standings.owes(self, caller: Name) -> Bool { caller != @worker and @nodes.has(caller) }
+
 pub fn Standings.owed_to(self, caller: Name) -> Int {
   claim if not @nodes.has(caller) { result == 0 }
 

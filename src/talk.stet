@@ -73,6 +73,7 @@ fn serve_member(edit connection: Connection, admission: Admission, job_seconds: 
       }
       :refused => connection.send(queries.refused(member))
       :limit(scope, amount) => {
+        places.clear_stranded()
         database.change(rules.no_caller(), (state, _) => {
           board.set_limit(edit state, member, scope, amount)
         })

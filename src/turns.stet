@@ -20,6 +20,8 @@ pub type Rota {
 
 pub fn Rota.new() -> Rota { Rota {} }
 
+pub fn Rota.is_newcomers_turn(self) -> Bool { @usual_in_a_row >= usual_turns }
+
 // Returns the position of the caller who gets this turn. They're listed longest waiting first.
 pub fn Rota.take_turn(edit self, standings: Standings, callers: [Caller]) -> Size {
   require not callers.is_empty()
@@ -46,8 +48,7 @@ pub fn Rota.take_turn(edit self, standings: Standings, callers: [Caller]) -> Siz
   claim @tally.newcomer_turns == old @tally.newcomer_turns + (if is_newcomers { 1 } else { 0 })
 
   @tally = proof_only(Tally { ..@tally, turns: @tally.turns + 1 })
-  if @usual_in_a_row >= usual_turns
-      and callers.find_where(caller => caller.is_newcomer) is some(newcomer) {
+  if @is_newcomers_turn() and callers.find_where(caller => caller.is_newcomer) is some(newcomer) {
     @tally = proof_only(Tally { ..@tally, newcomer_turns: @tally.newcomer_turns + 1 })
     @usual_in_a_row = 0
     return newcomer
