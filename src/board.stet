@@ -290,6 +290,7 @@ pub fn finish(edit state: State, offer: Ticket, answer: Payload) {
   assignment = state.board.take_assignment(offer) else panic("only an assigned job is finished")
   booking = state.ledger.settle(booking_id(offer))
   state.members.mark_helped(booking.caller)
+  give_turns_after_jobs(edit state, Set.of(booking.chain.map(link => link.creditor)))
   state.board.end_call(assignment.call, offer, :done(booking.worker, answer))
 }
 
@@ -314,6 +315,22 @@ pub fn leave(edit state: State, ticket: Ticket) {
   assignment = state.board.take_assignment(ticket) else return
   booking = state.ledger.release(booking_id(ticket))
   state.board.end_call(assignment.call, ticket, :lost(booking.worker))
+  give_turns_after_jobs(edit state, Set.of([booking.worker]))
+}
+
+// A job that ends can free others from a limit in two ways. The lenders whose use it has lowered
+// may have room again, and the favors that it adds or frees may give a caller standing with anyone.
+fn give_turns_after_jobs(edit state: State, lenders: Set<Name>) {
+  if state.limits.is_empty() { return }
+  limited = Set.of(state.board.idle.all().values()).filter(worker => state.limits.has_any(worker))
+  if limited.is_empty() { return }
+
+  owing = debtors.of(state.ledger, state.board.waiting_callers())
+  give_turns(edit state, limited.filter(worker => lenders.has(worker) or owing.has(worker)))
+}
+
+fn Board.waiting_callers(self) -> List<Name> {
+  @calls.all().values().filter(call => call.stage is :waiting(_)).map(call => call.caller)
 }
 
 // From now on no job starts between these two. One that's running goes on.

@@ -24,6 +24,8 @@ pub fn Limits.set(edit self, lender: Name, scope: Scope, amount: Amount?) {
   }
 }
 
+pub fn Limits.is_empty(self) -> Bool { @entries.size() == 0 }
+
 pub fn Limits.has_any(self, lender: Name) -> Bool { @entries.count_under(lender) > 0 }
 
 // They're in byte order, so the shared one is first.

@@ -812,6 +812,81 @@ test "a job passes over a worker with no room, and a new limit leaves a running 
   })
 }
 
+test "running loans count toward a limit, and one that's lost makes room for the next" {
+  with_server(() => {
+    club = Club(["ann", "bob"])
+    club.limit("ann", ["bob 2"])
+    club.call("bob", ["b1", "b2", "b3"])
+    expect ["first", "second", "third"].map(worker => club.open(worker, "ann", "WORK"))
+      == ["JOB bob 60 b1", "JOB bob 60 b2", ""]
+    expect send("ann", "LIMITS") == "OK 1\nbob 2 2"
+    finish("first")
+    expect receive("third") == ""
+
+    match each("leaves", "breaks the protocol", "is silent") {
+      "leaves" => close("second")
+      "breaks the protocol" => expect send("second", "WORK") == "ERR bad"
+      else => wait(60s)
+    }
+
+    expect receive("b2") == "LOST ann"
+    expect receive("third") == "JOB bob 60 b3"
+    finish("third")
+    expect club.debts() == Set.of(["bob ann 2"])
+    expect club.ask("bob", "ROOM ann") == "OK 0"
+  })
+}
+
+test "a job that gives its worker standing frees their call from someone else's limit" {
+  with_server(() => {
+    club = Club(["ann", "bob", "cy"])
+    help("bob", "ann")
+    club.limit("ann", ["* 0"])
+    queue(["bob"])
+    expect send("cy", "WORK") == "JOB bob 60 job"
+    club.call("cy", ["c"])
+    for worker in ["first", "second"] { expect club.open(worker, "ann", "WORK") == "" }
+
+    finish("cy")
+    expect (receive("first"), receive("second")) == ("JOB cy 60 c", "")
+    finish("first")
+    expect club.debts().is_empty()
+  })
+}
+
+test "a job that's settled through a lender's debtor makes room in their limit" {
+  with_server(() => {
+    club = Club(["ann", "bob", "cy", "dan"])
+    help("bob", "cy")
+    help("ann", "bob")
+    club.limit("ann", ["* 1"])
+    club.call("ann", ["a"])
+    expect send("cy", "WORK") == "JOB ann 60 a"
+    club.call("dan", ["d"])
+    expect send("ann", "WORK") == ""
+    expect send("dan", "ROOM ann") == "OK 0"
+
+    finish("cy")
+    expect receive("ann") == "JOB dan 60 d"
+    finish("ann")
+    expect club.debts() == Set.of(["dan ann 1"])
+  })
+}
+
+test "a lost job frees its favors for a call that a limit was holding back" {
+  with_server(() => {
+    club = Club(["ann", "bob", "cy"])
+    help("bob", "ann")
+    help("cy", "bob")
+    club.limit("ann", ["* 0"])
+    club.call("cy", ["c1", "c2"])
+    expect send("bob", "WORK") == "JOB cy 60 c1"
+    expect send("ann", "WORK") == ""
+    close("bob")
+    expect receive("ann") == "JOB cy 60 c2"
+  })
+}
+
 // ## Races and failures
 
 test "workers and takers who arrive at once start no more loans than the shared limit allows" {
