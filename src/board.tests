@@ -1,5 +1,5 @@
 import random
-import ./ledger { Ledger }
+import ./ledger { Booking, BookingId, Ledger }
 import ./ledgers { Debt, Who, ledger_of, link, names, slow_standing, small_ledger }
 
 fn state_with(debts: [(Name, Name, Int)]) -> State {
@@ -68,12 +68,23 @@ test "a new job goes to the worker that has been idle longest, unless that's the
 // ## A model, written from the rules in NOTES.md
 
 // A step that names an open ticket does so by its position among them.
-type Step = call(Who) | work(Who) | finish(Size) | leave(Size) | refuse(Who, Who) | accept(Who, Who)
+type Step =
+  | call(Who)
+  | work(Who)
+  | finish(Size)
+  | lose(Size)
+  | leave(Size)
+  | refuse(Who, Who)
+  | accept(Who, Who)
+  | limit(lender: Who, borrower: Who?, amount: Small?)
+
+type Small = Int where 0 <= it <= 5
 
 data Open { ticket: Int, member: Who }
-data Run { ticket: Int, call: Int, worker: Who, caller: Who }
+data Run { ticket: Int, call: Int, worker: Who, caller: Who, is_loan: Bool }
 
 type Model {
+  ledger: Ledger,
   waiting: List<Open> = [],
   idle: List<Open> = [],
   running: List<Run> = [],
@@ -81,35 +92,68 @@ type Model {
   was_helped: [Bool; 6] = [false; 6],
   usual_turns: [Int; 6] = [0; 6],
   refusals: Set<(Who, Who)> = Set(),
+  limits: Map<(Who, Who?), Int> = Map(),
 }
 
 fn Model.may_serve(self, worker: Who, caller: Who) -> Bool {
   worker != caller and not @refusals.has((worker, caller)) and not @refusals.has((caller, worker))
 }
 
-// Matches idle workers with jobs until no pair is left, going by the ledger before the step. Only
-// an ACCEPT starts several jobs, and then each worker has just one caller to choose from.
-fn Model.match_up(edit self, ledger: Ledger) {
+fn Model.covering(self, lender: Who, borrower: Who) -> Who? {
+  if @limits.has((lender, borrower)) { borrower } else { none }
+}
+
+fn Model.use_of(self, lender: Who, scope: Who?) -> Int {
+  covered: List<Who> = [0, 1, 2, 3, 4, 5]
+  covered.filter(member => @covering(lender, member) == scope).sum(member => {
+    loans = @running.count(run => run.is_loan and run.worker == lender and run.caller == member)
+    @ledger.owed(link(names[member], names[lender])) + loans
+  })
+}
+
+fn Model.may_lend(self, worker: Who, caller: Who) -> Bool {
+  scope = @covering(worker, caller)
+  @use_of(worker, scope) < (@limits.get((worker, scope)) else return true)
+}
+
+// Gives one turn, to the longest idle of the workers that may take a job. Returns false if none
+// may. Only the choice of a chain is left to the real code, which standing.tests checks.
+fn Model.take_turn(edit self) -> Bool {
   for offer in copy @idle {
     worker = offer.member
     jobs = @waiting.filter(job => @may_serve(worker, job.member))
-    var chosen = copy jobs.max_by(job => (slow_standing(ledger, worker, job.member), -job.ticket))
-      else continue
+    callers = Set.of(jobs.map(job => job.member)).keys()
+    standings = Map.of(callers, caller => (caller, slow_standing(@ledger, worker, caller)))
+    newcomer = jobs.first_where(job => @usual_turns[worker] >= 9 and not @was_helped[job.member])
+    allowed = jobs.filter(job => standings[job.member] > 0 or @may_lend(worker, job.member))
+    chosen = newcomer else allowed.max_by(job => (standings[job.member], -job.ticket)) else continue
 
-    @usual_turns[worker] += 1
-    if @usual_turns[worker] >= 10
-        and jobs.first_where(job => not @was_helped[job.member]) is some(newcomer) {
-      (chosen, @usual_turns[worker]) = (newcomer, 0)
-    }
-
+    (ticket, caller) = (offer.ticket, chosen.member)
+    @usual_turns[worker] = if newcomer is none { @usual_turns[worker] + 1 } else { 0 }
     @waiting.retain(job => job != chosen)
     @idle.retain(other => other != offer)
-    @running.push(Run { ticket: offer.ticket, call: chosen.ticket, worker, caller: chosen.member })
+    @running.push(Run {
+      ticket,
+      call: chosen.ticket,
+      worker,
+      caller,
+      is_loan: standings[caller] == 0,
+    })
+
+    chain = Standings.of(@ledger, names[worker]).chain_to(names[caller])
+    @ledger.book(BookingId(ticket), Booking { worker: names[worker], caller: names[caller], chain })
+    return true
   }
+
+  false
 }
 
 fn balance(ledger: Ledger, member: Name) -> Int {
   names.sum(other => ledger.owed(link(other, member)) - ledger.owed(link(member, other)))
+}
+
+fn scope_for(borrower: Who?) -> Scope {
+  if borrower is some(member) { names[member] } else { "*" }
 }
 
 fn take_step(edit state: State, edit model: Model, ticket: Int, step: Step) {
@@ -126,15 +170,22 @@ fn take_step(edit state: State, edit model: Model, ticket: Int, step: Step) {
       if model.running.is_empty() { return }
       run = model.running.remove(position % model.running.size)
       finish(edit state, Ticket(run.ticket), Frozen.of("answer"))
+      _ = model.ledger.settle(BookingId(run.ticket))
       model.balances[run.worker] += 1
       model.balances[run.caller] -= 1
       model.was_helped[run.caller] = true
+    }
+    :lose(position) => {
+      if model.running.is_empty() { return }
+      run = model.running[position % model.running.size]
+      take_step(edit state, edit model, ticket, :leave(run.ticket))
     }
     :leave(position) => {
       gone = position % (ticket + 1)
       leave(edit state, Ticket(gone))
       model.waiting.retain(job => job.ticket != gone)
       model.idle.retain(offer => offer.ticket != gone)
+      if model.running.any(run => run.ticket == gone) { _ = model.ledger.release(BookingId(gone)) }
       model.running.retain(run => run.ticket != gone)
     }
     :refuse(member, other) | :accept(member, other) if member == other => {
@@ -149,23 +200,35 @@ fn take_step(edit state: State, edit model: Model, ticket: Int, step: Step) {
       accept(edit state, names[member], names[other])
       model.refusals.swap_remove((member, other))
     }
+    :limit(lender, borrower, amount) if borrower == lender => {
+      expect set_limit(edit state, names[lender], names[lender], amount) fails :bad
+    }
+    :limit(lender, borrower, amount) => {
+      set_limit(edit state, names[lender], scope_for(borrower), amount)
+      model.limits.swap_remove((lender, borrower))
+      if amount is some(most) { model.limits[(lender, borrower)] = most }
+    }
   }
 }
 
 fn check_against_model(debts: [Debt], steps: [Step]) {
-  var state = State { ..state_with([]), ledger: small_ledger(debts) }, model = Model {}
+  var state = State { ..state_with([]), ledger: small_ledger(debts) }
+  var model = Model { ledger: small_ledger(debts) }
   for member, name in names { model.balances[member] = balance(state.ledger, name) }
 
   for ticket, step in steps {
-    before = copy state.ledger
     take_step(edit state, edit model, ticket, step)
-    model.match_up(before)
+    while model.take_turn() {}
 
     assigned = state.board.assignments.all()
       .map(row => { (Int(row.key()), Int(row.value().call), row.value().caller) })
 
     expect assigned == model.running.map(run => (run.ticket, run.call, names[run.caller])).sorted()
     expect names.map(name => balance(state.ledger, name)) == model.balances[..]
+    for (lender, borrower), _ in model.limits {
+      expect state.limits.use_of(state.ledger, names[lender], scope_for(borrower))
+        == model.use_of(lender, borrower)
+    }
   }
 
   // Once everyone has left, nothing is still held.
@@ -210,6 +273,37 @@ test "the board agrees with the model as members refuse and accept each other" (
     14 => :finish(rng.below(100))
     else => :leave(rng.below(1_000))
   })
+
+  check_against_model(debts, steps)
+}
+
+// Here jobs and offers pile up behind limits, so that any step may start several. Each worker
+// starts by lending only to a few friends, and jobs are often lost, so that newcomers last to a
+// tenth turn.
+test "the board agrees with the model as members limit what they lend" (seed: Int) {
+  var rng = random.new(seed), steps = List<Step>()
+  debts = List.filled_by(3, _ => Debt { debtor: rng.below(4), creditor: rng.below(4), favors: 3 })
+  for lender in 0..3 {
+    steps.push(:limit(lender, none, 0))
+    for friend in 0..4 { steps.push(:limit(lender, friend, rng.below(6))) }
+  }
+
+  for ticket in steps.size..250 {
+    steps.push(match rng.below(40) {
+      0..=9 => :call(rng.below(4))
+      10 => :call(4 + rng.below(2))
+      11..=24 => :work(rng.below(3))
+      25..=28 => :finish(rng.below(100))
+      29..=33 => :lose(rng.below(100))
+      34 => :leave(rng.below(ticket))
+      35..=36 => {
+        amount: Small? = if rng.below(4) == 0 { none } else { rng.below(6) }
+        :limit(rng.below(3), if rng.below(4) == 0 { none } else { rng.below(6) }, amount)
+      }
+      37 => :refuse(rng.below(4), rng.below(4))
+      else => :accept(rng.below(4), rng.below(4))
+    })
+  }
 
   check_against_model(debts, steps)
 }
