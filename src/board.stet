@@ -305,17 +305,28 @@ pub fn withdraw(edit state: State, call: Ticket) -> Bool {
   true
 }
 
-// Forgets a call or an offer, at any stage. A job that its worker leaves is lost, and costs
-// nothing. This is safe to repeat.
-pub fn leave(edit state: State, ticket: Ticket) {
+// Forgets some calls and offers, at any stage. A job that its worker leaves is lost, and costs
+// nothing. They all go before any other job starts, so none of them gets one. This is safe to
+// repeat.
+pub fn leave(edit state: State, tickets: [Ticket]) {
   claim every link: Link { state.ledger.owed(link) == old state.ledger.owed(link) }
 
+  var workers = Set<Name>()
+  for ticket in tickets {
+    if forget(edit state, ticket) is some(worker) { workers.add(worker) }
+  }
+
+  if not workers.is_empty() { give_turns_after_jobs(edit state, workers) }
+}
+
+// If that loses a job, this returns its worker.
+fn forget(edit state: State, ticket: Ticket) -> Name? {
   state.board.calls.remove(ticket)
   state.board.idle.remove(ticket)
-  assignment = state.board.take_assignment(ticket) else return
+  assignment = try state.board.take_assignment(ticket)
   booking = state.ledger.release(booking_id(ticket))
   state.board.end_call(assignment.call, ticket, :lost(booking.worker))
-  give_turns_after_jobs(edit state, Set.of([booking.worker]))
+  booking.worker
 }
 
 // A job that ends can free others from a limit in two ways. The lenders whose use it has lowered

@@ -31,8 +31,8 @@ test "a lost job gives its favors back" {
   var state = state_with([("ann", "bob", 1)])
   call(edit state, 1, "bob")
   expect work(edit state, 2, "ann") == "bob"
-  leave(edit state, Ticket(2))
-  leave(edit state, Ticket(2))
+  leave(edit state, [Ticket(2)])
+  leave(edit state, [Ticket(2)])
   expect state.board.stage("bob", Ticket(1)) == :lost("ann")
   expect state.board.stage("ann", Ticket(1)) is none
   expect state.ledger.free(link("ann", "bob")) == 1
@@ -42,7 +42,7 @@ test "a caller who leaves a running job still pays for it" {
   var state = state_with([])
   call(edit state, 1, "bob")
   expect work(edit state, 2, "ann") == "bob"
-  leave(edit state, Ticket(1))
+  leave(edit state, [Ticket(1)])
   finish(edit state, Ticket(2), Frozen.of("answer"))
   expect state.ledger.owed(link("bob", "ann")) == 1
   expect state.board.calls.size() == 0
@@ -182,7 +182,7 @@ fn take_step(edit state: State, edit model: Model, ticket: Int, step: Step) {
     }
     :leave(position) => {
       gone = position % (ticket + 1)
-      leave(edit state, Ticket(gone))
+      leave(edit state, [Ticket(gone)])
       model.waiting.retain(job => job.ticket != gone)
       model.idle.retain(offer => offer.ticket != gone)
       if model.running.any(run => run.ticket == gone) { _ = model.ledger.release(BookingId(gone)) }
@@ -232,7 +232,7 @@ fn check_against_model(debts: [Debt], steps: [Step]) {
   }
 
   // Once everyone has left, nothing is still held.
-  for ticket in 0..steps.size { leave(edit state, Ticket(ticket)) }
+  for ticket in 0..steps.size { leave(edit state, [Ticket(ticket)]) }
   expect state.board.calls.size() + state.board.idle.size() + state.board.assignments.size() == 0
   for name in names {
     for debt in state.ledger.links_of(name) {

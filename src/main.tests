@@ -1059,6 +1059,41 @@ test "an ACCEPT just after a disk failure starts no job for someone who has left
   })
 }
 
+// Bob's favor is held, so once it's free again, or he has earned another, Ann may take his call.
+test "a job that ends in or just after a disk failure starts none for someone who has left" (
+  outage: OutageMs,
+) {
+  with_server(() => {
+    club = Club(["ann", "bob"])
+    help("bob", "ann")
+    club.limit("ann", ["* 0"])
+    club.call("bob", ["b1", "b2"])
+    expect club.open("first", "ann", "WORK") == "JOB bob 60 b1"
+    expect club.open("second", "ann", "WORK") == ""
+    club.call("ann", ["a"])
+    expect send("bob", "WORK") == "JOB ann 60 a"
+
+    (gone, stayed) = each(("b2", "second"), ("second", "b2"))
+    cause = each("lost in it", "lost after it", "finished after it", "a LIMIT after it")
+    hang_up_in_outage(if cause == "lost in it" { ["first", gone] } else { [gone] }, outage)
+    match cause {
+      "lost after it" => close("first")
+      "finished after it" => finish("bob")
+      "a LIMIT after it" => club.limit("ann", ["* off"])
+      else => {}
+    }
+
+    wait(2s)
+    expect receive(stayed) == ""
+    if stayed == "b2" {
+      expect club.open("third", "ann", "WORK") == "JOB bob 60 b2"
+    } else {
+      club.call("bob", ["b3"])
+      expect receive("second") == "JOB bob 60 b3"
+    }
+  })
+}
+
 test "whatever fails, a change to a list that was answered OK is kept" {
   with_server(() => {
     join_all(["bob", "cy"])

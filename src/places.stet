@@ -4,11 +4,11 @@ import server/rules
 import ./board { Ticket }
 import ./state { database }
 
-pub shared port Tickets = TicketRoll { issue, add_stranded, next_stranded, remove_stranded }
+pub shared port Tickets = TicketRoll { issue, add_stranded, all_stranded, remove_stranded }
 
 // A stranded ticket is one whose task has ended, but which is still on the board. That happens
 // after a failed sync, when the store refuses every change for a while.
-pub type TicketRoll { issued: Int = 0, stranded: Deque<Ticket> = Deque() }
+pub type TicketRoll { issued: Int = 0, stranded: Set<Ticket> = Set() }
 
 pub fn TicketRoll.new() -> TicketRoll { TicketRoll {} }
 
@@ -17,17 +17,12 @@ fn TicketRoll.issue(edit self) -> Ticket {
   Ticket(@issued)
 }
 
-fn TicketRoll.add_stranded(edit self, ticket: Ticket) { @stranded.push_back(ticket) }
+fn TicketRoll.add_stranded(edit self, ticket: Ticket) { @stranded.add(ticket) }
 
-// They come round in turn, so that tasks which clear them at the same time share the work.
-fn TicketRoll.next_stranded(edit self) -> Ticket? {
-  ticket = try @stranded.pop_front()
-  @stranded.push_back(ticket)
-  ticket
-}
+fn TicketRoll.all_stranded(self) -> List<Ticket> { @stranded.keys() }
 
-fn TicketRoll.remove_stranded(edit self, ticket: Ticket) {
-  @stranded.retain(other => other != ticket)
+fn TicketRoll.remove_stranded(edit self, tickets: [Ticket]) {
+  for ticket in tickets { @stranded.swap_remove(ticket) }
 }
 
 // However a call or an offer ends, even in a panic, dropping this takes it off the board.
@@ -40,22 +35,26 @@ pub fn new() -> Place {
 }
 
 fn leave(ticket: Ticket) {
-  take_off_board(ticket) catch _ { Tickets.add_stranded(ticket) }
+  take_off_board(Tickets.all_stranded() + [ticket]) catch _ { Tickets.add_stranded(ticket) }
 }
 
-fn take_off_board(ticket: Ticket) {
+// Losing one job can start another, so all the stranded tickets have to go in the same change.
+fn take_off_board(tickets: [Ticket]) {
   database.change(rules.no_caller(), (state, tx) => {
     tx.allow_when_full()
-    board.leave(edit state, ticket)
+    board.leave(edit state, tickets)
   })
+
+  Tickets.remove_stranded(tickets)
 }
 
 // Call this before any change that can start a job. It fails if the store is still refusing
 // changes.
 pub fn clear_stranded() {
-  while Tickets.next_stranded() is some(ticket) {
-    take_off_board(ticket)
-    Tickets.remove_stranded(ticket)
+  loop {
+    stranded = Tickets.all_stranded()
+    if stranded.is_empty() { return }
+    take_off_board(stranded)
   }
 }
 

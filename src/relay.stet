@@ -112,6 +112,7 @@ pub fn work(edit connection: Connection, worker: Name, job_seconds: JobSeconds) 
   assignment = wait_for_assignment(edit connection, ticket)
   message = "JOB {assignment.caller} {job_seconds} {assignment.job}\n"
   answer = exchange(edit connection, message, Duration.from_seconds(job_seconds))
+  places.clear_stranded()
   database.change(rules.no_caller(), (state, _) => board.finish(edit state, ticket, answer))
   connection.send("OK\n")
 }
