@@ -1147,6 +1147,26 @@ test "a worker who arrives during an ACCEPT doesn't pass one who was idle" {
   })
 }
 
+test "a worker who arrives as a limit frees a job doesn't pass one who was idle" {
+  with_server(() => {
+    club = Club(["ann", "bob", "cy"])
+    help("bob", "ann")
+    club.limit("ann", ["* 0"])
+    club.call("bob", ["b"])
+    expect send("cy", "WORK") == "JOB bob 60 b"
+    club.call("cy", ["c"])
+    expect club.open("idle", "ann", "WORK") == ""
+    login("late", "ann", club.tokens["ann"])
+
+    (sender, line) = each(("cy", "DONE answer"), ("ann", "LIMIT cy 1"))
+    simulate(only: [], () => {
+      expect tasks.all(() => send(sender, line), () => send("late", "WORK")) == ("OK", "")
+    })
+
+    expect receive("idle") == "JOB cy 60 c"
+  })
+}
+
 test "a restart frees the favors that a running job held" {
   with_server(() => {
     token = start_job_through_bob()

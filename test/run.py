@@ -155,6 +155,35 @@ async def ended_callers_free_their_places(tokens):
         client.writer.close()
 
 
+async def takers_get_just_the_shared_limit(lender, takers):
+    """Workers and takers all arrive at once, and each job that's dropped lets one more start."""
+    owner = await login(*lender)
+    assert await owner.ask("LIMIT * 5") == "OK"
+    workers = [await login(*lender) for _ in range(199)]
+    callers = [await login(*taker) for taker in takers for _ in range(10)]
+    offers = {asyncio.create_task(worker.ask("WORK")): worker for worker in workers}
+    for caller in callers:
+        caller.writer.write(b"CALL job\n")
+
+    async def started(count):
+        while sum(offer.done() for offer in offers) < count:
+            await asyncio.sleep(0.01)
+        await asyncio.sleep(0.05)
+        running = [offers.pop(offer) for offer in list(offers) if offer.done()]
+        assert len(running) == count
+        assert await owner.ask("LIMITS") == "OK 1" and await owner.read() == "* 5 5"
+        return running
+
+    for _ in range(10):
+        for worker in await started(5):
+            reset(worker.writer)
+    for worker in await started(5):
+        assert await worker.ask("DONE answer") == "OK"
+    await started(0)
+    for client in [owner, *workers, *callers]:
+        client.writer.close()
+
+
 async def invitations_fill_the_relay(codes, room):
     """Each code is shown twice at once, and a JOIN that finds no room leaves its code unused."""
     async def join_twice(number):
@@ -198,7 +227,11 @@ async def main():
         with open("invites", "w") as file:
             file.write("\n".join(codes))
         relay = await start_relay("--invites", "invites")
-        await invitations_fill_the_relay(codes, MAX_MEMBERS - len(tokens))
+
+        # This lender owes nobody, and none of these takers is a newcomer.
+        lender = ("lender", (await ask_once(f"JOIN lender {codes.pop()}")).split()[1])
+        await takers_get_just_the_shared_limit(lender, list(tokens.items())[:20])
+        await invitations_fill_the_relay(codes, MAX_MEMBERS - len(tokens) - 1)
     finally:
         if relay.returncode is None:
             relay.kill()
