@@ -1,9 +1,10 @@
 #!/usr/bin/env python3
-"""Times a turn, an ACCEPT and a REFUSED on a full relay, whose ledger was shaped to make ranking slow.
+"""Times turns, lists and limits on a full relay, whose ledger was shaped to make ranking slow.
 
 Usage: slow/large.py PROGRAM PORT. It needs Linux, where all of 127.0.0.0/8 is local.
 """
 import resource
+import select
 import socket
 import subprocess
 import sys
@@ -21,6 +22,7 @@ class Client:
         connection = socket.create_connection(("127.0.0.1", PORT), 120, (address, 0))
         connection.setsockopt(socket.IPPROTO_TCP, socket.TCP_NODELAY, 1)
         self.file = connection.makefile("rw")
+        self.descriptor = connection.fileno()
         self.greeting = self.ask(first_line)
 
     def send(self, line):
@@ -95,6 +97,65 @@ def time_longest_list():
     print(f"a list of everyone: {1000 * (time.monotonic() - start):.0f} ms")
 
 
+def time_behind_limits(title, workers, callers):
+    """Times a job between two other members, while limits keep these workers from these callers."""
+    clients = [login(worker) for worker in workers]
+    for client in clients:
+        assert client.ask("LIMIT * 0") == "OK"
+        client.send("WORK")
+    for caller in callers:
+        clients.append(login(caller))
+        clients[-1].send("CALL job")
+
+    # This worker only lends to its friend, and is the last in line.
+    worker, friend = login(9002), login(9003)
+    assert worker.ask("LIMIT * 0") == "OK" and worker.ask("LIMIT m9003 1000") == "OK"
+    worker.send("WORK")
+    time.sleep(1)
+    assert friend.ask("LIMIT * off") == "OK"  # This waits for the changes ahead of it.
+    start = time.monotonic()
+    friend.send("CALL job")
+    assert worker.read() == "JOB m9003 60 job"
+    started = time.monotonic()
+    assert worker.ask("DONE answer") == "OK"
+    print(f"{title}: {1000 * (started - start):.0f} ms to start a job, "
+          f"{1000 * (time.monotonic() - started):.0f} ms to finish it")
+    heard = select.poll()
+    for client in clients:
+        heard.register(client.descriptor, select.POLLIN)
+    assert not heard.poll(100), "a worker wasn't idle"
+    for client in [*clients, worker, friend]:
+        client.file.close()
+    time.sleep(1)
+
+
+def time_idle_workers(hub, right, gates):
+    takers, owing, refused = range(8000, 8000 + CALLERS), range(9100, 9300), range(9300, 9500)
+    owe([login(member) for member in owing], hub)
+    owe([login(member) for member in refused], 9004)
+    client = login(9004)
+    for member in refused:
+        assert client.ask(f"REFUSE m{member}") == "OK"
+
+    time_behind_limits("200 idle workers who each reach every debt", owing, takers)
+    time_behind_limits(f"200 who are each owed by {SIDE} members", right[:200], gates)
+    time_behind_limits("200 who owe a caller that refuses them", refused, [9004, *takers])
+    time_behind_limits("200 who reach no caller, while every debt leads to one", refused, right)
+    time_behind_limits("the last two at once", refused, [*right, 9004])
+
+
+def time_most_limits(lender):
+    client, scopes = login(lender), sorted(f"m{n}" for n in range(MEMBERS) if n != lender)
+    for scope in ["*", *scopes]:
+        assert client.ask(f"LIMIT {scope} 1000000") == "OK"
+    start = time.monotonic()
+    assert client.ask("LIMITS") == f"OK {MEMBERS}"
+    lines = [client.read().split() for _ in range(MEMBERS)]
+    print(f"a limit for everyone: {1000 * (time.monotonic() - start):.0f} ms")
+    assert [scope for scope, _, _ in lines] == ["*", *scopes]
+    assert sum(int(use) for _, _, use in lines) == SIDE
+
+
 def main():
     with ThreadPoolExecutor(16) as pool:
         for number, greeting in enumerate(pool.map(join, range(MEMBERS))):
@@ -124,6 +185,8 @@ def main():
     time_accept("an ACCEPT that starts 199 jobs, for a worker who owes nobody", 9000, 9001)
     time_accept("the same, for a worker who reaches every debt", hub, right[0])
     time_longest_list()
+    time_idle_workers(hub, right, gates)
+    time_most_limits(right[-1])
 
 
 resource.setrlimit(resource.RLIMIT_NOFILE, (8192, 8192))
