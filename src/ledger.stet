@@ -67,18 +67,31 @@ pub fn Ledger.free(self, link: Link) -> Int { @owed(link) - @held(link) }
 fn Ledger.running_loans(self, link: Link) -> Int { @loans.get((link.creditor, link.debtor)) else 0 }
 
 // The favors that are owed on a link, whether or not they're held, and the loans that are running.
-pub fn Ledger.lent(self, link: Link) -> Int { @owed(link) + @running_loans(link) }
+pub fn Ledger.lent(self, link: Link) -> Int {
+  claim result == @outstanding(link)
+
+  @owed(link) + @running_loans(link)
+}
 
 // The links on which a member has lent anything.
 pub fn Ledger.lent_links(self, creditor: Name) -> List<Link> {
   claim every link: Link {
-    result.has(link) == (link.creditor == creditor and @lent(link) > 0)
+    result.has(link) == (link.creditor == creditor and @outstanding(link) > 0)
   }
 
   claim result.all_distinct(link => link)
 
-  running = @loans.all().under(creditor).keys().map(key => Link { debtor: key.1, creditor: key.0 })
-  @links_to(creditor) + running.filter(link => @owed(link) == 0)
+  @links_to(creditor) + @loans_from(creditor).filter(link => @owed(link) == 0)
+}
+
+fn Ledger.loans_from(self, creditor: Name) -> List<Link> {
+  claim every link: Link {
+    result.has(link) == (link.creditor == creditor and @running_loans(link) > 0)
+  }
+
+  claim result.all_distinct(link => link)
+
+  @loans.all().under(creditor).keys().map(key => Link { debtor: key.1, creditor: key.0 })
 }
 
 // The debtor's links that have a free favor.
@@ -139,6 +152,26 @@ pub spec fn Ledger.links(self) -> [Link] {
 
   @debts.entries().map(entry => link_at(entry.0))
 }
+
+// What `lent` returns, with no limit on its size.
+pub spec fn Ledger.outstanding(self, link: Link) -> Int {
+  claim result >= 0
+
+  @owed(link) + @running_loans(link)
+}
+
+// Each link that has a favor or a running loan, once.
+pub spec fn Ledger.outstanding_links(self) -> [Link] {
+  opaque
+
+  claim every link: Link { result.has(link) == (@outstanding(link) > 0) }
+  claim result.all_distinct(link => link)
+
+  running = @loans.entries().map(entry => Link { debtor: entry.0.1, creditor: entry.0.0 })
+  @links() + running.filter(link => @owed(link) == 0)
+}
+
+pub spec fn Ledger.has_debts_of(self, other: Ledger) -> Bool { identical(@debts, other.debts) }
 
 // How many favors on this link all the booked jobs are counting on.
 pub spec fn Ledger.promised(self, link: Link) -> Int {
@@ -238,6 +271,10 @@ pub fn Ledger.book(edit self, id: BookingId, booking: Booking) {
   claim if old @is_sound() { @is_sound() }
   claim @booking(id) == booking
   claim identical(@debts, old @debts)
+  claim every link: Link {
+    @free(link) <= old @free(link)
+      and @outstanding(link) == old @outstanding(link) + booking.lends(link)
+  }
 
   for done, link in booking.chain {
     invariant every other: Link {
@@ -258,6 +295,10 @@ pub fn Ledger.release(edit self, id: BookingId) -> Booking {
   // **An unfinished job costs nothing,** and frees just the favors that it held.
   claim identical(@debts, old @debts)
   claim every link: Link { @held(link) == old @held(link) - result.chain.count_of(link) }
+  claim every link: Link {
+    @running_loans(link) == old @running_loans(link) - result.lends(link)
+  }
+
   claim if old @is_sound() { @is_sound() }
   claim old @booking(id) == result and @booking(id) is none
 
@@ -290,6 +331,11 @@ pub fn Ledger.settle(edit self, id: BookingId) -> Booking {
   claim if old @is_sound() { @is_sound() }
   claim @has_paid(old self, result)
 
+  // A loan that's finished counts as it did while it ran.
+  claim every link: Link {
+    @outstanding(link) == old @outstanding(link) - result.chain.count_of(link)
+  }
+
   // **Helping each other earns a group nothing from outside.** Only a job that one of them does for
   // an outsider can leave an outsider owing them.
   claim every group: Set<Name> {
@@ -310,7 +356,7 @@ pub fn Ledger.settle(edit self, id: BookingId) -> Booking {
 
 fn Ledger.cancel_along(edit self, chain: [Link]) {
   proved require chain.size > 0 and is_chain(chain, chain[0].debtor, chain[chain.size - 1].creditor)
-  claim identical(@holds, old @holds) and identical(@bookings, old @bookings)
+  claim identical(self, Ledger { ..old self, debts: @debts })
   claim every link: Link { @owed(link) == old @owed(link) - chain.count_of(link) }
   claim every member: Name {
     @balance(member) == old @balance(member) - worth(shortcut(chain, chain.size), member)

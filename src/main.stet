@@ -11,6 +11,7 @@ import ./blocklists
 import ./board
 import ./invitations { Admission }
 import ./ledger
+import ./limits
 import ./members
 import ./places { TicketRoll, Tickets }
 import ./privacy  // so that its proofs are checked
@@ -51,6 +52,19 @@ claim before blocklists.Blocklists.remove(_, member, _) inside talk.serve_member
 
 claim before blocklists.Blocklists.list_of(_, member) inside talk.serve_member {
   any talk.sign_in(_, _) returned seat { seat.member == member }
+}
+
+// **Nobody else can set or list a member's limits.**
+claim before limits.Limits.set(_, lender, _, _) inside talk.serve_member {
+  any talk.sign_in(_, _) returned seat { seat.member == lender }
+}
+
+claim before limits.Limits.list_of(_, lender) inside talk.serve_member {
+  any talk.sign_in(_, _) returned seat { seat.member == lender }
+}
+
+claim before queries.room(_, caller) inside talk.serve_member {
+  any talk.sign_in(_, _) returned seat { seat.member == caller }
 }
 
 // There's no way round the claims on signing in, offering work and being paid for it.

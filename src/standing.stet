@@ -7,6 +7,7 @@ import ./flows { Edge, Network }
 import ./groups
 import ./ledger { Ledger, Link }
 import ./members { Name }
+import ./sums
 
 // Everyone whom one worker owes, and the favors that lead to them. Edge i of the network is
 // `links[i]`, and node 0 is the worker.

@@ -22,7 +22,7 @@ proof fn flow_is_owed(standings: Standings, caller: Name, node: Size, flow: grap
 
     // That cut counts some of the links that enter the group, so the group's inflow is no less.
     cut_is_group(standings, cut, group)
-    sum_of_some(standings.links, ledger.links(), link => groups.usable_into(ledger, link, group))
+    sums.of_some(standings.links, ledger.links(), link => groups.usable_into(ledger, link, group))
   }
 }
 
@@ -38,7 +38,7 @@ proof fn cut_limits(standings: Standings, cut: [Bool], caller: Name) {
   group = SpecSet.of(everyone).filter(name => not standings.is_near(cut, name))
 
   cut_is_group(standings, cut, group)
-  sum_of_some(ledger.links(), standings.links, link => groups.usable_into(ledger, link, group))
+  sums.of_some(ledger.links(), standings.links, link => groups.usable_into(ledger, link, group))
 }
 
 proof fn unreached_has_none(standings: Standings, caller: Name) {
@@ -69,20 +69,4 @@ proof fn cut_is_group(standings: Standings, cut: [Bool], group: SpecSet<Name>) {
 
   claim flows.cut_size(standings.network.edges, cut)
     == standings.links.sum(link => groups.usable_into(standings.ledger, link, group))
-}
-
-// Leaving out links never raises a sum.
-proof fn sum_of_some(few: [Link], many: [Link], weight: fn(Link) -> Int) {
-  require few.all_distinct(link => link), every link in many { weight(link) >= 0 }
-  require every link in few { weight(link) == 0 or many.has(link) }
-  decreases few.size
-  claim few.sum(weight) <= many.sum(weight)
-
-  if few.last() is some(last) {
-    if many.find(last) is some(at) {
-      sum_of_some(few[..few.size - 1], many.without(at), weight)
-    } else {
-      sum_of_some(few[..few.size - 1], many, weight)
-    }
-  }
 }
