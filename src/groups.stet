@@ -56,6 +56,51 @@ spec fn most_up_to(ledger: Ledger, worker: Name, caller: Name, limit: Int) -> In
   most_up_to(ledger, worker, caller, limit - 1)
 }
 
+// Nobody outside the group owes a free favor to anyone in it.
+pub spec fn is_closed(ledger: Ledger, group: SpecSet<Name>) -> Bool {
+  every link: Link {
+    if link.enters(group) { ledger.free(link) <= 0 }
+  }
+}
+
+// A caller has no standing just if some closed group has them and not the worker.
+pub proof fn closed_has_no_standing(
+  ledger: Ledger,
+  group: SpecSet<Name>,
+  worker: Name,
+  caller: Name,
+) {
+  require parts(group, worker, caller), is_closed(ledger, group)
+  claim standing(ledger, worker, caller) == 0
+
+  prove inflow(ledger, group) == 0
+}
+
+pub proof fn no_standing_is_closed(ledger: Ledger, worker: Name, caller: Name) {
+  require worker != caller, standing(ledger, worker, caller) == 0
+  claim any group: SpecSet<Name> { parts(group, worker, caller) and is_closed(ledger, group) }
+
+  prove every group: SpecSet<Name> {
+    if inflow(ledger, group) == 0 { is_closed(ledger, group) }
+  }
+}
+
+// Holding favors gives nobody standing.
+pub proof fn none_is_gained(before: Ledger, after: Ledger, worker: Name, caller: Name) {
+  require every link: Link { after.free(link) <= before.free(link) }
+  require standing(before, worker, caller) == 0
+  claim standing(after, worker, caller) == 0
+
+  if worker != caller { no_standing_is_closed(before, worker, caller) }
+  prove every group: SpecSet<Name> {
+    if parts(group, worker, caller) and is_closed(before, group) {
+      standing(after, worker, caller) == 0
+    }
+  } by {
+    closed_has_no_standing(after, group, worker, caller)
+  }
+}
+
 // **Invented accounts can't multiply real favors.** However much a group's members owe each other,
 // none has more standing with an outsider than all the outsiders owe the group.
 pub proof fn standing_was_earned(ledger: Ledger, group: SpecSet<Name>, worker: Name, caller: Name) {

@@ -21,6 +21,7 @@ pub type Standings {
   claim is_numbered(@nodes, @worker) and @network.node_count == @nodes.size
   claim are_edges(@network.edges, @links, @nodes, @ledger)
   claim has_links_from(@links, @nodes, @nodes.size, @ledger)
+  claim are_reached(@nodes, @worker, @ledger)
 
 pub spec fn Standings.standing(self, caller: Name) -> Int {
   groups.standing(@ledger, @worker, caller)
@@ -45,6 +46,17 @@ spec fn has_links_from(links: [Link], nodes: Map<Name, Size>, few: Int, ledger: 
   }
 }
 
+// None of these nodes is in a group that the worker's free favors don't enter.
+spec fn are_reached(nodes: Map<Name, Size>, worker: Name, ledger: Ledger) -> Bool {
+  every group: SpecSet<Name> {
+    if groups.is_closed(ledger, group) and not group.has(worker) {
+      every name: Name {
+        if nodes.has(name) { not group.has(name) }
+      }
+    }
+  }
+}
+
 pub fn Standings.of(ledger: Ledger, worker: Name) -> Standings {
   claim result.worker == worker and identical(result.ledger, ledger)
   claim every group: Set<Name> {
@@ -64,6 +76,7 @@ pub fn Standings.of(ledger: Ledger, worker: Name) -> Standings {
     invariant is_numbered(nodes, worker) and debtor <= nodes.size
     invariant are_edges(edges, links, nodes, ledger)
     invariant has_links_from(links, nodes, debtor, ledger)
+    invariant are_reached(nodes, worker, ledger)
 
     owing = ledger.free_links(nodes.key_at(debtor))
     spec earlier = links
@@ -81,6 +94,7 @@ pub fn Standings.of(ledger: Ledger, worker: Name) -> Standings {
 
       invariant are_edges(edges, links, nodes, ledger)
       invariant links == earlier + owing[..done]
+      invariant are_reached(nodes, worker, ledger)
 
       creditor = nodes.get_or_insert(link.creditor, nodes.size)
 
@@ -127,7 +141,12 @@ fn Standings.flow_to(self, caller: Name) -> graph.Flow {
 }
 
 // Whether the caller has any standing, which takes no flow to tell.
-pub fn Standings.owes(self, caller: Name) -> Bool { caller != @worker and @nodes.has(caller) }
+pub fn Standings.owes(self, caller: Name) -> Bool {
+  claim result == (@standing(caller) > 0)
+
+  proof reached_has_some(self, caller)
+  caller != @worker and @nodes.has(caller)
+}
 
 pub fn Standings.owed_to(self, caller: Name) -> Int {
   claim if not @nodes.has(caller) { result == 0 }
@@ -216,13 +235,9 @@ fn Standings.first_bounds(self, callers: [Name]) -> List<Bound> {
 // It's the shortest that's part of a maximum flow, so spending it lowers the standing by exactly
 // one. The shortest of all might use a link from each of two other chains, and so cost two.
 pub fn Standings.chain_to(self, caller: Name) -> List<Link> {
-  claim if result.is_empty() { @standing(caller) == 0 }
+  claim result.is_empty() == (@standing(caller) == 0)
 
-  if not @nodes.has(caller) {
-    proof unreached_has_none(self, caller)
-    return []
-  }
-
+  if not @owes(caller) { return [] }
   @network.shortest_path_in(@flow_to(caller), @nodes[caller]).map(edge => @links[edge])
 }
 

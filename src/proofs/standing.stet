@@ -48,6 +48,17 @@ proof fn unreached_has_none(standings: Standings, caller: Name) {
   cut_limits(standings, range_list(0, standings.nodes.size).map(_ => true), caller)
 }
 
+proof fn reached_has_some(standings: Standings, caller: Name) {
+  claim (standings.standing(caller) > 0)
+    == (caller != standings.worker and standings.nodes.has(caller))
+
+  if not standings.nodes.has(caller) {
+    unreached_has_none(standings, caller)
+  } else if caller != standings.worker and standings.standing(caller) == 0 {
+    groups.no_standing_is_closed(standings.ledger, standings.worker, caller)
+  }
+}
+
 spec fn capacity_into(edges: [Edge], node: Int) -> Int {
   edges.sum(edge => if edge.to == node { Int(edge.capacity) } else { 0 })
 }
