@@ -5,8 +5,10 @@ import ./blocklists { Blocklists }
 import ./changes
 import ./debtors
 import ./fairness
+import ./groups
 import ./ledger { Booking, BookingId, Ledger, Link }
-import ./limits { Amount, Scope }
+import ./limits { Amount, Limits, Scope }
+import ./matching { has_no_job, is_matched }
 import ./members { Name }
 import ./standing { Standings }
 import ./state { State }
@@ -59,7 +61,7 @@ pub spec fn Board.idle_worker(self, offer: Ticket) -> Name? { @idle.row(offer) }
 
 pub spec fn Board.rota(self, worker: Name) -> Rota? { @rotas.row(worker) }
 
-// Whose job this is, if it's waiting and this worker may take it.
+// Whose job this is, if it's waiting and this worker may take it, limits aside.
 pub spec fn Board.waiting_for(self, lists: Blocklists, worker: Name, call: Ticket) -> Name? {
   row = try @call(call)
   is_refused = lists.refuses(worker, row.caller) or lists.refuses(row.caller, worker)
@@ -82,19 +84,11 @@ pub spec fn Board.is_consistent(self, ledger: Ledger) -> Bool {
     }
 }
 
-// No idle worker has a job that it could take.
-pub spec fn Board.is_matched(self, lists: Blocklists) -> Bool {
-  every offer: Ticket {
-    if @idle_worker(offer) is some(worker) {
-      every call: Ticket { @waiting_for(lists, worker, call) is none }
-    }
-  }
-}
-
 // The relay starts with an empty board, whatever was saved.
-pub proof fn starts_consistent(ledger: Ledger, lists: Blocklists) {
-  require every id: BookingId { ledger.booking(id) is none }
-  claim Board.new().is_consistent(ledger) and Board.new().is_matched(lists)
+pub proof fn starts_consistent(state: State) {
+  require identical(state.board, Board.new())
+  require every id: BookingId { state.ledger.booking(id) is none }
+  claim state.board.is_consistent(state.ledger) and is_matched(state)
 }
 
 // ## Changes
@@ -111,30 +105,98 @@ pub fn submit(edit state: State, call: Ticket, caller: Name, job: Payload) {
   }
 
   // It doesn't wait if an idle worker may take it.
-  claim if (old state).board.is_matched((old state).blocklists) {
-    state.board.is_matched(state.blocklists)
-  }
+  claim if is_matched(old state) { is_matched(state) }
+  claim changes.starts_in_turn(old state, state)
 
   state.board.calls.insert(call, Call { caller, stage: :waiting(job) })
+  spec queued = state
+  proof changes.no_turns(queued)
+  proof changes.turns_from(old state, queued, queued)
   (offer, worker) = longest_idle_for(state, caller) else return
   take_idle_turn(edit state, offer, worker)
+  spec started = state
+  proof changes.turn_after(queued, queued, started)
+  prove if is_matched(old state) { matching.queues_nothing(old state, started) } by {
+    prove matching.may_take(queued, worker, call)
+    prove every other: Ticket {
+      other == call or not matching.may_take(old state, worker, other)
+    }
+
+    prove started.board.assignment(offer)?.call == call
+  }
+
+  prove every name: Name {
+    if is_matched(old state)
+        and has_no_job(old state, name)
+        and matching.lends_no_more(old state, started, name) {
+      has_no_job(started, name)
+    }
+  } by {
+    matching.still_has_no_job(old state, started, name)
+  }
+
+  prove every name: Name {
+    name == worker or matching.lends_no_more(old state, started, name)
+  }
+
+  prove every ticket: Ticket {
+    if is_matched(old state)
+        and started.board.idle_worker(ticket) is some(name)
+        and name != worker {
+      has_no_job(started, name)
+    }
+  }
+
+  prove if is_matched(old state) and matching.lends_no_more(old state, started, worker) {
+    is_matched(started)
+  }
 
   // If that has brought the newcomers' turn due, it may free a job that a limit was holding back.
   if state.limits.has_any(worker) and state.board.rota_of(worker).is_newcomers_turn() {
     give_turns(edit state, Set.of([worker]))
+    proof changes.turn_before(queued, started, state)
+    proof changes.matches_add_up(queued, started, state)
   }
+
+  proof changes.turns_from(old state, queued, state)
 }
 
 // The first idle offer that may take this caller's jobs, and whose it is.
 fn longest_idle_for(state: State, caller: Name) -> (Ticket, Name)? {
+  claim match result {
+    some((offer, worker)) =>
+      state.board.idle_worker(offer) == worker and matching.may_serve(state, worker, caller)
+    none => every offer: Ticket {
+      if state.board.idle_worker(offer) is some(worker) {
+        not matching.may_serve(state, worker, caller)
+      }
+    }
+  }
+
   var asked = Set<Name>(), owing: Set<Name>? = none
   for row in state.board.idle.all() {
+    invariant every name: Name {
+      if asked.has(name) { not matching.may_serve(state, name, caller) }
+    }
+
+    invariant every offer: Ticket {
+      if state.board.idle_worker(offer) is some(name) and not _rest.rows_left().has(offer) {
+        not matching.may_serve(state, name, caller)
+      }
+    }
+
+    invariant if owing is some(members) {
+      every name: Name {
+        name == caller or members.has(name) == (groups.standing(state.ledger, name, caller) > 0)
+      }
+    }
+
     worker = row.value()
     if worker == caller or not asked.add(worker) or state.blocklists.keep_apart(worker, caller) {
       continue
     }
 
-    if may_not_borrow(state, worker, [caller]).is_empty() { return (row.key(), worker) }
+    if not may_not_borrow(state, worker, [caller]).has(caller) { return (row.key(), worker) }
     if owing is none { owing = debtors.of(state.ledger, [caller]) }
     if owing is some(members) and members.has(worker) { return (row.key(), worker) }
   }
@@ -144,22 +206,32 @@ fn longest_idle_for(state: State, caller: Name) -> (Ticket, Name)? {
 
 // Those of the callers for whom this worker may not start a loan.
 fn may_not_borrow(state: State, worker: Name, callers: [Name]) -> Set<Name> {
+  claim every name: Name {
+    result.has(name) == (callers.has(name) and not matching.may_lend(state, worker, name))
+  }
+
   is_newcomers_turn = state.board.rota_of(worker).is_newcomers_turn()
   state.limits.out_of_room(state.ledger, worker, callers)
     .filter(caller => not (is_newcomers_turn and state.members.is_newcomer(caller)))
 }
 
-// Gives a worker a job, or leaves it idle if none that it may take is waiting.
+// Takes a new offer of work.
 pub fn come_free(edit state: State, offer: Ticket, worker: Name) {
+  if state.board.idle.has(offer) { panic("each offer has a ticket of its own") }
+  take_turn(edit state, offer, worker)
+}
+
+// Gives a worker a job, or leaves it idle if none that it may take is waiting.
+fn take_turn(edit state: State, offer: Ticket, worker: Name) {
+  proved require state.board.idle_worker(offer) is none
   claim every link: Link { state.ledger.owed(link) == old state.ledger.owed(link) }
 
   // A worker is left idle only if there's no job for it.
-  spec has_job = any call: Ticket {
-    (old state).board.waiting_for((old state).blocklists, worker, call) is not none
-  }
-
+  spec has_job = not has_no_job(old state, worker)
   claim if not has_job {
-    state.board.idle_worker(offer) == worker and identical(state.ledger, old state.ledger)
+    state.board.idle_worker(offer) == worker
+      and identical(state.ledger, old state.ledger)
+      and has_no_job(state, worker)
   }
 
   // **Otherwise it gets the job whose turn it is,** which is booked for it and that job's caller.
@@ -167,6 +239,8 @@ pub fn come_free(edit state: State, offer: Ticket, worker: Name) {
   claim if has_job {
     state.board.assignment(offer) is some(job)
       and (old state).board.call(job.call) == Call { caller: job.caller, stage: :waiting(job.job) }
+      and matching.may_take(old state, worker, job.call)
+      and state.board.call(job.call) == Call { caller: job.caller, stage: :running(offer) }
   }
 
   // No other job starts or ends, and no other offer is touched.
@@ -179,7 +253,14 @@ pub fn come_free(edit state: State, offer: Ticket, worker: Name) {
     other == offer or state.board.idle_worker(other) == (old state).board.idle_worker(other)
   }
 
-  if state.board.idle.has(offer) { panic("each offer has a ticket of its own") }
+  // It gives no other member a job to take.
+  claim matching.frees_nothing(old state, state)
+  claim every name: Name {
+    if name != worker and has_no_job(old state, name) { has_no_job(state, name) }
+  } by {
+    matching.still_has_no_job(old state, state, name)
+  }
+
   jobs = state.board.oldest_job_of_each_caller(state.blocklists, worker)
   names = jobs.map(job => job.caller)
   barred = may_not_borrow(state, worker, names)
@@ -206,6 +287,13 @@ pub fn come_free(edit state: State, offer: Ticket, worker: Name) {
   state.ledger.book(booking_id(offer), Booking { worker, caller: chosen.caller, chain })
   state.board.calls.put(chosen.call, Call { caller: chosen.caller, stage: :running(offer) })
   state.board.assignments.insert(offer, chosen)
+  proof limits.loan_uses_one(
+    state.limits,
+    old state.ledger,
+    state.ledger,
+    Link { debtor: chosen.caller, creditor: worker },
+    state.limits.covering(worker, chosen.caller),
+  )
 }
 
 // The longest waiting comes first, and this worker's own jobs and refused ones are left out.
@@ -282,16 +370,42 @@ pub fn finish(edit state: State, offer: Ticket, answer: Payload) {
           and state.board.call(call)
             == Call { caller: booking.caller, stage: :done(booking.worker, answer) }
       } else {
-        state.board.call(call) == (old state).board.call(call)
+        changes.only_starts(old state, state, call)
       }
     }
   }
 
+  // Each job that it starts is in its turn, and no worker is left idle with one to take.
+  claim changes.starts_in_turn(old state, state)
+  claim if is_matched(old state) { is_matched(state) }
+  claim if (old state).board.is_consistent((old state).ledger) {
+    state.board.is_consistent(state.ledger)
+  }
+
+  if state.board.idle.has(offer) { panic("an offer that has a job isn't idle") }
   assignment = state.board.take_assignment(offer) else panic("only an assigned job is finished")
   booking = state.ledger.settle(booking_id(offer))
   state.members.mark_helped(booking.caller)
-  give_turns_after_jobs(edit state, Set.of(booking.chain.map(link => link.creditor)))
+  lenders = Set.of(booking.chain.map(link => link.creditor))
+  spec settled = state
+  proof matching.only_lenders_may_lend(old state, settled, lenders)
+  give_turns_after_jobs(edit state, lenders)
+
+  // The answer is stored last, so that it can make no difference to those turns.
+  spec matched = state
   state.board.end_call(assignment.call, offer, :done(booking.worker, answer))
+  proof changes.turn_after(settled, matched, state)
+  prove every call: Ticket {
+    if (old state).board.is_consistent((old state).ledger)
+        and matched.board.call(call) is some(Call { caller, stage: :running(other) }) {
+      (other == offer and call == assignment.call)
+        or (matched.board.assignment(other) is some(job)
+          and job.call == call
+          and job.caller == caller)
+    }
+  }
+
+  proof changes.turns_from(old state, settled, state)
 }
 
 // Takes back a call, unless its job has started. Returns whether it did.
@@ -311,16 +425,38 @@ pub fn withdraw(edit state: State, call: Ticket) -> Bool {
 pub fn leave(edit state: State, tickets: [Ticket]) {
   claim every link: Link { state.ledger.owed(link) == old state.ledger.owed(link) }
 
+  // Each job that it starts is in its turn, and no worker is left idle with one to take.
+  claim changes.starts_in_turn(old state, state)
+  claim if is_matched(old state) { is_matched(state) }
+
   var workers = Set<Name>()
   for ticket in tickets {
+    invariant changes.only_forgets(old state, state)
+    invariant every link: Link {
+      workers.has(link.creditor)
+        or state.ledger.outstanding(link) == old state.ledger.outstanding(link)
+    }
+
+    invariant not workers.is_empty() or identical(state.ledger, old state.ledger)
+
     if forget(edit state, ticket) is some(worker) { workers.add(worker) }
   }
 
+  spec left = state
+  proof matching.only_lenders_may_lend(old state, left, workers)
+  proof changes.no_turns(left)
   if not workers.is_empty() { give_turns_after_jobs(edit state, workers) }
+  proof changes.turns_from(old state, left, state)
 }
 
 // If that loses a job, this returns its worker.
 fn forget(edit state: State, ticket: Ticket) -> Name? {
+  claim changes.only_forgets(old state, state)
+  claim result is not none or identical(state.ledger, old state.ledger)
+  claim every link: Link {
+    result == link.creditor or state.ledger.outstanding(link) == old state.ledger.outstanding(link)
+  }
+
   state.board.calls.remove(ticket)
   state.board.idle.remove(ticket)
   assignment = try state.board.take_assignment(ticket)
@@ -332,15 +468,42 @@ fn forget(edit state: State, ticket: Ticket) -> Name? {
 // A job that ends can free others from a limit in two ways. The lenders whose use it has lowered
 // may have room again, and the favors that it adds or frees may give a caller standing with anyone.
 fn give_turns_after_jobs(edit state: State, lenders: Set<Name>) {
+  claim changes.only_matches(old state, state) and changes.takes_turns(old state, state)
+  claim if matching.has_no_loans_but_for(old state, lenders) { is_matched(state) }
+
+  proof changes.no_turns(state)
   if state.limits.is_empty() { return }
-  limited = Set.of(state.board.idle.all().values()).filter(worker => state.limits.has_any(worker))
+  limited = state.board.idle_with_limits(state.limits)
   if limited.is_empty() { return }
 
   owing = debtors.of(state.ledger, state.board.waiting_callers())
   give_turns(edit state, limited.filter(worker => lenders.has(worker) or owing.has(worker)))
 }
 
+fn Board.idle_with_limits(self, all_limits: Limits) -> Set<Name> {
+  claim every offer: Ticket {
+    if @idle_worker(offer) is some(worker) { result.has(worker) or all_limits.has_none(worker) }
+  }
+
+  var workers = Set<Name>()
+  for row in @idle.all() {
+    invariant every offer: Ticket {
+      if @idle_worker(offer) is some(worker) and not _rest.rows_left().has(offer) {
+        workers.has(worker) or all_limits.has_none(worker)
+      }
+    }
+
+    if not workers.has(row.value()) and all_limits.has_any(row.value()) { workers.add(row.value()) }
+  }
+
+  workers
+}
+
 fn Board.waiting_callers(self) -> List<Name> {
+  claim every call: Ticket {
+    if @call(call) is some(Call { caller, stage: :waiting(_) }) { result.has(caller) }
+  }
+
   @calls.all().values().filter(call => call.stage is :waiting(_)).map(call => call.caller)
 }
 
@@ -367,12 +530,11 @@ pub fn accept(edit state: State, member: Name, other: Name) {
 
   // **Each job that it starts is in its turn,** and no worker is left idle with one to take.
   claim if succeeds {
-    any states: List<State> { changes.starts_in_turn(old state, state, states) }
+    changes.takes_turns(State { ..old state, blocklists: state.blocklists }, state)
+      and changes.starts_in_turn(old state, state)
   }
 
-  claim if succeeds and (old state).board.is_matched((old state).blocklists) {
-    state.board.is_matched(state.blocklists)
-  }
+  claim if succeeds and is_matched(old state) { is_matched(state) }
 
   // It moves no debt, and ends no job.
   claim changes.keeps_debts(old state, state)
@@ -380,30 +542,67 @@ pub fn accept(edit state: State, member: Name, other: Name) {
 
   state.members.check_other(member, other)
   state.blocklists.remove(member, other)
+  spec start = state
   give_turns(edit state, Set.of([member, other]))
+  proof changes.turns_from(old state, start, state)
 }
 
 // Sets one of a member's limits, or removes it if the amount is none, and starts the jobs that this
 // allows. Even a lower limit can allow one, by taking someone's debt out of the shared limit.
 pub fn set_limit(edit state: State, member: Name, scope: Scope, amount: Amount?) {
+  // Any other member can be given a limit, and no other limit changes.
+  claim succeeds
+    == (scope == "*"
+      or (Name.of(scope) is some(other)
+        and other != member
+        and (old state).members.token_hash(other) is not none))
+  claim if succeeds { state.limits.sets((old state).limits, member, scope, amount) }
+
+  // Each job that it starts is in its turn, and no worker is left idle with one to take.
+  claim if succeeds { changes.starts_in_turn(old state, state) }
+  claim if succeeds and is_matched(old state) { is_matched(state) }
+
+  // **It moves no debt, and ends no job.**
+  claim changes.keeps_debts(old state, state) and changes.keeps_bookings(old state, state)
+  claim every call: Ticket { changes.only_starts(old state, state, call) }
+
   if Name.of(scope) is some(other) { state.members.check_other(member, other) }
   state.limits.set(member, scope, amount)
+  spec start = state
+  prove every lender: Name {
+    every borrower: Name {
+      if lender != member {
+        start.limits.has_room(start.ledger, lender, borrower)
+          == (old state).limits.has_room(start.ledger, lender, borrower)
+      }
+    }
+  } by {
+    limits.use_ignores_others(
+      (old state).limits,
+      start.limits,
+      start.ledger,
+      lender,
+      start.limits.covering(lender, borrower),
+    )
+  }
+
   give_turns(edit state, Set.of([member]))
+  proof changes.turns_from(old state, start, state)
 }
 
 // Gives a turn to each of these members' idle workers that has a job to take, longest idle first.
 // That's in the same change as its cause, so that no later offer can get in among them.
 fn give_turns(edit state: State, take may_have_job: Set<Name>) {
-  spec start = state
-  spec var states: List<State> = [state]
+  claim changes.only_matches(old state, state) and changes.takes_turns(old state, state)
+  claim if matching.is_matched_but_for(old state, old may_have_job) { is_matched(state) }
+
+  proof changes.no_turns(state)
 
   // Once one of a member's workers is left idle, there's no job for the rest, since only their own
   // turns could bring the newcomers' turn due.
   offers = state.board.idle.all().to_list()
   for done, (offer, worker) in offers {
-    invariant identical(state.blocklists, start.blocklists)
-    invariant changes.starts_in_turn(old state, state, states)
-    invariant every call: Ticket { changes.only_starts(old state, state, call) }
+    invariant changes.only_matches(old state, state) and changes.takes_turns(old state, state)
     invariant every i in done..offers.size { state.board.idle_worker(offers[i].0) == offers[i].1 }
     invariant every ticket: Ticket {
       if state.board.idle_worker(ticket) is some(name) {
@@ -411,29 +610,37 @@ fn give_turns(edit state: State, take may_have_job: Set<Name>) {
       }
     }
 
-    invariant if (old state).board.is_matched((old state).blocklists) {
-      every ticket: Ticket {
-        if state.board.idle_worker(ticket) is some(name) and not may_have_job.has(name) {
-          every call: Ticket {
-            state.board.waiting_for(state.blocklists, name, call) is none
-          }
-        }
-      }
+    invariant if matching.is_matched_but_for(old state, old may_have_job) {
+      matching.is_matched_but_for(state, may_have_job)
     }
 
     if not may_have_job.has(worker) { continue }
+    spec before = state
     take_idle_turn(edit state, offer, worker)
-    spec states += [state]
+    proof changes.turn_after(old state, before, state)
+    proof changes.matches_add_up(old state, before, state)
     if state.board.idle.has(offer) { may_have_job.swap_remove(worker) }
   }
 }
 
 // An offer that gets no job keeps its ticket, and so its place in line.
 fn take_idle_turn(edit state: State, offer: Ticket, worker: Name) {
-  claim if (old state).board.idle_worker(offer) == worker { changes.is_one_turn(old state, state) }
+  proved require state.board.idle_worker(offer) == worker
+  claim changes.is_one_turn(old state, state) and changes.only_matches(old state, state)
+  claim matching.frees_nothing(old state, state)
+  claim if state.board.idle_worker(offer) is not none { has_no_job(state, worker) }
+  claim every name: Name {
+    if name != worker and has_no_job(old state, name) { has_no_job(state, name) }
+  }
+
+  claim if not has_no_job(old state, worker) {
+    state.board.assignment(offer) is some(job)
+      and matching.may_take(old state, worker, job.call)
+      and state.board.call(job.call) == Call { caller: job.caller, stage: :running(offer) }
+  }
 
   state.board.idle.remove(offer)
-  come_free(edit state, offer, worker)
+  take_turn(edit state, offer, worker)
 }
 
 fn Board.rota_of(self, worker: Name) -> Rota { @rotas.get(worker) else Rota.new() }

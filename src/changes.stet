@@ -1,7 +1,10 @@
 // Terms for the rules in state.stet, which hold for every change that any command makes.
-import ./board { Call, Ticket, booking_id }
+part proofs/changes
+
+import ./board { Assignment, Call, Ticket, booking_id }
 import ./fairness
-import ./ledger { BookingId, Link }
+import ./ledger { Booking, BookingId, Link }
+import ./matching
 import ./members { Name }
 import ./state { State }
 
@@ -33,16 +36,49 @@ pub spec fn keeps_turns(before: State, after: State) -> Bool {
 pub spec fn starts(before: State, after: State, offer: Ticket) -> Bool {
   booking = after.ledger.booking(booking_id(offer)) else return false
   fairness.is_fair_turn(before, after, offer, before.board.idle_worker(offer) else booking.worker)
+    and keeps_limit(before, after, booking)
     and every id: BookingId {
       is_newly_booked(before, after, id) == (id == booking_id(offer))
     }
 }
 
-// The change can be split at these states, with at most one turn from each to the next. Each turn
-// is judged by the lists as they end up, and by the favors and jobs that the earlier ones left.
-pub spec fn starts_in_turn(before: State, after: State, states: [State]) -> Bool {
+// **Outside the newcomers' turn, a loan leaves the use of its limit no higher than that limit.**
+pub spec fn keeps_limit(before: State, after: State, booking: Booking) -> Bool {
+  Booking { worker, caller, chain } = booking
+  scope = after.limits.covering(worker, caller)
+  amount = after.limits.amount(worker, scope) else return true
+  not chain.is_empty()
+    or matching.is_newcomers_turn(before, worker, caller)
+    or after.limits.used(after.ledger, worker, scope) <= amount
+}
+
+// The change first does something that starts no job, such as ending one or setting a limit, and
+// then gives turns.
+pub spec fn starts_in_turn(before: State, after: State) -> Bool {
+  opaque
+
+  any start: State {
+    keeps_turns(before, start)
+      and (not before.ledger.is_sound() or start.ledger.is_sound())
+      and takes_turns(start, after)
+  }
+}
+
+// The change can be split into steps of at most one turn. Each turn is judged by the lists, limits
+// and debts as they end up, and by the favors and jobs that the earlier ones left.
+pub spec fn takes_turns(before: State, after: State) -> Bool {
+  opaque
+
+  any run: Run { splits_into_turns(before, after, run) }
+}
+
+// Unlike a plain List, this has no limit on its size.
+spec data Run { states: List<State> }
+
+spec fn splits_into_turns(before: State, after: State, run: Run) -> Bool {
+  states = run.states
   states.size > 0
-    and identical(states[0], State { ..before, blocklists: after.blocklists })
+    and identical(states[0], before)
     and identical(states[states.size - 1], after)
     and every i in 1..states.size { is_one_turn(states[i - 1], states[i]) }
 }
@@ -52,15 +88,65 @@ pub spec fn is_one_turn(before: State, after: State) -> Bool {
   (keeps_turns(before, after) or any offer: Ticket { starts(before, after, offer) })
     and keeps_debts(before, after)
     and identical(after.blocklists, before.blocklists)
+    and identical(after.limits, before.limits)
     and keeps_bookings(before, after)
     and (every offer: Ticket {
       after.board.idle_worker(offer) is none
         or after.board.idle_worker(offer) == before.board.idle_worker(offer)
     })
-    and every call: Ticket {
-      after.board.call(call)?.stage is not some(:waiting(_))
-        or after.board.call(call) == before.board.call(call)
-    }
+    and matching.queues_nothing(before, after)
+}
+
+// Idle offers have been given waiting jobs, and nothing else has happened.
+pub spec fn only_matches(before: State, after: State) -> Bool {
+  identical(after, State { ..before, ledger: after.ledger, board: after.board })
+    and after.ledger.has_debts_of(before.ledger)
+    and keeps_bookings(before, after)
+    and (every id: BookingId { heeds_lists(before, after, id) })
+    and (every offer: Ticket { is_same_or_given_job(before, after, offer) })
+    and every call: Ticket { is_same_or_handed_out(before, after, call) }
+}
+
+spec fn is_same_or_given_job(before: State, after: State, offer: Ticket) -> Bool {
+  if after.board.idle_worker(offer) == before.board.idle_worker(offer) {
+    return after.board.assignment(offer) == before.board.assignment(offer)
+      and after.ledger.booking(booking_id(offer)) == before.ledger.booking(booking_id(offer))
+  }
+
+  booking = after.ledger.booking(booking_id(offer)) else return false
+  before.board.idle_worker(offer) == booking.worker
+    and before.board.assignment(offer) is none
+    and after.board.idle_worker(offer) is none
+    and after.board.assignment(offer)?.caller == booking.caller
+}
+
+spec fn is_same_or_handed_out(before: State, after: State, call: Ticket) -> Bool {
+  after.board.call(call) == before.board.call(call)
+    or before.board.call(call) is some(Call { caller, stage: :waiting(job) })
+      and after.board.call(call) is some(row)
+      and row.caller == caller
+      and row.stage is :running(offer)
+      and after.board.assignment(offer) == Assignment { call, caller, job }
+}
+
+// Some calls and offers have gone, and the jobs that those offers were running have been lost.
+pub spec fn only_forgets(before: State, after: State) -> Bool {
+  identical(after, State { ..before, ledger: after.ledger, board: after.board })
+    and after.ledger.has_debts_of(before.ledger)
+    and keeps_turns(before, after)
+    and (not before.ledger.is_sound() or after.ledger.is_sound())
+    and (not before.board.is_consistent(before.ledger) or after.board.is_consistent(after.ledger))
+    and (every offer: Ticket {
+      after.board.idle_worker(offer) is none
+        or after.board.idle_worker(offer) == before.board.idle_worker(offer)
+    })
+    and every call: Ticket { is_same_or_ended(before, after, call) }
+}
+
+spec fn is_same_or_ended(before: State, after: State, call: Ticket) -> Bool {
+  row = after.board.call(call) else return true
+  was = before.board.call(call) else return false
+  row == was or (row.caller == was.caller and was.stage is :running(_) and row.stage is :lost(_))
 }
 
 // Each job that was running still is, and holds the same favors.
@@ -85,6 +171,8 @@ spec fn is_newly_booked(before: State, after: State, id: BookingId) -> Bool {
 pub spec fn keeps_worker(before: State, after: State, offer: Ticket) -> Bool {
   worker = before.board.idle_worker(offer) else return true
   (after.board.idle_worker(offer) else worker) == worker
+    and (not is_newly_booked(before, after, booking_id(offer))
+      or after.ledger.booking(booking_id(offer))?.worker == worker)
 }
 
 // This call is as it was, unless it was waiting and has started.

@@ -3,6 +3,7 @@
 import ./board { Ticket, booking_id }
 import ./groups { standing }
 import ./ledger { Booking }
+import ./matching { is_allowed, is_newcomers_turn, usual_in_a_row }
 import ./members { Name }
 import ./state { State }
 
@@ -10,14 +11,16 @@ import ./state { State }
 pub spec fn is_fair_turn(before: State, after: State, offer: Ticket, worker: Name) -> Bool {
   job = after.board.assignment(offer) else return false
   booking = after.ledger.booking(booking_id(offer)) else return false
-  is_newcomers = usual_in_a_row(before, worker) >= 9 and not before.members.was_helped(job.caller)
+  is_newcomers = is_newcomers_turn(before, worker, job.caller)
 
   booking.worker == worker
     and booking.caller == job.caller
-    and (not booking.chain.is_empty() or standing(before.ledger, worker, job.caller) == 0)
+    and booking.chain.is_empty() == (standing(before.ledger, worker, job.caller) == 0)
+    and is_allowed(before, worker, job.caller)
     and is_counted(before, after, worker, is_newcomers)
     and every call: Ticket {
-      if after.board.waiting_for(after.blocklists, worker, call) is some(caller) {
+      if after.board.waiting_for(after.blocklists, worker, call) is some(caller)
+          and is_allowed(before, worker, caller) {
         rank(before, worker, job.caller) > rank(before, worker, caller)
           or (rank(before, worker, job.caller) == rank(before, worker, caller) and job.call < call)
       }
@@ -26,12 +29,8 @@ pub spec fn is_fair_turn(before: State, after: State, offer: Ticket, worker: Nam
 
 // A caller's place in line with a worker. A higher one goes first.
 spec fn rank(state: State, worker: Name, caller: Name) -> (Int, Int) {
-  if usual_in_a_row(state, worker) >= 9 and not state.members.was_helped(caller) { return (1, 0) }
+  if is_newcomers_turn(state, worker, caller) { return (1, 0) }
   (0, standing(state.ledger, worker, caller))
-}
-
-spec fn usual_in_a_row(state: State, worker: Name) -> Int {
-  state.board.rota(worker)?.usual_in_a_row else 0
 }
 
 // The turn is added to this worker's rota, and to nobody else's.
@@ -44,8 +43,8 @@ spec fn is_counted(before: State, after: State, worker: Name, is_newcomers: Bool
 }
 
 // **Invented accounts gain nothing in the queue.** Outside the newcomers' share, one of a group
-// only passes an earlier job with an outside worker if outsiders owe the group a favor. The
-// job is then booked on a chain, so finishing it uses up one of those.
+// only passes an earlier job that an outside worker may take if outsiders owe the group a favor.
+// The job is then booked on a chain, so finishing it uses up one of those.
 pub proof fn passing_is_paid_for(
   before: State,
   after: State,
@@ -56,7 +55,8 @@ pub proof fn passing_is_paid_for(
 ) {
   require is_fair_turn(before, after, offer, booking.worker)
   require after.ledger.booking(booking_id(offer)) == booking
-  require after.board.waiting_for(after.blocklists, booking.worker, passed) is not none
+  require after.board.waiting_for(after.blocklists, booking.worker, passed) is some(caller)
+    and is_allowed(before, booking.worker, caller)
   require after.board.assignment(offer) is some(job) and passed < job.call
   require group.has(booking.caller), not group.has(booking.worker)
   claim (usual_in_a_row(before, booking.worker) >= 9 and usual_in_a_row(after, booking.worker) == 0)

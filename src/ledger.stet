@@ -264,12 +264,17 @@ spec fn worth(link: Link, member: Name) -> Int {
   (if link.creditor == member { 1 } else { 0 }) - (if link.debtor == member { 1 } else { 0 })
 }
 
+pub spec fn Ledger.keeps_other_bookings(self, before: Ledger, id: BookingId) -> Bool {
+  every other: BookingId { other == id or @booking(other) == before.booking(other) }
+}
+
 // ## Bookings
 
 pub fn Ledger.book(edit self, id: BookingId, booking: Booking) {
   // **No favor is promised twice.**
   claim if old @is_sound() { @is_sound() }
-  claim @booking(id) == booking
+  claim old @booking(id) is none and @booking(id) == booking
+  claim @keeps_other_bookings(old self, id)
   claim identical(@debts, old @debts)
   claim every link: Link {
     @free(link) <= old @free(link)
@@ -301,6 +306,7 @@ pub fn Ledger.release(edit self, id: BookingId) -> Booking {
 
   claim if old @is_sound() { @is_sound() }
   claim old @booking(id) == result and @booking(id) is none
+  claim @keeps_other_bookings(old self, id)
 
   booking = @bookings.get(id) else panic("a booking only ends once")
   @bookings.remove(id)
@@ -328,6 +334,7 @@ fn Ledger.count_loans(edit self, link: Link, change: Int) {
 pub fn Ledger.settle(edit self, id: BookingId) -> Booking {
   // **A job is paid for once,** with the favors that were held for it.
   claim old @booking(id) == result and @booking(id) is none
+  claim @keeps_other_bookings(old self, id)
   claim if old @is_sound() { @is_sound() }
   claim @has_paid(old self, result)
 

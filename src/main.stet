@@ -70,7 +70,7 @@ claim before queries.room(_, caller) inside talk.serve_member {
 // There's no way round the claims on signing in, offering work and being paid for it.
 claim never uses members.Members.join except [talk.sign_in]
 claim never uses seats.Seat.give_up except [relay.call]
-claim never uses board.come_free except [relay.work, board.submit, board.give_turns]
+claim never uses board.come_free except [relay.work]
 claim never uses board.finish except [relay.work]
 claim never uses ledger.Ledger.settle except [board.finish]
 

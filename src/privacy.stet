@@ -25,6 +25,7 @@ pub fn hides_result(
     identical(one.ledger, other.ledger)
       and identical(one.members, other.members)
       and identical(one.blocklists, other.blocklists)
+      and identical(one.limits, other.limits)
       and one.board.assignment(ticket) == other.board.assignment(ticket)
       and one.board.stage(viewer, ticket) == other.board.stage(viewer, ticket),
   )

@@ -7,6 +7,7 @@ import ./changes
 import ./invitations { Code }
 import ./ledger { BookingId, Ledger }
 import ./limits { Limits }
+import ./matching
 import ./members { Members, Name }
 
 pub type State {
@@ -34,11 +35,12 @@ pub State is saved_state.Stored {
       proved require changes.keeps_debts(before, after)
         or any offer: Ticket { changes.settles(before, after, offer) }
 
-      // **A job only starts in its turn,** and nothing else touches a worker's count of turns. An
-      // ACCEPT can start several, one after another.
+      // **A job only starts in its turn,** and nothing else touches a worker's count of turns. One
+      // change can start several, one after another. **No turn's loan goes past a limit,** unless
+      // it's the newcomers'.
       proved require changes.keeps_turns(before, after)
-        or any offer: Ticket { changes.starts(before, after, offer) }
-        or any states: List<State> { changes.starts_in_turn(before, after, states) }
+        or (any offer: Ticket { changes.starts(before, after, offer) })
+        or changes.starts_in_turn(before, after)
 
       // **No job starts between two members while either refuses the other.**
       proved require every id: BookingId { changes.heeds_lists(before, after, id) }
@@ -47,9 +49,7 @@ pub State is saved_state.Stored {
       proved require every offer: Ticket { changes.keeps_worker(before, after, offer) }
 
       // **No worker is left idle while a job that it may take is waiting.**
-      proved require if before.board.is_matched(before.blocklists) {
-        after.board.is_matched(after.blocklists)
-      }
+      proved require if matching.is_matched(before) { matching.is_matched(after) }
 
       // **A name is never taken over or given up.**
       proved require every name: Name {

@@ -68,3 +68,24 @@ pub proof fn loan_uses_one(
     link => limits.share(before, loan.creditor, scope, link),
   )
 }
+
+// A use doesn't depend on anyone else's limits.
+pub proof fn use_ignores_others(
+  one: Limits,
+  other: Limits,
+  ledger: Ledger,
+  lender: Name,
+  scope: Scope,
+) {
+  require every any_scope: Scope {
+    one.amount(lender, any_scope) == other.amount(lender, any_scope)
+  }
+
+  claim one.used(ledger, lender, scope) == other.used(ledger, lender, scope)
+
+  sum_same(
+    ledger.outstanding_links(),
+    link => one.share(ledger, lender, scope, link),
+    link => other.share(ledger, lender, scope, link),
+  )
+}
