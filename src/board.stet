@@ -125,31 +125,7 @@ pub fn submit(edit state: State, call: Ticket, caller: Name, job: Payload) {
     prove started.board.assignment(offer)?.call == call
   }
 
-  prove every name: Name {
-    if is_matched(old state)
-        and has_no_job(old state, name)
-        and matching.lends_no_more(old state, started, name) {
-      has_no_job(started, name)
-    }
-  } by {
-    matching.still_has_no_job(old state, started, name)
-  }
-
-  prove every name: Name {
-    name == worker or matching.lends_no_more(old state, started, name)
-  }
-
-  prove every ticket: Ticket {
-    if is_matched(old state)
-        and started.board.idle_worker(ticket) is some(name)
-        and name != worker {
-      has_no_job(started, name)
-    }
-  }
-
-  prove if is_matched(old state) and matching.lends_no_more(old state, started, worker) {
-    is_matched(started)
-  }
+  proof matching.only_worker_may_gain(old state, started, worker)
 
   // If that has brought the newcomers' turn due, it may free a job that a limit was holding back.
   if state.limits.has_any(worker) and state.board.rota_of(worker).is_newcomers_turn() {
@@ -432,6 +408,8 @@ pub fn leave(edit state: State, tickets: [Ticket]) {
   var workers = Set<Name>()
   for ticket in tickets {
     invariant changes.only_forgets(old state, state)
+
+    // Only a worker who has lost a job has had a use fall.
     invariant every link: Link {
       workers.has(link.creditor)
         or state.ledger.outstanding(link) == old state.ledger.outstanding(link)
@@ -569,6 +547,8 @@ pub fn set_limit(edit state: State, member: Name, scope: Scope, amount: Amount?)
   if Name.of(scope) is some(other) { state.members.check_other(member, other) }
   state.limits.set(member, scope, amount)
   spec start = state
+
+  // Nobody else's room has changed, so only this member's workers can have a job to take.
   prove every lender: Name {
     every borrower: Name {
       if lender != member {
@@ -576,18 +556,9 @@ pub fn set_limit(edit state: State, member: Name, scope: Scope, amount: Amount?)
           == (old state).limits.has_room(start.ledger, lender, borrower)
       }
     }
-  } by {
-    limits.use_ignores_others(
-      (old state).limits,
-      start.limits,
-      start.ledger,
-      lender,
-      start.limits.covering(lender, borrower),
-    )
   }
 
   give_turns(edit state, Set.of([member]))
-  proof changes.turns_from(old state, start, state)
 }
 
 // Gives a turn to each of these members' idle workers that has a job to take, longest idle first.

@@ -24,7 +24,7 @@ pub spec fn is_allowed(state: State, worker: Name, caller: Name) -> Bool {
   standing(state.ledger, worker, caller) > 0 or may_lend(state, worker, caller)
 }
 
-// This idle worker could take a job of this caller's.
+// The worker could take any job that this caller sent.
 pub spec fn may_serve(state: State, worker: Name, caller: Name) -> Bool {
   worker != caller
     and not state.blocklists.refuses(worker, caller)
@@ -126,10 +126,24 @@ pub proof fn still_has_no_job(before: State, after: State, worker: Name) {
 
   prove every call: Ticket { not may_take(after, worker, call) } by {
     if after.board.waiting_for(after.blocklists, worker, call) is some(caller) {
-      prove not may_take(before, worker, call)
       groups.none_is_gained(before.ledger, after.ledger, worker, caller)
       still_may_not_lend(before, after, worker, caller)
     }
+  }
+}
+
+// If a new job is taken at once, only its worker's count of turns can have freed another.
+pub proof fn only_worker_may_gain(before: State, after: State, worker: Name) {
+  require identical(after.blocklists, before.blocklists), frees_nothing(before, after)
+  require every name: Name { name == worker or lends_no_more(before, after, name) }
+  claim every name: Name {
+    if queues_nothing(before, after)
+        and has_no_job(before, name)
+        and (name != worker or lends_no_more(before, after, worker)) {
+      has_no_job(after, name)
+    }
+  } by {
+    still_has_no_job(before, after, name)
   }
 }
 
@@ -157,8 +171,6 @@ pub proof fn only_lenders_may_lend(before: State, after: State, lenders: Set<Nam
   } by {
     if after.board.idle_worker(offer) is some(worker)
         and after.board.waiting_for(after.blocklists, worker, call) is some(caller) {
-      prove not may_take(before, worker, call)
-      prove not before.limits.has_none(worker)
       still_may_not_lend(before, after, worker, caller)
     }
   }

@@ -56,36 +56,10 @@ pub proof fn loan_uses_one(
 
   claim limits.used(after, loan.creditor, scope) <= limits.used(before, loan.creditor, scope) + 1
 
-  links = after.outstanding_links()
-  prove links.sum(link => if link == loan { 1 } else { 0 }) <= 1 by {
-    sums.of_some(links, [loan], link => if link == loan { 1 } else { 0 })
-  }
-
   sums.at_most(
-    links,
+    after.outstanding_links(),
     link => limits.share(after, loan.creditor, scope, link) - (if link == loan { 1 } else { 0 }),
     before.outstanding_links(),
     link => limits.share(before, loan.creditor, scope, link),
-  )
-}
-
-// A use doesn't depend on anyone else's limits.
-pub proof fn use_ignores_others(
-  one: Limits,
-  other: Limits,
-  ledger: Ledger,
-  lender: Name,
-  scope: Scope,
-) {
-  require every any_scope: Scope {
-    one.amount(lender, any_scope) == other.amount(lender, any_scope)
-  }
-
-  claim one.used(ledger, lender, scope) == other.used(ledger, lender, scope)
-
-  sum_same(
-    ledger.outstanding_links(),
-    link => one.share(ledger, lender, scope, link),
-    link => other.share(ledger, lender, scope, link),
   )
 }
