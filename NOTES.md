@@ -52,6 +52,8 @@ And the rest:
 - A job is a loan or not from when it starts. A running loan counts toward whichever limit covers
   its caller now, even if that was set later or the caller has hung up.
 - A job that a limit holds back waits for as long as its caller does, and gets no error.
+- If several of a worker's connections drop together, the job that one loses may make room for
+  another, which goes to one whose hang-up isn't yet seen, and so is lost too.
 - A newcomer's job spends a chain too, if there is one.
 - A member's turns are counted over all of their connections, and from zero after a restart. A
   newcomers' turn is kept until a newcomer is waiting, but they don't pile up.

@@ -6,7 +6,8 @@ which is worked out as a maximum flow. Finishing the job cancels a favor along o
 or if there was none, leaves the caller owing the worker.
 
 Ties go to whoever has waited longest. So that a stranger can get started, one in ten of a worker's
-turns goes first to a *newcomer*, who is anyone that has never had a job done.
+turns goes first to a *newcomer*, who is anyone that has never had a job done. Each member
+can limit what they lend to those whom they don't owe, so that takers can't have most of their time.
 
 ## Try it
 
@@ -43,7 +44,7 @@ accounts a day from each address. Those gain no standing, but they can:
 - stall everyone, by running up debts among themselves (see Speed);
 - take all of the newcomers' turns, so that a real newcomer gets none;
 - take all 10,000 names for good, or the 100 joins of everyone who shares their tunnel;
-- come back under a new name when they're refused, or fill the relay's memory with their own lists;
+- come back under a new name when they're refused, or fill the relay's memory with lists and limits;
 - hold 200 connections each, and so all of them.
 
 Someone who is given many codes can do the same, so hand them out one at a time.
@@ -65,6 +66,9 @@ several to call or work in parallel.
 | `REFUSE name` | `OK`, once that member is on your list, on disk. Your own name, or one that's no member's, gets `ERR bad`. |
 | `ACCEPT name` | The same, once they're off it. |
 | `REFUSED` | `OK n`, and n lines with the names on your list, in byte order. Nobody else is shown it. |
+| `LIMIT name n` | `OK`, once your limit for that member is on disk. `*` for the name sets your shared limit. n is 0 to 1000000, with no leading zero, or `off` to remove the limit. Any other n, your own name, or one that's no member's, gets `ERR bad`. |
+| `LIMITS` | `OK k`, and k lines of `name n use` with your limits, in byte order, so `*` is first. Nobody else can list them. |
+| `ROOM worker` | `OK r`: that worker's limit that covers you, less its use, and at least 0. Or `OK off`, if none covers you. It ignores standing and refusals. Your own name, or one that's no member's, gets `ERR bad`. |
 
 A job or a result is up to 64 KiB of text, with no control characters or line separators. Members
 agree among themselves on what it means, so a worker should treat it as untrusted.
@@ -84,6 +88,37 @@ with other workers. One that's already running ends and is paid for as usual.
 Refusing changes no debt or standing, and chains still pass through both of you. After an ACCEPT,
 idle workers that now have a job to take get their turns at once, longest idle first.
 
+## Limiting what you lend
+A *loan* is a job that starts when its caller has no standing with its worker. Everyone starts with no
+limits, and then lends to whoever has waited longest, so a member who never works can get a large
+share of the jobs.
+
+To set up a club, have each member who works send a small shared limit, and a large one for each friend:
+
+    LIMIT * 5
+    LIMIT bob 1000
+    LIMIT cy 1000
+
+The shared limit covers everyone who has none of their own from you, including those who join later, so
+a taker gets no more of it by coming back under a new name. A limit's *use* is what the members that it
+covers owe you directly, including favors that running jobs hold, plus your running loans to them. What
+you owe them isn't subtracted. Your worker only starts a loan while the use is below the limit.
+
+**Takers can use up a shared limit, which then stops loans to friends who have no limit of their own.**
+It doesn't refill with time, and debts from before you set it count too. So give each friend their own.
+To make room in the shared one, raise it, or give a taker their own, as in `LIMIT dan 0`, which takes
+their debt out of it. A caller can send `ROOM ann` to see whether Ann's limit is why they wait.
+
+- A limit never holds back a caller who has standing with you.
+- The worker chooses as if a job that's held back weren't waiting. That uses up no turn, and the job
+  keeps its place with other workers.
+- The newcomers' turn ignores limits, but not refusals, and its loan counts in the use. It still only
+  comes after nine other turns. On an open relay, invented accounts can take every one.
+- Setting a limit changes no debt or standing, even if it's below the use. A running job ends and is
+  paid for as usual.
+- Idle workers that come to have a job to take get their turns at once, longest idle first. That can
+  follow a LIMIT, anyone's job being finished or lost, or the newcomers' turn coming due.
+
 ## Connections
 A member may have 200 connections signed in at once, counting the one that joined. A further LOGIN
 with the right token gets `ERR full`. A place is free again once its connection ends, even if a job
@@ -102,8 +137,8 @@ A connection that hasn't signed in belongs to no member, and has only these limi
 So someone who keeps opening connections can still crowd others out, even with invitations.
 
 ## What's proved
-The proofs take the store on trust, including that a restart keeps the members, used codes, debts and
-lists, and empties everything else. They say nothing of a request that panics, whose change isn't
+The proofs take the store on trust, including that a restart keeps the members, used codes, debts,
+lists and limits, and empties everything else. They say nothing of a request that panics, whose change isn't
 saved.
 
 Here a job is *finished* once its worker answers, even with rubbish. The proofs don't stop anyone from
@@ -117,9 +152,11 @@ For every change to the relay's state, whichever command makes it (src/state.ste
   starting or abandoning a job changes no debt.
 - **Settling through a member leaves their balance exactly as it was.** The worker's rises by one,
   and the caller's falls by one.
-- **No job starts between two members while either refuses the other.** The next two rules are about
-  the jobs that a worker may take, so they leave those out, and its own member's too.
-- **A job only starts in its turn,** even when an ACCEPT starts several. A worker serves the waiting
+- **No job starts between two members while either refuses the other.**
+- **Outside the newcomers' turn, no loan starts that takes a limit's use past it,** counting the loans
+  that are already running. The next two rules are about the jobs that a worker may take. That's all
+  but its own member's, refused ones, and those loans.
+- **A job only starts in its turn,** even when one change starts several. A worker serves the waiting
   caller who has the highest *standing* with it, which is how much it owes them through all chains. In
   a tie, the oldest job goes first. No worker is idle while a job that it may take is waiting.
 - **Newcomers go ahead of that order in at most one of a worker's turns in ten.** After nine usual
@@ -128,20 +165,23 @@ For every change to the relay's state, whichever command makes it (src/state.ste
 - **A call only gets a result as its own caller pays for it.** A name's token never changes, and a
   code that has been used stays used.
 
-About joining and refusing:
+About joining, refusing and setting limits:
 - **With invitations, nobody joins without showing a code from the list that was read at the start.**
   A JOIN is saved just if its code is unused, its name is free and there's room. That uses up its code
   and no other, so **no code admits two members.**
 - **A REFUSE or an ACCEPT only edits its sender's own list,** and at most one entry of that. It moves
   no debt, and a REFUSE changes nothing else at all.
+- **A LIMIT only sets or removes the one limit that it names, among its sender's own.** It moves no debt,
+  and ends no job.
 
 About invented accounts, for any group of members at all:
 - **They can't multiply the favors that they've earned.** None of them has more standing with an
   outsider than all the outsiders owe the group, so if that's nothing, they have none. What outsiders
   owe the group only rises when one of them finishes a job for an outsider, and then by at most one.
 - **They pay for jumping the queue, if the job is finished.** Outside the newcomers' share, an outside
-  worker only takes their job ahead of an older one if outsiders owe the group something. Finishing
-  that job lowers what the group is owed. A job that's lost doesn't, so the same favor can jump again.
+  worker only takes their job ahead of an older one that it may take if outsiders owe the group
+  something. Finishing that job lowers what the group is owed. A job that's lost doesn't, so the same
+  favor can jump again.
 
 About connections:
 - **A connection only calls, works or asks in the name that it signed in with.** It gets that name by
@@ -151,7 +191,8 @@ About connections:
 - **Results and tokens don't show in what others can look up,** timing aside. A worker's answer has no
   effect on the debts, the members, running jobs or other members' calls. A token has none on a JOIN,
   or on a LOGIN that doesn't guess it. A job's own text is no secret: any member's worker may get it.
-- **Looking up a member's debts or list finds all of theirs, and nobody else's.**
+- **Looking up a member's debts, list or limits finds all of theirs, and nobody else's.** A limit's use
+  and room are worked out as defined above.
 - **No member holds more than 200 *seats*,** which is how signed-in connections are counted, and they're
   only refused one if they hold that many. A caller that gives its seat up early runs no more lines.
 
@@ -164,17 +205,16 @@ changes nothing. That they don't fail is only tested.
   the caller has no standing.
 
 ## What's only tested
-- That spending a chain lowers the standing by just one, and that after a CALL or an ACCEPT the
-  worker that has been idle longest goes first. Slow models check those, and the standings and turns
-  too.
+- That spending a chain lowers the standing by just one, and that the worker that has been idle
+  longest goes first. Slow models check those, and the standings, uses and turns too.
 - That each connection holds one seat from when it signs in until it hangs up or ends.
 - That the list of codes is the one in the host's file, which error a refused JOIN gets, and the order
-  of REFUSED's names.
+  of the lines of REFUSED and LIMITS.
 - That tickets are issued in order of arrival, which is what "oldest" means above.
 - That a call or an offer stays in line until it's served, and leaves when its connection ends.
 - Reading commands, including a worker's answer, and that the replies other than RESULT and LOST show
-  the right job, debts, standing or list. A model checks what several connections hear as they act at
-  random.
+  the right job, debts, standing, list, limits or room. A model checks what several connections hear as
+  they call, work and refuse at random.
 - That a result does arrive, that a token is never written to disk, and that a reply waits for the
   disk. Simulations cover those, and time limits, races, restarts, crashes and disk failures. A script
   covers callers who close just their sending side, and connections that are reset.
@@ -193,10 +233,28 @@ An ACCEPT takes as long as all the turns that it gives, and no other job starts 
 it's done. On a slower machine, where the 45 ms turn took 80 ms, one that started 199 jobs took 7 to
 10 s if their worker reached all 90,000 debts, and 7 ms if it owed nobody.
 
+**Finishing a job while 200 workers are idle behind limits usually takes about 2 ms.** On that slower
+machine and the same ledger, with 300 to 1,000 callers held back, the time from DONE to its OK was:
+
+| The 200 idle workers | Finishing a job |
+|-|-|
+| each reach all 90,000 debts, or are each owed by 300 members, and few owe the waiting callers | 2 ms |
+| owe none of the waiting callers, but all 90,000 debts lead to those | 40 ms |
+| each owe a waiting caller who refuses them | 0.2 s |
+| each owe such a caller, and all 90,000 debts lead to the other callers | 7.4 s |
+
+A job's end reads the debts that lead to the waiting callers. It does that again for each idle worker
+who owes one of them or whose use may have fallen, and also takes as long as any turns that it gives.
+No other job starts or is paid for meanwhile. The last two rows apply to every job that's finished or
+lost while that caller waits. A CALL adds up the use of each idle worker that it passes over, which took
+32 ms for 200 who were each owed by 300. A relay where nobody has a limit does none of this, though
+it still counts its running loans.
+
 ## The code
 - **ledger** has the debts, **standing** and **flows** the flows, **turns** the choice of a caller,
   and **board** the live jobs. Nothing in them waits. **members** has names, tokens and used codes,
-  **blocklists** has who refuses whom, and **state** stores it all. **invitations** reads the host's
-  codes.
+  **blocklists** has who refuses whom, **limits** has what each will lend, and **state** stores it
+  all. **debtors** finds who owes the waiting callers, and **invitations** reads the host's codes.
 - **talk** handles a connection, with **protocol**, **relay**, **queries**, **places** and **seats**.
-- **groups**, **fairness**, **changes**, **privacy** and src/proofs/ are only for proofs.
+- **groups**, **fairness**, **matching**, **changes**, **sums**, **privacy** and src/proofs/ are only
+  for proofs.
