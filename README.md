@@ -138,8 +138,8 @@ So someone who keeps opening connections can still crowd others out, even with i
 
 ## What's proved
 The proofs take the store on trust, including that a restart keeps the members, used codes, debts,
-lists and limits, and empties everything else. They say nothing of a request that panics, whose change isn't
-saved.
+lists and limits, and empties everything else. They say nothing of a request that panics, whose
+change isn't saved.
 
 Here a job is *finished* once its worker answers, even with rubbish. The proofs don't stop anyone from
 earning favors that way, or from taking jobs and dropping them. The defense is to refuse them.
@@ -239,9 +239,9 @@ machine and the same ledger, with 300 to 1,000 callers held back, the time from 
 | The 200 idle workers | Finishing a job |
 |-|-|
 | each reach all 90,000 debts, or are each owed by 300 members, and few owe the waiting callers | 2 ms |
-| owe none of the waiting callers, but all 90,000 debts lead to those | 40 ms |
-| each owe a waiting caller who refuses them | 0.2 s |
-| each owe such a caller, and all 90,000 debts lead to the other callers | 7.4 s |
+| owe none of the waiting callers, but all 90,000 debts lead to those | 30 to 40 ms |
+| each owe a waiting caller who refuses them | 0.1 to 0.2 s |
+| each owe such a caller, and all 90,000 debts lead to the other callers | 6 to 7 s |
 
 A job's end reads the debts that lead to the waiting callers. It does that again for each idle worker
 who owes one of them or whose use may have fallen, and also takes as long as any turns that it gives.
