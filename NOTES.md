@@ -1,9 +1,10 @@
 # Notes
 
 ## Open questions
-- **Should a worker who lends to nobody ever have a newcomers' turn?** That turn comes after nine
-  others, and a job that's held back uses up none. So with `LIMIT * 0`, a worker who has taken fewer
-  than nine turns since the last restart serves no stranger, however long it's idle.
+- **Should FORGIVE reach a favor that a running job holds?** It doesn't, since that job will spend
+  the favor (rules 4 and 5). So if Bob owes Ann 3 and a job holds one, her `FORGIVE bob 3` gets `OK 2`,
+  and if jobs hold all three it gets `OK 0`, though `FAVORS` shows the debt. The rest isn't remembered:
+  if the job is lost, Bob still owes that favor until she forgives it again.
 
 ## Rules that must always hold
 1. Of the jobs that it may take, a free worker takes that of the caller it owes most, directly or
@@ -25,6 +26,9 @@
     run at once or takers come back under new names. A loan is a job that starts when its caller has
     no standing with its worker, so a limit never holds back a caller who has some.
 12. No worker is idle while a job that it may take is waiting.
+13. Nobody else can forgive what I'm owed.
+14. Forgiving lowers that one debt by exactly the number that I'm told, and changes no other.
+15. A debt that I'm told is forgiven stays forgiven, even after a crash.
 
 ## Other rules
 The owner has settled these:
@@ -41,6 +45,8 @@ The owner has settled these:
 - A caller who hangs up, or closes just the sending side, stops counting among its member's 200 at
   once, even while its job runs.
 - The host can't put a member out. Taking a used code off the list does nothing to its member.
+- The newcomers' turn comes only after nine other turns, so a worker who lends to nobody may never
+  serve a stranger.
 
 And the rest:
 - A worker never gets a job from its own member.
@@ -51,6 +57,7 @@ And the rest:
   even if a chain appears before it ends, so two members can owe each other.
 - A job is a loan or not from when it starts. A running loan counts toward whichever limit covers
   its caller now, even if that was set later or the caller has hung up.
+- A running loan isn't a debt yet, so it can't be forgiven until it's finished.
 - A job that a limit holds back waits for as long as its caller does, and gets no error.
 - If several of a worker's connections drop together, the job that one loses may make room for
   another, which goes to one whose hang-up isn't yet seen, and so is lost too.
