@@ -2,7 +2,8 @@
 //
 // A job is booked when it starts, which holds a favor on each link of the chain that will pay for
 // it, so that no other job can count on those. A job with no chain is a loan. Then it's either
-// settled or released. Debts are saved, but the rest isn't, since no job outlasts a restart.
+// settled or released. A favor that no job holds can be forgiven. Debts are saved, but the rest
+// isn't, since no job outlasts a restart.
 import server/store
 import ./members { Name }
 
@@ -25,6 +26,9 @@ data DebtIndexes { creditor: store.Index<Name> }
 DebtIndexes is store.Indexes<DebtKey, Count> {
   fn add_keys(edit self, key: DebtKey, _favors: Count) { @creditor.add(key.1) }
 }
+
+// How many favors a member may ask to forgive at once.
+pub type WriteOff = Int where 1 <= it <= 1_000_000
 
 pub type BookingId = distinct Int
 
@@ -387,9 +391,13 @@ fn Ledger.cancel_along(edit self, chain: [Link]) {
       @balance(member) == old @balance(member) - worth(shortcut(chain, done), member)
     }
 
-    left = @owed(link) - 1
-    if left == 0 { @debts.remove(link.key()) } else { @debts.put(link.key(), left) }
+    @lower_debt(link, 1)
   }
+}
+
+fn Ledger.lower_debt(edit self, link: Link, favors: Int) {
+  left = @owed(link) - favors
+  if left == 0 { @debts.remove(link.key()) } else { @debts.put(link.key(), left) }
 }
 
 // The one link that has the same two ends as the chain's first `size` links.
@@ -398,4 +406,14 @@ spec fn shortcut(chain: [Link], size: Int) -> Link {
 
   start = chain[0].debtor
   Link { debtor: start, creditor: if size == 0 { start } else { chain[size - 1].creditor } }
+}
+
+// ## Forgiving
+
+// Takes up to this many favors off a debt, and returns how many came off. Those that are held stay,
+// since their jobs will spend them.
+pub fn Ledger.forgive(edit self, link: Link, most: WriteOff) -> Size {
+  forgiven = min(most, @free(link))
+  if forgiven > 0 { @lower_debt(link, forgiven) }
+  forgiven
 }

@@ -44,6 +44,23 @@ test "what's lent counts held favors and running loans, and not what's owed in r
   expect ledger.loans.size() == 0
 }
 
+test "forgiving takes no more than is owed, and forgets a link that has none left" {
+  var ledger = ledger_of([("ann", "bob", 3), ("bob", "ann", 1)])
+  expect [1, 5, 1].map(most => ledger.forgive(link("ann", "bob"), most)) == [1, 2, 0]
+  expect ledger.debts.all().to_list() == [(("bob", "ann"), 1)]
+  expect ledger.lent_links("bob").is_empty()
+}
+
+test "forgiving leaves a held favor for its job to spend" {
+  var ledger = ledger_of([("ann", "bob", 3), ("bob", "cy", 1)])
+  ledger.book(BookingId(1), ann_for_cy())
+  expect ledger.forgive(link("ann", "bob"), 3) == 2
+  expect ledger.forgive(link("bob", "cy"), 1) == 0
+
+  _ = ledger.settle(BookingId(1))
+  expect ledger.debts.size() == 0
+}
+
 expect is_chain([link("a", "b"), link("b", "c")], "a", "c")
 expect not is_chain([link("a", "b"), link("x", "c")], "a", "c")
 expect not is_chain([link("a", "b")], "a", "c") and not is_chain([link("b", "c")], "a", "c")
