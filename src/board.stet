@@ -6,7 +6,7 @@ import ./changes
 import ./debtors
 import ./fairness
 import ./groups
-import ./ledger { Booking, BookingId, Ledger, Link }
+import ./ledger { Booking, BookingId, Ledger, Link, WriteOff }
 import ./limits { Amount, Limits, Scope }
 import ./matching { has_no_job, is_matched }
 import ./members { Name }
@@ -559,6 +559,12 @@ pub fn set_limit(edit state: State, member: Name, scope: Scope, amount: Amount?)
   }
 
   give_turns(edit state, Set.of([member]))
+}
+
+// Takes up to this many favors off what a debtor owes a member, and returns how many came off.
+pub fn forgive(edit state: State, member: Name, debtor: Name, most: WriteOff) -> Size {
+  state.members.check_other(member, debtor)
+  state.ledger.forgive(Link { debtor, creditor: member }, most)
 }
 
 // Gives a turn to each of these members' idle workers that has a job to take, longest idle first.

@@ -887,6 +887,134 @@ test "a lost job frees its favors for a call that a limit was holding back" {
   })
 }
 
+// ## Forgiving a debt
+
+fn owe(debtor: Str, creditor: Str, favors: Int) {
+  for _ in 0..favors { help(creditor, debtor) }
+}
+
+test "forgiving takes up to that many favors off a debt, and says how many" {
+  with_server(() => {
+    club = Club(["ann", "bob"])
+    owe("bob", "ann", 3)
+    expect send("ann", "FORGIVE bob 1") == "OK 1"
+    for member in ["ann", "bob"] { expect club.ask(member, "FAVORS") == "OK 1\nbob ann 2" }
+    expect send("ann", "STANDING bob") == "OK 2"
+
+    expect send("ann", "FORGIVE bob 5") == "OK 2"
+    for member in ["ann", "bob"] { expect club.ask(member, "FAVORS") == "OK 0" }
+    expect send("ann", "FORGIVE bob 1") == "OK 0"
+  })
+}
+
+test "only the member who is owed directly can forgive a debt, which lowers standings through it" {
+  with_server(() => {
+    club = Club(["ann", "bob", "cy"])
+    owe("cy", "bob", 2)
+    owe("bob", "ann", 2)
+    expect send("ann", "FORGIVE cy 1") == "OK 0"
+    expect send("cy", "FORGIVE bob 1") == "OK 0"
+    expect send("ann", "STANDING cy") == "OK 2"
+
+    expect send("bob", "FORGIVE cy 1") == "OK 1"
+    expect club.debts() == Set.of(["bob ann 2", "cy bob 1"])
+    expect send("ann", "STANDING cy") == "OK 1"
+  })
+}
+
+test "forgiving leaves alone what's owed in return, and a loan that's still running" {
+  with_server(() => {
+    club = Club(["ann", "bob"])
+    club.call("bob", ["b"])
+    club.call("ann", ["a"])
+    expect send("ann", "WORK") == "JOB bob 60 b" and send("bob", "WORK") == "JOB ann 60 a"
+    expect club.ask("ann", "FORGIVE bob 5") == "OK 0"
+    for worker in ["ann", "bob"] { finish(worker) }
+
+    expect send("ann", "FORGIVE bob 5") == "OK 1"
+    expect club.debts() == Set.of(["ann bob 1"])
+  })
+}
+
+test "a forgiven favor wins no turn" {
+  with_server(() => {
+    club = Club(["ann", "bob", "dan"])
+    owe("ann", "bob", 1)
+    queue(["dan", "bob"])
+    expect club.ask("bob", "FORGIVE ann 1") == "OK 1"
+    for caller in ["dan", "bob"] { serve("ann", caller) }
+    expect club.debts() == Set.of(["bob ann 1", "dan ann 1"])
+  })
+}
+
+test "forgiving counts as no turn, and makes nobody a newcomer again" {
+  with_server(() => {
+    join_all(["ann", "bob", "cy", "dan"])
+    owe("cy", "ann", 1)
+    expect send("ann", "FORGIVE cy 1") == "OK 1"
+    (jobs, next) = each((8, "dan"), (7, "cy"))
+    owe("bob", "ann", jobs)
+    queue(["cy", "dan"])
+    serve("ann", next)
+  })
+}
+
+test "forgiving works across a refusal, leaves lists and limits alone, and outlasts a crash" {
+  with_server(() => {
+    club = Club(["ann", "bob"])
+    owe("bob", "ann", 2)
+    club.limit("ann", ["bob 5"])
+    (member, other) = each(("bob", "ann"), ("ann", "bob"))
+    expect send(member, "REFUSE {other}") == "OK"
+    expect send("ann", "FORGIVE bob 1") == "OK 1"
+
+    stop(each(Restart.all))
+    start([])
+    expect club.debts() == Set.of(["bob ann 1"])
+    expect club.ask(member, "REFUSED") == "OK 1\n{other}"
+    expect club.ask("ann", "LIMITS") == "OK 1\nbob 5 1"
+  })
+}
+
+test "a FORGIVE needs a member who has signed in, another's name, and a number up to a million" {
+  with_server(() => {
+    club = Club(["ann", "bob"])
+    owe("bob", "ann", 1)
+    expect send_once("FORGIVE bob 1") == "ERR bad"
+    for rest in [
+      "", "bob", "bob 0", "bob -1", "bob 01", "bob 1000001", "bob off", "* 1", "ann 1", "zed 1",
+    ] {
+      expect club.ask("ann", "FORGIVE {rest}".trim_end()) == "ERR bad"
+    }
+
+    expect club.ask("ann", "FORGIVE bob 1000000") == "OK 1"
+  })
+}
+
+test "a favor that a running job holds can't be forgiven, unless that job is lost" {
+  with_server(() => {
+    club = Club(["ann", "bob", "cy"])
+    owe("ann", "bob", 3)
+    owe("bob", "cy", 1)
+    club.call("cy", ["c"])
+    expect send("ann", "WORK") == "JOB cy 60 c"
+    expect send("bob", "FORGIVE ann 3") == "OK 2"
+    expect send("cy", "FORGIVE bob 1") == "OK 0"
+    expect club.debts() == Set.of(["ann bob 1", "bob cy 1"])
+
+    if each(true, false) {
+      finish("ann")
+      expect receive("c") == "RESULT ann answer"
+      expect club.debts().is_empty()
+    } else {
+      close("ann")
+      expect receive("c") == "LOST ann"
+      expect send("bob", "FORGIVE ann 3") == "OK 1"
+      expect club.debts() == Set.of(["bob cy 1"])
+    }
+  })
+}
+
 // ## Races and failures
 
 test "workers and takers who arrive at once start no more loans than the shared limit allows" {

@@ -1,5 +1,6 @@
 // Parses the lines that clients send. README.md describes them.
 import ./board { Payload }
+import ./ledger { WriteOff }
 import ./limits { Amount, Scope }
 import ./members { Name }
 
@@ -20,6 +21,7 @@ pub type Command =
   | limit(scope: Scope, amount: Amount?)
   | limits
   | room(worker: Name)
+  | forgive(debtor: Name, most: WriteOff)
 
 pub fn parse(line: [u8]) -> Command? {
   match (try line.utf8()).cut(' ') {
@@ -41,18 +43,23 @@ pub fn parse(line: [u8]) -> Command? {
     ("REFUSED", none) => :refused
     ("LIMIT", some(rest)) => {
       (scope, amount) = rest.cut(' ')
-      :limit(try Scope.of(scope), if amount == "off" { none } else { try parse_amount(try amount) })
+      if amount == "off" { return :limit(try Scope.of(scope), none) }
+      :limit(try Scope.of(scope), try Amount.of(try parse_number(try amount)))
     }
     ("LIMITS", none) => :limits
     ("ROOM", some(worker)) => :room(try Name.of(worker))
+    ("FORGIVE", some(rest)) => {
+      (debtor, most) = rest.cut(' ')
+      :forgive(try Name.of(debtor), try WriteOff.of(try parse_number(try most)))
+    }
     else => none
   }
 }
 
-// An amount has just one spelling, with no sign or leading zero.
-fn parse_amount(text: Str) -> Amount? {
-  amount = try Amount.of(try text.to_int())
-  if text == "{amount}" { amount } else { none }
+// A number has just one spelling, with no plus sign or leading zero.
+fn parse_number(text: Str) -> Int? {
+  number = try text.to_int()
+  if text == "{number}" { number } else { none }
 }
 
 // A payload is passed on to another member, whose client might take a control character such as CR,
@@ -73,6 +80,8 @@ expect parse("DONE") is some(:done(answer)) and answer.is_empty()
 expect parse("LIMIT * 0") == :limit("*", 0)
 expect parse("LIMIT off 1000000") == :limit("off", 1_000_000)
 expect parse("LIMIT bob off") == :limit("bob", none)
+expect parse("FORGIVE bob 1") == :forgive("bob", 1)
+expect parse("FORGIVE 7 1000000") == :forgive("7", 1_000_000)
 
 expect parse(each("", "JOIN", "JOIN ", "JOIN Ann", "JOIN A b", "join ann", "LOGIN ann")) is none
 expect parse("JOIN {"a".repeat(33)}") is none
@@ -81,4 +90,5 @@ expect parse(each("REFUSE", "REFUSE a b", "ACCEPT ", "ACCEPT Ann", "REFUSED ann"
 expect parse("LIMIT bob {each("", "00", "+1", "-0", "1_0", "1 ", " 1", "1 2", "OFF")}") is none
 expect parse("LIMIT bob {"9".repeat(30)}") is none
 expect parse(each("LIMIT", "LIMIT *", "LIMIT  1", "LIMIT ** 1", "LIMITS ann", "ROOM")) is none
+expect parse("FORGIVE bob {each("", "+1", "1_0", "1 ", " 1", "1 2", "9".repeat(30))}") is none
 expect parse(concat(["CALL ", [0xff]])) is none

@@ -7,6 +7,7 @@ import server/rules
 import server/saved_state
 import ./board
 import ./invitations { Admission, Code }
+import ./ledger { WriteOff }
 import ./members { Name }
 import ./places
 import ./protocol { Command }
@@ -82,9 +83,18 @@ fn serve_member(edit connection: Connection, admission: Admission, job_seconds: 
       }
       :limits => connection.send(queries.limits(member))
       :room(worker) => connection.send(queries.room(worker, member))
+      :forgive(debtor, most) => forgive(edit connection, member, debtor, most)
       :join(_, _) | :login(_, _) | :done(_) => fail Refusal.bad
     }
   }
+}
+
+fn forgive(edit connection: Connection, member: Name, debtor: Name, most: WriteOff) {
+  forgiven = database.change(rules.no_caller(), (state, _) => {
+    board.forgive(edit state, member, debtor, most)
+  })
+
+  connection.send("OK {forgiven}\n")
 }
 
 fn read_command(edit connection: Connection) -> Command {
