@@ -561,10 +561,15 @@ pub fn set_limit(edit state: State, member: Name, scope: Scope, amount: Amount?)
   give_turns(edit state, Set.of([member]))
 }
 
-// Takes up to this many favors off what a debtor owes a member, and returns how many came off.
+// Takes up to this many favors off what a debtor owes a member, and starts the jobs that this
+// makes room for. Returns how many came off.
 pub fn forgive(edit state: State, member: Name, debtor: Name, most: WriteOff) -> Size {
   state.members.check_other(member, debtor)
-  state.ledger.forgive(Link { debtor, creditor: member }, most)
+  forgiven = state.ledger.forgive(Link { debtor, creditor: member }, most)
+
+  // No standing has risen, and nobody else's use has fallen.
+  give_turns(edit state, Set.of([member]))
+  forgiven
 }
 
 // Gives a turn to each of these members' idle workers that has a job to take, longest idle first.

@@ -936,6 +936,23 @@ test "forgiving leaves alone what's owed in return, and a loan that's still runn
   })
 }
 
+test "forgiving makes room in a limit, and a job starts at once with the longest idle worker" {
+  with_server(() => {
+    club = Club(["ann", "cy", "dan", "eve"])
+    owe("dan", "ann", 2)
+    club.limit("ann", ["* 2"])
+    club.call("eve", ["e"])
+    club.call("cy", ["c"])
+    for worker in ["first", "second"] { expect club.open(worker, "ann", "WORK") == "" }
+
+    expect send("ann", "FORGIVE dan 1") == "OK 1"
+    expect (receive("first"), receive("second")) == ("JOB eve 60 e", "")
+    finish("first")
+    expect send("ann", "LIMITS") == "OK 1\n* 2 2"
+    expect club.debts() == Set.of(["dan ann 1", "eve ann 1"])
+  })
+}
+
 test "a forgiven favor wins no turn" {
   with_server(() => {
     club = Club(["ann", "bob", "dan"])
@@ -1219,6 +1236,24 @@ test "a job that ends in or just after a disk failure starts none for someone wh
       club.call("bob", ["b3"])
       expect receive("second") == "JOB bob 60 b3"
     }
+  })
+}
+
+test "a FORGIVE just after a disk failure starts no job for someone who has left" (
+  outage: OutageMs,
+) {
+  with_server(() => {
+    club = Club(["ann", "bob"])
+    owe("bob", "ann", 1)
+    club.limit("ann", ["* 1"])
+    club.call("bob", ["b"])
+    expect club.open("idle", "ann", "WORK") == ""
+
+    (gone, stayed) = each(("b", "idle"), ("idle", "b"))
+    hang_up_in_outage([gone], outage)
+    expect send("ann", "FORGIVE bob 1") == "OK 1"
+    wait(2s)
+    expect receive(stayed) == ""
   })
 }
 

@@ -90,6 +90,7 @@ fn serve_member(edit connection: Connection, admission: Admission, job_seconds: 
 }
 
 fn forgive(edit connection: Connection, member: Name, debtor: Name, most: WriteOff) {
+  places.clear_stranded()
   forgiven = database.change(rules.no_caller(), (state, _) => {
     board.forgive(edit state, member, debtor, most)
   })
