@@ -1,6 +1,6 @@
 import random
-import ./ledger { Booking, BookingId, Ledger }
-import ./ledgers { Debt, Who, ledger_of, link, names, slow_standing, small_ledger }
+import ./ledger { Booking, BookingId, Ledger, Link }
+import ./ledgers { Debt, Few, Who, ledger_of, link, names, slow_standing, small_ledger }
 
 fn state_with(debts: [(Name, Name, Int)]) -> State {
   var state = State { ledger: ledger_of(debts) }
@@ -77,11 +77,12 @@ type Step =
   | refuse(Who, Who)
   | accept(Who, Who)
   | limit(lender: Who, borrower: Who?, amount: Small?)
+  | forgive(creditor: Who, debtor: Who, most: Few)
 
 type Small = Int where 0 <= it <= 5
 
 data Open { ticket: Int, member: Who }
-data Run { ticket: Int, call: Int, worker: Who, caller: Who, is_loan: Bool }
+data Run { ticket: Int, call: Int, worker: Who, caller: Who, is_loan: Bool, chain: List<Link> }
 
 type Model {
   ledger: Ledger,
@@ -129,6 +130,7 @@ fn Model.take_turn(edit self) -> Bool {
     chosen = newcomer else allowed.max_by(job => (standings[job.member], -job.ticket)) else continue
 
     (ticket, caller) = (offer.ticket, chosen.member)
+    chain = Standings.of(@ledger, names[worker]).chain_to(names[caller])
     @usual_turns[worker] = if newcomer is none { @usual_turns[worker] + 1 } else { 0 }
     @waiting.retain(job => job != chosen)
     @idle.retain(other => other != offer)
@@ -138,14 +140,39 @@ fn Model.take_turn(edit self) -> Bool {
       worker,
       caller,
       is_loan: standings[caller] == 0,
+      chain,
     })
 
-    chain = Standings.of(@ledger, names[worker]).chain_to(names[caller])
     @ledger.book(BookingId(ticket), Booking { worker: names[worker], caller: names[caller], chain })
     return true
   }
 
   false
+}
+
+// Takes favors off one at a time, while some are owed that no running job will spend. It doesn't
+// use the ledger's own forgiving, but builds a new ledger with the debts that are left.
+fn Model.forgive(edit self, creditor: Who, debtor: Who, most: Int) -> Int {
+  debt = link(names[debtor], names[creditor])
+  held = @running.count(run => run.chain.has(debt))
+  var forgiven = 0
+  while forgiven < most and @ledger.owed(debt) - forgiven > held { forgiven += 1 }
+
+  @ledger = ledger_of(all_links().map(other => {
+    (other.debtor, other.creditor, @ledger.owed(other) - (if other == debt { forgiven } else { 0 }))
+  }))
+
+  for Run { ticket, worker, caller, chain, .. } in @running {
+    @ledger.book(BookingId(ticket), Booking { worker: names[worker], caller: names[caller], chain })
+  }
+
+  @balances[creditor] -= forgiven
+  @balances[debtor] += forgiven
+  forgiven
+}
+
+fn all_links() -> List<Link> {
+  names.flat_map(debtor => names.map(creditor => link(debtor, creditor)))
 }
 
 fn balance(ledger: Ledger, member: Name) -> Int {
@@ -207,6 +234,14 @@ fn take_step(edit state: State, edit model: Model, ticket: Int, step: Step) {
       set_limit(edit state, names[lender], scope_for(borrower), amount)
       model.limits.swap_remove((lender, borrower))
       if amount is some(most) { model.limits[(lender, borrower)] = most }
+    }
+    :forgive(creditor, debtor, most) if debtor == creditor => {
+      expect forgive(edit state, names[creditor], names[debtor], most) fails :bad
+    }
+    :forgive(creditor, debtor, most) => {
+      expect forgive(edit state, names[creditor], names[debtor], most)
+        == model.forgive(creditor, debtor, most)
+      for debt in all_links() { expect state.ledger.owed(debt) == model.ledger.owed(debt) }
     }
   }
 }
@@ -302,6 +337,26 @@ test "the board agrees with the model as members limit what they lend" (seed: In
       }
       37 => :refuse(rng.below(4), rng.below(4))
       else => :accept(rng.below(4), rng.below(4))
+    })
+  }
+
+  check_against_model(debts, steps)
+}
+
+// Here three members both work and call, so a debt that's forgiven is often held by a running job,
+// or is filling a limit.
+test "the board agrees with the model as members forgive each other" (seed: Int) {
+  var rng = random.new(seed), steps = List<Step>()
+  debts = List.filled_by(6, _ => Debt { debtor: rng.below(4), creditor: rng.below(4), favors: 3 })
+  for lender in 0..3 { steps.push(:limit(lender, none, 1 + rng.below(5))) }
+  for _ in 0..200 {
+    steps.push(match rng.below(20) {
+      0..=4 => :call(rng.below(5))
+      5..=9 => :work(rng.below(3))
+      10..=12 => :finish(rng.below(100))
+      13 => :lose(rng.below(100))
+      14 => :limit(rng.below(3), rng.below(5), rng.below(6))
+      else => :forgive(rng.below(3), rng.below(5), 1 + rng.below(3))
     })
   }
 
