@@ -1280,6 +1280,61 @@ test "whatever fails, a limit that was answered OK is kept" {
   })
 }
 
+test "whatever fails, a debt is forgiven once or not at all, and stays forgiven if that was told" {
+  with_server(() => {
+    club = Club(["ann", "bob"])
+    owe("bob", "ann", 3)
+    (most, reply, left) = each((1, "OK 1", "OK 1\nbob ann 2"), (5, "OK 3", "OK 0"))
+    told = simulate(() => send("ann", "FORGIVE bob {most}"))
+    expect told == reply or not told.starts_with("OK")
+
+    power_loss()
+    start([])
+    favors = club.ask("bob", "FAVORS")
+    expect favors == left or (told != reply and favors == "OK 1\nbob ann 3")
+  })
+}
+
+test "a FORGIVE that finds nothing left isn't answered until the one before it is on disk" {
+  with_server(() => {
+    club = Club(["ann", "bob"])
+    owe("bob", "ann", 1)
+    login("ann again", "ann", club.tokens["ann"])
+    set_disk_fault(:slow(5s))
+    for connection in ["ann", "ann again"] { expect send(connection, "FORGIVE bob 1") == "" }
+    wait(20s)
+    expect (receive("ann"), receive("ann again")) == ("OK 1", "OK 0")
+  })
+}
+
+test "several FORGIVEs at once take each favor off just once" {
+  with_server(() => {
+    club = Club(["ann", "bob"])
+    owe("bob", "ann", 3)
+    for i in 0..3 { login("ann-{i}", "ann", club.tokens["ann"]) }
+    told = simulate(only: [], () => tasks.map_index(3, i => send("ann-{i}", "FORGIVE bob 2")))
+    expect told.sorted() == ["OK 0", "OK 1", "OK 2"]
+    expect club.debts().is_empty()
+  })
+}
+
+test "a favor that's forgiven just as a job starts on it is either forgiven or spent" {
+  with_server(() => {
+    club = Club(["ann", "bob", "cy"])
+    owe("ann", "bob", 1)
+    owe("bob", "cy", 1)
+    queue(["cy"])
+    (told, job) = simulate(only: [], () => {
+      tasks.all(() => send("bob", "FORGIVE ann 1"), () => send("ann", "WORK"))
+    })
+
+    expect job == "JOB cy 60 job"
+    finish("ann")
+    debts = club.debts().keys().sorted().join(", ")
+    expect (told, debts) is ("OK 0", "") | ("OK 1", "bob cy 1, cy ann 1")
+  })
+}
+
 test "a repeated REFUSE, ACCEPT or LIMIT isn't answered until the first is on disk" {
   with_server(() => {
     _ = join("bob")
@@ -1327,6 +1382,23 @@ test "a worker who arrives as a limit frees a job doesn't pass one who was idle"
     })
 
     expect receive("idle") == "JOB cy 60 c"
+  })
+}
+
+test "a worker who arrives during a FORGIVE doesn't pass one who was idle" {
+  with_server(() => {
+    club = Club(["ann", "bob"])
+    owe("bob", "ann", 1)
+    club.limit("ann", ["* 1"])
+    club.call("bob", ["b"])
+    expect club.open("idle", "ann", "WORK") == ""
+    login("late", "ann", club.tokens["ann"])
+    simulate(only: [], () => {
+      expect tasks.all(() => send("ann", "FORGIVE bob 1"), () => send("late", "WORK"))
+        == ("OK 1", "")
+    })
+
+    expect receive("idle") == "JOB bob 60 b"
   })
 }
 

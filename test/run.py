@@ -78,6 +78,18 @@ async def call_many(name, caller, balances):
     assert await caller.ask("CALL " + "x" * (MAX_PAYLOAD + 1)) == "ERR bad"
 
 
+async def forgive_at_random(member, tokens, balances):
+    """Jobs are running meanwhile, and hold some of the favors that this asks for."""
+    client = await login(member, tokens[member])
+    for debtor in random.choices([name for name in tokens if name != member], k=100):
+        most = random.choice([1, 2, 1_000_000])
+        status, forgiven = (await client.ask(f"FORGIVE {debtor} {most}")).split()
+        assert status == "OK" and 0 <= int(forgiven) <= most
+        balances[member] -= int(forgiven)
+        balances[debtor] += int(forgiven)
+    client.writer.close()
+
+
 async def half_closed_caller_gets_its_result(tokens):
     worker, caller = await login("m0", tokens["m0"]), await login("m1", tokens["m1"])
     caller.writer.write(b"CALL 6*7\nCALL never starts\n")
@@ -200,15 +212,18 @@ async def invitations_fill_the_relay(codes, room):
 async def main():
     relay = await start_relay()
     try:
-        # A hundred members call at once, and twenty of them also work.
+        # A hundred members call at once, and twenty of them also work. Ten of those forgive debts.
         tokens = {f"m{i}": await join(f"m{i}") for i in range(100)}
         workers = [await login(*member) for member in list(tokens.items())[:20]]
         working = asyncio.gather(*map(reverse_jobs, workers), return_exceptions=True)
         balances = collections.Counter()
         callers = {name: await login(name, token) for name, token in tokens.items()}
-        await asyncio.gather(*(call_many(*caller, balances) for caller in callers.items()))
+        await asyncio.gather(
+            *(call_many(*caller, balances) for caller in callers.items()),
+            *(forgive_at_random(name, tokens, balances) for name in list(tokens)[:10]))
 
-        # Whatever chains were settled, each balance is the jobs done less the jobs received.
+        # Whatever chains were settled, each balance is the jobs done less the jobs received,
+        # but for what was forgiven.
         relay.kill()
         await relay.wait()
         await working
