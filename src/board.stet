@@ -564,11 +564,35 @@ pub fn set_limit(edit state: State, member: Name, scope: Scope, amount: Amount?)
 // Takes up to this many favors off what a debtor owes a member, and starts the jobs that this
 // makes room for. Returns how many came off.
 pub fn forgive(edit state: State, member: Name, debtor: Name, most: WriteOff) -> Size {
+  // Any other member can be forgiven, for as many of the favors as no running job holds.
+  spec debt = Link { debtor, creditor: member }
+  claim succeeds == (debtor != member and (old state).members.token_hash(debtor) is not none)
+  claim if succeeds { result == min(most, (old state).ledger.free(debt)) }
+
+  // **That one debt falls by exactly the result, and no other changes.**
+  claim if succeeds { state.ledger.has_forgiven((old state).ledger, debt, result) }
+
+  // It ends no job, and changes no limit, list or newcomer.
+  claim changes.keeps_bookings(old state, state)
+  claim identical(state, State { ..old state, ledger: state.ledger, board: state.board })
+
+  // Each job that it starts is in its turn, and no worker is left idle with one to take.
+  claim if succeeds { changes.starts_in_turn(old state, state) }
+  claim if succeeds and is_matched(old state) { is_matched(state) }
+
   state.members.check_other(member, debtor)
   forgiven = state.ledger.forgive(Link { debtor, creditor: member }, most)
+  spec start = state
 
   // No standing has risen, and nobody else's use has fallen.
+  prove every name: Name {
+    if name != member and has_no_job(old state, name) { has_no_job(start, name) }
+  } by {
+    matching.still_has_no_job(old state, start, name)
+  }
+
   give_turns(edit state, Set.of([member]))
+  proof changes.turns_from(old state, start, state)
   forgiven
 }
 

@@ -25,6 +25,15 @@ pub spec fn settles(before: State, after: State, offer: Ticket) -> Bool {
     }
 }
 
+// This one debt has fallen, no job has ended, and nobody has become or stopped being a newcomer.
+pub spec fn forgives(before: State, after: State, debt: Link) -> Bool {
+  favors = before.ledger.owed(debt) - after.ledger.owed(debt)
+  favors > 0
+    and after.ledger.has_forgiven(before.ledger, debt, favors)
+    and keeps_bookings(before, after)
+    and identical(after.members, before.members)
+}
+
 // No job has started, and no turn has been counted.
 pub spec fn keeps_turns(before: State, after: State) -> Bool {
   (every id: BookingId { not is_newly_booked(before, after, id) }) and every worker: Name {

@@ -263,6 +263,20 @@ pub spec fn Ledger.has_paid(self, before: Ledger, booking: Booking) -> Bool {
   spends_its_chain and keeps_balances and limits_groups
 }
 
+// The debts are what they were before, with this many favors taken off one of them.
+pub spec fn Ledger.has_forgiven(self, before: Ledger, debt: Link, favors: Int) -> Bool {
+  lowers_one_debt = every link: Link {
+    @owed(link) == before.owed(link) - (if link == debt { favors } else { 0 })
+  }
+
+  // **No group gains by it,** whoever forgives whom.
+  helps_no_group = every group: SpecSet<Name> {
+    @owed_to_group(group) <= before.owed_to_group(group)
+  }
+
+  lowers_one_debt and helps_no_group
+}
+
 // What one favor on this link adds to a member's balance.
 spec fn worth(link: Link, member: Name) -> Int {
   (if link.creditor == member { 1 } else { 0 }) - (if link.debtor == member { 1 } else { 0 })
@@ -413,6 +427,12 @@ spec fn shortcut(chain: [Link], size: Int) -> Link {
 // Takes up to this many favors off a debt, and returns how many came off. Those that are held stay,
 // since their jobs will spend them.
 pub fn Ledger.forgive(edit self, link: Link, most: WriteOff) -> Size {
+  claim result == min(most, old @free(link)) and @has_forgiven(old self, link, result)
+
+  // **Every running job keeps the favors that it's counting on.**
+  claim identical(self, Ledger { ..old self, debts: @debts })
+  claim if old @is_sound() { @is_sound() }
+
   forgiven = min(most, @free(link))
   if forgiven > 0 { @lower_debt(link, forgiven) }
   forgiven

@@ -67,12 +67,19 @@ claim before queries.room(_, caller) inside talk.serve_member {
   any talk.sign_in(_, _) returned seat { seat.member == caller }
 }
 
-// There's no way round the claims on signing in, offering work and being paid for it.
+// **Nobody else can forgive what a member is owed.**
+claim before ledger.Ledger.forgive(_, debt, _) inside talk.serve_member {
+  any talk.sign_in(_, _) returned seat { seat.member == debt.creditor }
+}
+
+// There's no way round the claims on signing in, offering work, being paid for it and forgiving.
 claim never uses members.Members.join except [talk.sign_in]
 claim never uses seats.Seat.give_up except [relay.call]
 claim never uses board.come_free except [relay.work]
 claim never uses board.finish except [relay.work]
 claim never uses ledger.Ledger.settle except [board.finish]
+claim never uses ledger.Ledger.forgive except [talk.forgive]
+claim never uses ledger.Ledger.lower_debt except [ledger.Ledger.settle, ledger.Ledger.forgive]
 
 data Options is cli.Cli {
   listen: net.Address,  // where members connect

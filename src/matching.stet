@@ -115,13 +115,14 @@ pub proof fn still_may_not_lend(before: State, after: State, worker: Name, calle
   )
 }
 
-// One member's turn gives nobody else a job, since it only holds favors and adds to a use.
+// One member's turn gives nobody else a job, since it only holds favors and adds to a use. Nor does
+// their forgiving a debt, which only lowers their own use.
 pub proof fn still_has_no_job(before: State, after: State, worker: Name) {
   require has_no_job(before, worker),
     lends_no_more(before, after, worker),
     queues_nothing(before, after)
   require identical(after.blocklists, before.blocklists)
-  require frees_nothing(before, after)
+  require every link: Link { after.ledger.free(link) <= before.ledger.free(link) }
   claim has_no_job(after, worker)
 
   prove every call: Ticket { not may_take(after, worker, call) } by {

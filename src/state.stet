@@ -5,7 +5,7 @@ import ./blocklists { Blocklists }
 import ./board { Board, Ticket }
 import ./changes
 import ./invitations { Code }
-import ./ledger { BookingId, Ledger }
+import ./ledger { BookingId, Ledger, Link }
 import ./limits { Limits }
 import ./matching
 import ./members { Members, Name }
@@ -31,9 +31,11 @@ pub State is saved_state.Stored {
       spec was_consistent = before.board.is_consistent(before.ledger)
       proved require if was_consistent { after.board.is_consistent(after.ledger) }
 
-      // **Debts only move to pay for one job that was running,** which can't be paid for again.
+      // **Debts only move to pay for one job that was running,** which can't be paid for again, or
+      // when one of them is forgiven.
       proved require changes.keeps_debts(before, after)
-        or any offer: Ticket { changes.settles(before, after, offer) }
+        or (any offer: Ticket { changes.settles(before, after, offer) })
+        or any debt: Link { changes.forgives(before, after, debt) }
 
       // **A job only starts in its turn,** and nothing else touches a worker's count of turns. One
       // change can start several, one after another. **No turn's loan goes past a limit,** unless

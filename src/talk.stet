@@ -15,7 +15,7 @@ import ./queries
 import ./refusal { Refusal }
 import ./relay { JobSeconds }
 import ./seats { Seat }
-import ./state { database }
+import ./state { State, database }
 
 const joins_per_address = rate.Rate { name: "joins", n: 100, per: 24h }
 
@@ -90,6 +90,21 @@ fn serve_member(edit connection: Connection, admission: Admission, job_seconds: 
 }
 
 fn forgive(edit connection: Connection, member: Name, debtor: Name, most: WriteOff) {
+  claim before board.forgive(_, creditor, other, asked) {
+    creditor == member and other == debtor and asked == most
+  }
+
+  // **A member is told just how many favors came off.**
+  claim before Connection.send(_, line) {
+    any board.forgive(_, _, _, _) returned favors { line == "OK {favors}\n" }
+  }
+
+  // That was in one change, which has been saved by then.
+  claim saved_state.Database<State>.change<Size>.calls.size <= 1
+  claim before Connection.send(_, line) {
+    any saved_state.Database<State>.change<Size>(_, _) returned favors { line == "OK {favors}\n" }
+  }
+
   places.clear_stranded()
   forgiven = database.change(rules.no_caller(), (state, _) => {
     board.forgive(edit state, member, debtor, most)
