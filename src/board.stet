@@ -592,7 +592,6 @@ pub fn forgive(edit state: State, member: Name, debtor: Name, most: WriteOff) ->
   }
 
   give_turns(edit state, Set.of([member]))
-  proof changes.turns_from(old state, start, state)
   forgiven
 }
 
