@@ -1,5 +1,5 @@
 #!/usr/bin/env python3
-"""Times turns, lists and limits on a full relay, whose ledger was shaped to make ranking slow.
+"""Times turns, lists, limits and forgiving on a full relay, whose ledger makes ranking slow.
 
 Usage: slow/large.py PROGRAM PORT. It needs Linux, where all of 127.0.0.0/8 is local.
 """
@@ -70,21 +70,36 @@ def time_turn(title, callers):
 
 
 def time_accept(title, one, other):
-    """Two members fill their other connections with calls and offers, and one ACCEPT starts them."""
+    time_starts(title, one, other, f"REFUSE m{other}", f"ACCEPT m{other}", "OK")
+
+
+def time_forgive(title, one, other):
+    owe([login(other)], one, 199)
+    time_starts(title, one, other, f"LIMIT m{other} 199", f"FORGIVE m{other} 1000000", "OK 199")
+
+
+def time_starts(title, one, other, hold_back, request, reply):
+    """Two members fill their other connections with calls and offers, and one request starts them."""
     client = login(one)
-    assert client.ask(f"REFUSE m{other}") == "OK"
+    assert client.ask(hold_back) == "OK"
     callers, workers = [login(other) for _ in range(199)], [login(one) for _ in range(199)]
     for caller, worker in zip(callers, workers):
         caller.send("CALL job")
         worker.send("WORK")
     time.sleep(1)
     start = time.monotonic()
-    assert client.ask(f"ACCEPT m{other}") == "OK"
+    assert client.ask(request) == reply
     print(f"{title}: {1000 * (time.monotonic() - start):.0f} ms")
     assert all(worker.read() == f"JOB m{other} 60 job" for worker in workers)
     for each in [client, *callers, *workers]:
         each.file.close()
     time.sleep(1)
+
+
+def time_plain_forgive(creditor, debtor):
+    client, start = login(creditor), time.monotonic()
+    assert client.ask(f"FORGIVE m{debtor} 1") == "OK 1"
+    print(f"a FORGIVE that starts no job: {1000 * (time.monotonic() - start):.1f} ms")
 
 
 def time_longest_list():
@@ -187,6 +202,9 @@ def main():
     time_longest_list()
     time_idle_workers(hub, right, gates)
     time_most_limits(right[-1])
+    time_plain_forgive(right[-1], left[0])
+    time_forgive("a FORGIVE that starts 199 jobs, for a worker who owes nobody", 9005, 9006)
+    time_forgive("the same, for a worker who reaches every debt", hub, 9007)
 
 
 resource.setrlimit(resource.RLIMIT_NOFILE, (8192, 8192))
