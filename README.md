@@ -7,7 +7,8 @@ or if there was none, leaves the caller owing the worker.
 
 Ties go to whoever has waited longest. So that a stranger can get started, one in ten of a worker's
 turns goes first to a *newcomer*, who is anyone that has never had a job done. Each member
-can limit what they lend to those whom they don't owe, so that takers can't have most of their time.
+can limit what they lend to those whom they don't owe, so that takers can't have most of their time,
+and can forgive a debt that will never be repaid.
 
 ## Try it
 
@@ -69,6 +70,7 @@ several to call or work in parallel.
 | `LIMIT name n` | `OK`, once your limit for that member is on disk. `*` for the name sets your shared limit. n is 0 to 1000000, with no leading zero, or `off` to remove the limit. Any other n, your own name, or one that's no member's, gets `ERR bad`. |
 | `LIMITS` | `OK k`, and k lines of `name n use` with your limits, in byte order, so `*` is first. Nobody else can list them. |
 | `ROOM worker` | `OK r`: that worker's limit that covers you, less its use, and at least 0. Or `OK off`, if none covers you. It ignores standing and refusals. Your own name, or one that's no member's, gets `ERR bad`. |
+| `FORGIVE name n` | `OK k`, once up to n favors are off what that member owes you directly, on disk. k is how many came off, which leaves out favors that running jobs hold. n is 1 to 1000000, with no leading zero. Any other n, your own name, `*`, or a name that's no member's, gets `ERR bad`. |
 
 A job or a result is up to 64 KiB of text, with no control characters or line separators. Members
 agree among themselves on what it means, so a worker should treat it as untrusted.
@@ -106,8 +108,9 @@ you owe them isn't subtracted. Your worker only starts a loan while the use is b
 
 **Takers can use up a shared limit, which then stops loans to friends who have no limit of their own.**
 It doesn't refill with time, and debts from before you set it count too. So give each friend their own.
-To make room in the shared one, raise it, or give a taker their own, as in `LIMIT dan 0`, which takes
-their debt out of it. A caller can send `ROOM ann` to see whether Ann's limit is why they wait.
+To make room in the shared one, raise it, forgive a debt, as in `FORGIVE dan 5`, or give a taker their
+own, as in `LIMIT dan 0`, which takes their debt out of it. A caller can send `ROOM ann` to see whether
+Ann's limit is why they wait.
 
 - A limit never holds back a caller who has standing with you.
 - The worker chooses as if a job that's held back weren't waiting. That uses up no turn, and the job
@@ -117,7 +120,20 @@ their debt out of it. A caller can send `ROOM ann` to see whether Ann's limit is
 - Setting a limit changes no debt or standing, even if it's below the use. A running job ends and is
   paid for as usual.
 - Idle workers that come to have a job to take get their turns at once, longest idle first. That can
-  follow a LIMIT, anyone's job being finished or lost, or the newcomers' turn coming due.
+  follow a LIMIT, a FORGIVE, anyone's job being finished or lost, or the newcomers' turn coming due.
+
+## Forgiving a debt
+If a friend's computer has broken, or a taker has left, `FORGIVE` writes off some or all of what they
+owe you directly. Those favors are gone from both members' `FAVORS`, from every standing, and from the
+use of your limit. It needs no consent, works even if either of you refuses the other, and can't be
+undone. It leaves alone what you owe them, and everyone's limits and lists. It counts as no turn, and
+makes nobody a newcomer again.
+
+- **A favor that a running job holds stays,** since that job will spend it. So k can be less than
+  `FAVORS` shows, or even 0. If that job is lost, send `FORGIVE` again.
+- The room that it makes goes to whoever is next, who may be the member you forgave. To stop lending to
+  them, first send `LIMIT dan 0`.
+- After `ERR down` or a lost reply, look at `FAVORS` before you repeat it, or you may forgive twice.
 
 ## Connections
 A member may have 200 connections signed in at once, counting the one that joined. A further LOGIN
@@ -147,9 +163,9 @@ earning favors that way, or from taking jobs and dropping them. The defense is t
 For every change to the relay's state, whichever command makes it (src/state.stet):
 - **No favor is spent twice or goes below zero.** Each favor that a running job counts on exists, and
   is held for that job alone.
-- **Debts only move to pay for one running job,** between its own worker and caller. That spends
-  exactly the favors that the job held, or if it held none, leaves the caller owing one. Queuing,
-  starting or abandoning a job changes no debt.
+- **Debts only move to pay for one running job, or when one debt is forgiven.** A job is paid for
+  between its own worker and caller. That spends exactly the favors that the job held, or if it held
+  none, leaves the caller owing one. Queuing, starting or abandoning a job changes no debt.
 - **Settling through a member leaves their balance exactly as it was.** The worker's rises by one,
   and the caller's falls by one.
 - **No job starts between two members while either refuses the other.**
@@ -165,7 +181,7 @@ For every change to the relay's state, whichever command makes it (src/state.ste
 - **A call only gets a result as its own caller pays for it.** A name's token never changes, and a
   code that has been used stays used.
 
-About joining, refusing and setting limits:
+About joining, refusing, setting limits and forgiving:
 - **With invitations, nobody joins without showing a code from the list that was read at the start.**
   A JOIN is saved just if its code is unused, its name is free and there's room. That uses up its code
   and no other, so **no code admits two members.**
@@ -173,6 +189,10 @@ About joining, refusing and setting limits:
   no debt, and a REFUSE changes nothing else at all.
 - **A LIMIT only sets or removes the one limit that it names, among its sender's own.** It moves no debt,
   and ends no job.
+- **Only the member who is owed can forgive a debt,** on a connection that signed in with their name.
+- **A FORGIVE lowers that one debt by exactly the k in its reply, and changes no other.** k is the
+  number asked for, or all of the debt that no running job holds if that's less. The reply is only sent
+  once the store has reported the change saved. It ends no job, and changes no limit, list or newcomer.
 
 About invented accounts, for any group of members at all:
 - **They can't multiply the favors that they've earned.** None of them has more standing with an
@@ -212,12 +232,13 @@ changes nothing. That they don't fail is only tested.
   of the lines of REFUSED and LIMITS.
 - That tickets are issued in order of arrival, which is what "oldest" means above.
 - That a call or an offer stays in line until it's served, and leaves when its connection ends.
-- Reading commands, including a worker's answer, and that the replies other than RESULT and LOST show
-  the right job, debts, standing, list, limits or room. A model checks what several connections hear as
-  they call, work and refuse at random.
+- Reading commands, including a worker's answer, and that the replies other than RESULT, LOST and
+  FORGIVE's show the right job, debts, standing, list, limits or room. A model checks what several
+  connections hear as they call, work and refuse at random.
 - That a result does arrive, that a token is never written to disk, and that a reply waits for the
-  disk. Simulations cover those, and time limits, races, restarts, crashes and disk failures. A script
-  covers callers who close just their sending side, and connections that are reset.
+  disk, so that a debt stays forgiven after a crash. Simulations cover those, and time limits, races,
+  restarts, crashes and disk failures. A script covers callers who close just their sending side, and
+  connections that are reset.
 
 Nothing checks that a token is hard to guess. It's 16 random bytes.
 
@@ -231,7 +252,8 @@ turn take 26 s, and no other job could start or be paid for meanwhile. Invitatio
 
 An ACCEPT takes as long as all the turns that it gives, and no other job starts or is paid for until
 it's done. On a slower machine, where the 45 ms turn took 80 ms, one that started 199 jobs took 7 to
-10 s if their worker reached all 90,000 debts, and 7 ms if it owed nobody.
+10 s if their worker reached all 90,000 debts, and 7 ms if it owed nobody. The same goes for a FORGIVE,
+which took 13 s and 13 ms to start as many, and 1 ms to start none.
 
 **Finishing a job while 200 workers are idle behind limits usually takes about 2 ms.** On that slower
 machine and the same ledger, with 300 to 1,000 callers held back, the time from DONE to its OK was:
