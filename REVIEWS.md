@@ -50,3 +50,47 @@ Each of these was seen. The first four could each spoil a relay that strangers c
 8. **A pause of the relay's machine counts against a worker.** With the process stopped across a job's
    deadline, an answer that was sent in time got `ERR late`. A slow turn didn't cause that. Is losing
    the job, as in a crash, good enough?
+
+## 2027-01-09, second independent review
+Tried on the built relay: text that looks like HTTP or like a reply, the largest lines, a bad or
+unfinished line sent behind a good one, odd names, numbers and options, kills amid eight FORGIVEs at
+once, a disk that refuses writes, data that's cut short, linked or replaced while in use, changes that
+take up to 50 s on 90,000 debts, and 52,000 random jobs among 3,000 members with 1,000 calls waiting.
+A separate model checked 5,000 turns, one job at a time, among limits, refusals, forgiving and
+restarts. I found no wrong turn, standing, use or balance, and nothing lost that had been answered OK.
+
+### Bugs
+1. **A worker who is slow to read earlier replies can hold a job far past its time limit.** Start the
+   relay with `--job-seconds 2`. Mal refuses 30 members with 32-character names, so that `REFUSED` gets
+   about 1 KB. On a connection with a 2 KB receive buffer (`SO_RCVBUF`), he signs in, sends 320 `REFUSED`
+   lines and a `WORK` in one write, and reads nothing more. Bob then sends `CALL j`, and Ann sends `WORK`.
+   Within about 2 s, Bob should get `LOST mal` or Ann should get the job, since README.md says that a
+   worker who runs out of time loses it. Instead Ann stayed idle, and:
+   - if Mal never read, Bob got `LOST mal` after 60 s;
+   - if Mal read 4 KB every 20 s, Bob had heard nothing when I stopped after 7 minutes, and the same
+     with `--job-seconds 60`. He isn't told who has his job, so he can't tell whom to refuse;
+   - if Mal read everything after 45 s, he got `JOB bob 2 j`, his `DONE` got `OK`, and Bob owed him a favor.
+
+   The number of lines depends on the machine's socket buffers. Here 270 to 320 did it. With 260 or fewer,
+   Bob got `LOST mal` in 2 s, and with 330 or more, Ann got the job.
+
+### For the owner to decide
+Each of these was seen, and README.md or NOTES.md allows it.
+1. **A worker who quits can lose a whole queue of jobs that its limit was holding back.** Ann has
+   `LIMIT * 1` and eight connections that have sent `WORK`. Dan has eight calls, of which one is running.
+   Her program closes its connections in the order that it opened them, and all eight calls got `LOST ann`.
+   So did 32 of 32, and 130 of 199. Killing her program lost just the one. Lost jobs count as turns, so
+   this also brought the newcomers' turn due. Should a job that its worker never saw go back in line?
+2. **A debtor can block both a FORGIVE and someone else's standing, for free.** Dan owes Ann 3, she owes
+   Bob 3, and she has `LIMIT * 3`. Dan takes three of Bob's jobs and sits on them. Her `FORGIVE dan 3` got
+   `OK 0`, Bob's `STANDING ann` got `OK 0`, and her worker stayed idle beside Bob's fourth call until Dan's
+   time ran out. Dan then owed 3 as before. Should a FORGIVE of a held favor take effect if its job is
+   lost? That's the open question in NOTES.md.
+3. **One member whose jobs never finish can take every newcomers' turn, despite `LIMIT dan 0`.** He stays
+   a newcomer, and needs no invented accounts. With ten calls queued, Dan got all ten such turns in Ann's
+   hundred, and a real newcomer behind him got none. She can refuse him. Should a member's own limit
+   apply on that turn too, or should a lost job use up a newcomer's chance?
+4. **The stalls in README.md's Speed grow with the number of idle workers.** With 1,500 in the last row of
+   its table, in place of 200, each job that ended held up the relay for 44 to 50 s. A FORGIVE that started
+   199 jobs held it up for 11 s. I had to arrange both, and none of the 52,000 random jobs took over 6 ms.
+   Is that good enough?
