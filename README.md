@@ -154,8 +154,11 @@ So someone who keeps opening connections can still crowd others out, even with i
 
 ## What's proved
 The proofs take the store on trust, including that a restart keeps the members, used codes, debts,
-lists and limits, and empties everything else. They say nothing of a request that panics, whose
-change isn't saved.
+lists and limits, and empties everything else. They say nothing of a change that panics, which
+isn't saved.
+
+It's only tested that a command is read correctly, and that the proved code gets the names and numbers
+that it gave. Time limits are only tested too, so nothing proves that a running job ever ends.
 
 Here a job is *finished* once its worker answers, even with rubbish. The proofs don't stop anyone from
 earning favors that way, or from taking jobs and dropping them. The defense is to refuse them.
@@ -170,25 +173,27 @@ For every change to the relay's state, whichever command makes it (src/state.ste
   and the caller's falls by one.
 - **No job starts between two members while either refuses the other.**
 - **Outside the newcomers' turn, no loan starts that takes a limit's use past it,** counting the loans
-  that are already running. The next two rules are about the jobs that a worker may take. That's all
-  but its own member's, refused ones, and those loans.
-- **A job only starts in its turn,** even when one change starts several. A worker serves the waiting
-  caller who has the highest *standing* with it, which is how much it owes them through all chains. In
-  a tie, the oldest job goes first. No worker is idle while a job that it may take is waiting.
+  that are already running.
+- **No worker is idle while a job that it may take is waiting.** It may take any job except its own
+  member's and those that the two rules above forbid.
+- **A job only starts in its turn,** even when one change starts several. Of the jobs that it may take,
+  a worker takes that of the caller with the highest *standing*. That's how much it owes them through
+  all chains, leaving out favors that running jobs hold. In a tie, the oldest job goes first.
 - **Newcomers go ahead of that order in at most one of a worker's turns in ten.** After nine usual
-  turns, the oldest job of a newcomer is next. A member stops being a newcomer exactly when a job of
-  theirs is paid for. Invented accounts are newcomers too, and can take that whole share.
+  turns, the newcomer who has waited longest is next. A turn counts even if its job is lost. A member
+  stops being a newcomer exactly when a job of theirs is paid for. So invented accounts, or one member
+  whose jobs never finish, can take that whole share.
 - **A call only gets a result as its own caller pays for it.** A name's token never changes, and a
   code that has been used stays used.
 
 About joining, refusing, setting limits and forgiving:
-- **With invitations, nobody joins without showing a code from the list that was read at the start.**
-  A JOIN is saved just if its code is unused, its name is free and there's room. That uses up its code
-  and no other, so **no code admits two members.**
+- **With invitations on, nobody joins without showing a listed code.** That `--invites` turns them on,
+  with the codes in its file, is only tested.
+- **No code admits two members.** A JOIN is only saved if its code is unused, its name is free and
+  there's room. It uses up that code and no other.
 - **A REFUSE or an ACCEPT only edits its sender's own list,** and at most one entry of that. It moves
   no debt, and a REFUSE changes nothing else at all.
-- **A LIMIT only sets or removes the one limit that it names, among its sender's own.** It moves no debt,
-  and ends no job.
+- **A LIMIT only sets or removes one of its sender's own limits.** It moves no debt, and ends no job.
 - **Only the member who is owed can forgive a debt,** on a connection that signed in with their name.
 - **A FORGIVE lowers that one debt by exactly the k in its reply, and changes no other.** k is the
   number asked for, or all of the debt that no running job holds if that's less. The reply is only sent
@@ -213,8 +218,8 @@ About connections:
   or on a LOGIN that doesn't guess it. A job's own text is no secret: any member's worker may get it.
 - **Looking up a member's debts, list or limits finds all of theirs, and nobody else's.** A limit's use
   and room are worked out as defined above.
-- **No member holds more than 200 *seats*,** which is how signed-in connections are counted, and they're
-  only refused one if they hold that many. A caller that gives its seat up early runs no more lines.
+- **No member has more than 200 connections counted as signed in,** and the count only turns one away
+  at 200. A caller who hangs up can stop counting early, and that connection then runs no more lines.
 
 ## What's checked on every call
 The searches for a flow and for a chain aren't proved. If either check fails, the request ends and
@@ -227,10 +232,10 @@ changes nothing. That they don't fail is only tested.
 ## What's only tested
 - That spending a chain lowers the standing by just one, and that the worker that has been idle
   longest goes first. Slow models check those, and the standings, uses and turns too.
-- That each connection holds one seat from when it signs in until it hangs up or ends.
-- That the list of codes is the one in the host's file, which error a refused JOIN gets, and the order
-  of the lines of REFUSED and LIMITS.
-- That tickets are issued in order of arrival, which is what "oldest" means above.
+- That each connection is counted among its member's 200 from signing in until it hangs up or ends.
+- That a good JOIN gets in, which error a refused one gets, and the order of the lines of REFUSED and
+  LIMITS.
+- That calls are numbered in order of arrival. "Oldest" above means the lowest number.
 - That a call or an offer stays in line until it's served, and leaves when its connection ends.
 - Reading commands, including a worker's answer, and that the replies other than RESULT, LOST and
   FORGIVE's show the right job, debts, standing, list, limits or room. A model checks what several
