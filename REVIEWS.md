@@ -94,3 +94,42 @@ Each of these was seen, and README.md or NOTES.md allows it.
    its table, in place of 200, each job that ended held up the relay for 44 to 50 s. A FORGIVE that started
    199 jobs held it up for 11 s. I had to arrange both, and none of the 52,000 random jobs took over 6 ms.
    Is that good enough?
+
+## 2027-01-09, third independent review
+Tried on the built relay, where the last review didn't look:
+- **Jobs that overlap.** A separate script checked 40,000 random steps with up to 15 jobs running, among
+  limits, refusals, forgiving and lost jobs, for whose turn it was, which worker got a call, and that a
+  chain lowers a standing by one. It took the standings and room from the relay's own replies.
+- **Data.** Folders written by four earlier builds, syncs and writes that fail or take 15 s, 60 kills
+  amid 600,000 jobs, 30 shutdowns amid commands sent ahead, and invitations kept in the data folder.
+- **Connections.** A batch from a caller who closes its sending side, slow readers, an answer that's
+  trickled or cut short, the largest lines split at CR LF, and IPv4 clients of an IPv6 listener.
+- **Load.** 11,940 waiting jobs of 64 KiB, a memory limit of 64 MB, and one member's flood of questions.
+
+I didn't try a client that vanishes without closing, beyond seeing that keepalive is on.
+
+### Bugs
+I found no new one. The last review's is still there: with 270, 300 or 320 lines and `--job-seconds 2`,
+Bob had heard nothing after 8 s, and Ann was idle.
+
+### For the owner to decide
+Each of these was seen. None breaks a written rule, and each seems to be the server library's way of
+stopping or of holding off clients.
+1. **A caller who reads its results late can pay for some that it never gets.** Bob sends 30 short `CALL`
+   lines at once, Ann answers each with 64 KiB, and he starts reading after 70 s. He got one result and a
+   reset, and owed her 6. After 50 s he got all 30. A script that writes a whole batch before it reads
+   does this to itself: with 100 jobs and results of 64 KiB, it hung for 61 s, got 5 results and paid for
+   6, and with 20,000 of 500 bytes, it got 750 and paid for 752. The other jobs never ran. README.md doesn't
+   say that a connection is reset after a minute of not reading. Should it say so, and tell callers to read
+   as they send?
+2. **A clean shutdown can charge for a result that it doesn't deliver.** Ann has Bob's job, each sync takes
+   0.5 s, and she sends `DONE 42` about 3 s after SIGTERM. Both got `ERR down`, the relay exited with 0, and
+   after the restart Bob owed her 1. On a fast disk the gap is up to 15 ms: of 190 answers sent around
+   3.4 s, from 1 to 73 were told `OK` and paid for while their callers got `ERR down`. README.md allows a saved
+   change after `down`, but NOTES.md only warns that a crash can lose a paid result. Should a shutdown stop
+   taking answers a little before it stops sending results?
+3. **One member's questions can leave another's LOGIN unanswered.** Mal has 9,999 limits, and sends 3,000
+   `LIMITS` lines on each of 190 connections, reading the replies. Meanwhile someone signs in and asks for a
+   `STANDING` over 90,000 debts. Up to three LOGINs that came with or after that one had no reply when I gave
+   up, after 10 to 40 s. Members who were already signed in weren't held up. The flood alone didn't do it, and I
+   found no way for Mal to cause it at will. Is that good enough?
