@@ -1,9 +1,10 @@
 // These tests run the real main on a simulated network, disk and clock.
+import net
 import random
 import tasks
 import server/scenarios {
   checkpoint, close, count_writes_containing, kill, power_loss, send_sigterm, set_disk_fault, start,
-  wait, write_bytes, write_file,
+  wait, write_bytes, write_bytes_until, write_file,
 }
 
 with scenarios
@@ -433,6 +434,76 @@ test "a worker can be silent for all of a time limit that's over a minute, and n
       expect receive("ann") == "ERR late"
       expect receive("bob") == "LOST ann"
     }
+  })
+}
+
+test "a worker who sends WORK behind another request gets that reply, and a job's whole time" {
+  with_job_seconds(2, () => {
+    join_all(["ann", "bob"])
+    expect send("ann", "FAVORS\nWORK") == "OK 0"
+    wait(3s)
+    post("bob", "CALL j")
+    expect receive("ann") == "JOB bob 2 j"
+    wait(each(1_400ms, 1_800ms))
+    expect send("ann", "DONE r") == "OK"
+    expect receive("bob") == "RESULT ann r"
+  })
+}
+
+// Sends a line without waiting for its reply.
+fn post(connection: Str, line: Str) {
+  expect write_bytes_until(connection, "{line}\n", 0s, _ => true).bytes() == ""
+}
+
+// Joins as dan, whose REFUSED then gets about 1 KB. Returns his token.
+fn join_with_long_list() -> Text {
+  token = join("dan")
+  for i in 0..30 {
+    name = i.zero_pad(32)
+    expect has_token(send_once("JOIN {name}"))
+    expect send("dan", "REFUSE {name}") == "OK"
+  }
+
+  token
+}
+
+// Unlike a named connection, this one reads nothing when it writes. 64 KB fits in it unread.
+fn dial(member: Str, token: Str) -> net.Conn {
+  socket = net.connect("127.0.0.1", scenarios.port)
+  socket.add("LOGIN {member} {token}\n")
+  socket
+}
+
+fn read_up_to(socket: net.Conn, bytes: Int) {
+  var heard = List<u8>()
+  _ = Net.read_some(socket, edit heard, bytes)
+}
+
+test "a worker who leaves earlier replies unread can't keep a job, or be paid for it later" {
+  with_job_seconds(2, () => {
+    join_all(["ann", "bob"])
+    dan = dial("dan", join_with_long_list())
+    dan.add("REFUSED\n".repeat(60))
+    wait(100ms)
+    dan.add("REFUSED\n".repeat(each(0, 20, 240)) + "WORK\n")
+    wait(500ms)
+    expect send("bob", "CALL j") == ""
+    if send("ann", "WORK") == "JOB bob 2 j" {
+      finish("ann")
+      expect receive("bob") == "RESULT ann answer"
+    } else {
+      expect receive("bob") == "LOST dan"
+    }
+
+    wait(4s)
+    for _ in 0..10 {
+      read_up_to(dan, 1 << 20)
+      wait(10ms)
+    }
+
+    _ = Net.write(dan, "DONE r\n")
+    wait(100ms)
+    expect send("bob", "FAVORS") is "OK 0" | "OK 1\nbob ann 1"
   })
 }
 

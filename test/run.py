@@ -1,7 +1,8 @@
 #!/usr/bin/env python3
 """Tries the built relay on real sockets: its largest job, a crowd, a kill and a shutdown.
 
-It also has resets, and the callers who close just their sending side, since a scene can't do those.
+It also has resets, small socket buffers, and the callers who close just their sending side, since a
+scene can't do those.
 """
 import asyncio
 import collections
@@ -196,6 +197,34 @@ async def takers_get_just_the_shared_limit(lender, takers):
         client.writer.close()
 
 
+async def unread_replies_hold_no_job(tokens):
+    """Some of these batches just fill the sockets' buffers, so that the relay's last write waits."""
+    ann, bob, dan = [(name, tokens[name]) for name in ["ann", "bob", "dan"]]
+    owner = await login(*dan)
+    for number in range(30):
+        await join(f"{number:032}")
+        assert await owner.ask(f"REFUSE {number:032}") == "OK"
+
+    for count in range(200, 401, 20):
+        with socket.socket() as deaf:
+            deaf.setsockopt(socket.SOL_SOCKET, socket.SO_RCVBUF, 2048)
+            deaf.connect(("127.0.0.1", PORT))
+            deaf.sendall(("LOGIN %s %s\n" % dan + "REFUSED\n" * count + "WORK\n").encode())
+            await asyncio.sleep(0.5)
+            caller, worker = await login(*bob), await login(*ann)
+            outcome = asyncio.create_task(caller.ask("CALL j"))
+            await asyncio.sleep(0.1)
+            job = asyncio.create_task(worker.ask("WORK"))
+            await asyncio.wait([outcome, job], timeout=4, return_when=asyncio.FIRST_COMPLETED)
+            if job.done():
+                assert job.result() == "JOB bob 2 j" and await worker.ask("DONE r") == "OK"
+                assert await outcome == "RESULT ann r"
+            else:
+                assert outcome.done() and outcome.result() == "LOST dan", f"stuck behind {count}"
+            for client in [caller, worker]:
+                client.writer.close()
+
+
 async def invitations_fill_the_relay(codes, room):
     """Each code is shown twice at once, and a JOIN that finds no room leaves its code unused."""
     async def join_twice(number):
@@ -247,6 +276,12 @@ async def main():
         lender = ("lender", (await ask_once(f"JOIN lender {codes.pop()}")).split()[1])
         await takers_get_just_the_shared_limit(lender, list(tokens.items())[:20])
         await invitations_fill_the_relay(codes, MAX_MEMBERS - len(tokens) - 1)
+
+        relay.kill()
+        await relay.wait()
+        relay = await start_relay("--data", "brief", "--job-seconds", "2")
+        tokens = {name: await join(name) for name in ["ann", "bob", "dan"]}
+        await unread_replies_hold_no_job(tokens)
     finally:
         if relay.returncode is None:
             relay.kill()
