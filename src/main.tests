@@ -507,6 +507,42 @@ test "a worker who leaves earlier replies unread can't keep a job, or be paid fo
   })
 }
 
+// Dan never finishes a line after his WORK, so his limit is only used while Bob's job is running.
+test "whatever a worker sends or leaves unread, a job ends within a second of its limit" (
+  seed: Int,
+) {
+  var rng = random.new(seed)
+  with_job_seconds(2, () => {
+    bob = join("bob")
+    dan = dial("dan", join_with_long_list())
+    expect send("dan", "LIMIT bob 1") == "OK"
+    login("caller", "bob", bob)
+
+    var running_since: Int? = none
+    (call_step, work_step) = (rng.below(8), rng.below(6))
+    for step in 0..50 {
+      if step == call_step {
+        post("caller", "CALL {"j".repeat([1, 64 << 10][rng.below(2)])}")
+      }
+
+      if step <= work_step { dan.add("REFUSED\n".repeat(rng.below(40))) }
+      if step == work_step { dan.add("WORK\n") }
+      match rng.below(8) {
+        0 => read_up_to(dan, 1 << rng.below(18))
+        1 if step > work_step => _ = Net.write(dan, "D")
+        2 if step > work_step and rng.below(8) == 0 => Net.shutdown(dan)
+        else => {}
+      }
+
+      wait(100ms)
+      if send("bob", "ROOM dan") == "OK 0" {
+        running_since = running_since else checkpoint().at
+        expect running_since is some(began) and checkpoint().at - began < 3_000
+      }
+    }
+  })
+}
+
 // ## A member's share of the connections
 
 // Leaves this many more of ann's connections waiting on a request. Their names are "ann-0" and on.
