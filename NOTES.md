@@ -29,6 +29,8 @@
 13. Nobody else can forgive what I'm owed.
 14. Forgiving lowers that one debt by exactly the number that I'm told, and changes no other.
 15. A debt that I'm told is forgiven stays forgiven, even after a crash.
+16. Nothing that a worker sends or leaves unread keeps my job running more than about a second past
+    its time limit.
 
 ## Other rules
 The owner has settled these:
@@ -52,6 +54,7 @@ And the rest:
 - A worker never gets a job from its own member.
 - Of one caller's jobs, the oldest goes first. A new job goes to the worker that has been idle
   longest of those that may take it, whatever it owes.
+- A `WORK` only joins the line once the replies before it have been written to its connection.
 - A job that a worker may not take doesn't use up a turn, or the newcomers' turn.
 - A job's chain is chosen when it starts. One that starts with no chain leaves the caller in debt,
   even if a chain appears before it ends, so two members can owe each other.

@@ -60,7 +60,7 @@ several to call or work in parallel.
 | `JOIN name code` | The same, on a relay with invitations. A missing, unknown or used code gets `ERR denied`, even if the name is taken. |
 | `LOGIN name token` | `OK` |
 | `CALL text` | In time, `RESULT worker text`. Or `LOST worker`, if the worker left or ran out of time, which costs you nothing and isn't retried. |
-| `WORK` | In time, `JOB caller seconds text`. Answer within that many seconds. |
+| `WORK` | In time, `JOB caller seconds text`. Answer within that many seconds of the job's start, however late you read it. |
 | `DONE text` | `OK`, once the favor is on disk. |
 | `STANDING worker` | `OK n`: how much that member owes you through all chains, leaving out favors that running jobs hold. |
 | `FAVORS` | `OK n`, and n lines of `debtor creditor count`: what you owe and are owed directly. |

@@ -105,6 +105,9 @@ pub fn work(edit connection: Connection, worker: Name, job_seconds: JobSeconds) 
 
   claim before board.come_free(_, _, member) { member == worker }
 
+  // A job can start as soon as the offer is made, so this is the last time to wait for the worker
+  // to read without the job's limit.
+  connection.flush()
   place = places.new()
   ticket = place.ticket
   database.change(rules.no_caller(), (state, _) => board.come_free(edit state, ticket, worker))
