@@ -994,6 +994,64 @@ test "a lost job frees its favors for a call that a limit was holding back" {
   })
 }
 
+// ## A worker who quits
+
+const dans_jobs: List<Text> = ["d1", "d2", "d3", "d4", "d5", "d6", "d7", "d8"]
+
+// Leaves ann with eight connections that have sent WORK, "ann-0" and on. The first has dan's first
+// job, and her limit is holding back the rest.
+fn hold_back_dans_jobs() -> Club {
+  club = Club(["ann", "bob", "dan"])
+  club.limit("ann", ["* 1"])
+  park(club.tokens["ann"], 8, "WORK")
+  club.call("dan", dans_jobs)
+  expect receive("ann-0") == "JOB dan 60 d1"
+  club
+}
+
+test "a worker who closes all her connections loses just the job that she had" {
+  with_server(() => {
+    club = hold_back_dans_jobs()
+    gap = each(0ms, 50ms, 70ms)
+    for i in 0..8 {
+      close("ann-{i}")
+      wait(gap)
+    }
+
+    wait(2s)
+    expect receive("d1") == "LOST ann"
+    for job in dans_jobs[1..] { expect receive(job) == "" }
+    expect club.ask("ann", "LIMITS") == "OK 1\n* 1 0"
+    expect send("bob", "WORK") == "JOB dan 60 d2"
+  })
+}
+
+test "a worker who closes one connection loses its job within a second, and gets the next" {
+  with_server(() => {
+    _ = hold_back_dans_jobs()
+    close("ann-0")
+    expect receive("d1") == "LOST ann"
+    expect receive("ann-1") == "JOB dan 60 d2"
+    for job in dans_jobs[2..] { expect receive(job) == "" }
+  })
+}
+
+test "a worker who hangs up on a job frees her place among the 200 at once" {
+  with_server(() => {
+    club = Club(["ann", "dan"])
+    club.limit("ann", ["* 1"])
+    park(club.tokens["ann"], 2, "WORK")
+    for i in 2..199 { login("ann-{i}", "ann", club.tokens["ann"]) }
+    club.call("dan", ["d"])
+    expect receive("ann-0") == "JOB dan 60 d"
+    expect send_once("LOGIN ann {club.tokens["ann"]}") == "ERR full"
+
+    close("ann-0")
+    wait(200ms)
+    login("next", "ann", club.tokens["ann"])
+  })
+}
+
 // ## Forgiving a debt
 
 fn owe(debtor: Str, creditor: Str, favors: Int) {

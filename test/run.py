@@ -197,6 +197,33 @@ async def takers_get_just_the_shared_limit(lender, takers):
         client.writer.close()
 
 
+async def a_quitter_loses_one_job(ann, bob, dan):
+    """However she ends her connections, the calls that her limit held back go on waiting."""
+    owner = await login(*ann)
+    assert await owner.ask("LIMIT * 1") == "OK"
+    for ending in [reset, asyncio.StreamWriter.close, asyncio.StreamWriter.write_eof]:
+        workers = [await login(*ann) for _ in range(199)]
+        callers = [await login(*dan) for _ in range(199)]
+        outcomes = [asyncio.create_task(caller.ask("CALL job")) for caller in callers]
+        assert await workers[0].ask("WORK") == "JOB dan 60 job"
+        for worker in workers[1:]:
+            worker.writer.write(b"WORK\n")
+        await asyncio.sleep(0.2)
+        for worker in workers:
+            ending(worker.writer)
+        await asyncio.sleep(2)
+        assert [outcome.result() for outcome in outcomes if outcome.done()] == ["LOST ann"]
+        assert await owner.ask("LIMITS") == "OK 1" and await owner.read() == "* 1 0"
+
+        helper = await login(*bob)
+        for _ in range(198):
+            assert await helper.ask("WORK") == "JOB dan 60 job"
+            assert await helper.ask("DONE answer") == "OK"
+        assert (await asyncio.gather(*outcomes)).count("RESULT bob answer") == 198
+        for client in [helper, *workers, *callers]:
+            client.writer.close()
+
+
 async def unread_replies_hold_no_job(tokens):
     """Some of these batches just fill the sockets' buffers, so that the relay's last write waits."""
     ann, bob, dan = [(name, tokens[name]) for name in ["ann", "bob", "dan"]]
@@ -282,6 +309,11 @@ async def main():
         relay = await start_relay("--data", "brief", "--job-seconds", "2")
         tokens = {name: await join(name) for name in ["ann", "bob", "dan"]}
         await unread_replies_hold_no_job(tokens)
+
+        relay.kill()
+        await relay.wait()
+        relay = await start_relay("--data", "quitting")
+        await a_quitter_loses_one_job(*[(name, await join(name)) for name in ["ann", "bob", "dan"]])
     finally:
         if relay.returncode is None:
             relay.kill()
