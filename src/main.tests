@@ -1052,6 +1052,54 @@ test "a worker who hangs up on a job frees her place among the 200 at once" {
   })
 }
 
+// Each step takes 50 ms. Her connections close in the last half second, and may ask for work at any
+// time before, behind a request that waits for the disk. The relay's machine may pause meanwhile.
+test "however a worker quits, she loses no more jobs than she may run at once" (seed: Int) {
+  var rng = random.new(seed)
+  with_server(() => {
+    club = Club(["ann", "bob", "dan"])
+    most = 1 + rng.below(2)
+    if rng.below(2) == 0 {
+      club.limit("ann", ["* {most}"])
+    } else {
+      owe("ann", "dan", most)
+      club.limit("ann", ["* 0"])
+    }
+
+    for job in dans_jobs { login(job, "dan", club.tokens["dan"]) }
+    workers = List.filled_by(6, _ => dial("ann", club.tokens["ann"]))
+    work_steps = List.filled_by(6, _ => rng.below(21))
+    close_steps = work_steps.map(step => max(step, 10 + rng.below(11)))
+    (call_step, pause_step) = (rng.below(21), rng.below(60))
+    set_disk_fault(:slow([1ms, 200ms, 500ms][rng.below(3)]), optional: true)
+    for step in 0..=20 {
+      if step == pause_step { scenarios.main_host().pause(1s) }
+      if step == call_step {
+        for job in dans_jobs { post(job, "CALL {job}") }
+      }
+
+      for i, worker in workers {
+        if step == work_steps[i] {
+          worker.add("LIMIT bob {i}\n".repeat(rng.below(2)) + "WORK\n")
+        }
+
+        if step != close_steps[i] { continue }
+        if rng.below(2) == 0 { read_up_to(worker, 1 << 10) }
+        if rng.below(2) == 0 { Net.close(worker) } else { Net.shutdown(worker) }
+      }
+
+      wait(50ms)
+    }
+
+    wait(5s)
+    set_disk_fault(:ok)
+    waiting = dans_jobs.filter(job => receive(job) != "LOST ann")
+    expect waiting.size >= dans_jobs.size - most
+    served = waiting.map(_ => send("bob", "WORK\nDONE answer"))
+    expect Set.of(served) == Set.of(waiting.map(job => "JOB dan 60 {job}\nOK"))
+  })
+}
+
 // ## Forgiving a debt
 
 fn owe(debtor: Str, creditor: Str, favors: Int) {
