@@ -31,6 +31,8 @@
 15. A debt that I'm told is forgiven stays forgiven, even after a crash.
 16. Nothing that a worker sends or leaves unread keeps my job running more than about a second past
     its time limit.
+17. My waiting job is never started and lost just because a worker quit, closing everything within
+    half a second.
 
 ## Other rules
 The owner has settled these:
@@ -54,7 +56,8 @@ And the rest:
 - A worker never gets a job from its own member.
 - Of one caller's jobs, the oldest goes first. A new job goes to the worker that has been idle
   longest of those that may take it, whatever it owes.
-- A `WORK` only joins the line once the replies before it have been written to its connection.
+- A `WORK` only joins the line once the replies before it have been written to its connection. If
+  its worker has hung up by then, with no answer sent ahead, it takes no job.
 - A job that a worker may not take doesn't use up a turn, or the newcomers' turn.
 - A job's chain is chosen when it starts. One that starts with no chain leaves the caller in debt,
   even if a chain appears before it ends, so two members can owe each other.
@@ -62,8 +65,7 @@ And the rest:
   its caller now, even if that was set later or the caller has hung up.
 - A running loan isn't a debt yet, so it can't be forgiven until it's finished.
 - A job that a limit holds back waits for as long as its caller does, and gets no error.
-- If several of a worker's connections drop together, the job that one loses may make room for
-  another, which goes to one whose hang-up isn't yet seen, and so is lost too.
+- A job whose worker breaks the protocol or runs out of time is lost at once. Only a hang-up delays it.
 - A newcomer's job spends a chain too, if there is one.
 - A member's turns are counted over all of their connections, and from zero after a restart. A
   newcomers' turn is kept until a newcomer is waiting, but they don't pile up.

@@ -137,8 +137,14 @@ makes nobody a newcomer again.
 
 ## Connections
 A member may have 200 connections signed in at once, counting the one that joined. A further LOGIN
-with the right token gets `ERR full`. A place is free again once its connection ends, even if a job
-that it called for is still running. One that vanishes without closing is left to TCP's keepalive.
+with the right token gets `ERR full`. A place is free again once its connection ends, even if its
+job is still running. One that vanishes without closing is left to TCP's keepalive.
+
+**To stop working, close all of your connections within half a second.** The jobs that this loses then
+make no room for others on those connections, so waiting calls keep their places and use no turn. To
+allow for that, a job whose worker hangs up may count as running for up to a second more, plus any wait
+for the disk, before its caller gets `LOST`. If you take longer, each job that you lose can start another
+on a connection that's still open.
 
 A connection that hasn't signed in belongs to no member, and has only these limits:
 - It's closed after a minute of silence, a line of over 65,541 bytes, or a first line that doesn't
@@ -219,7 +225,8 @@ About connections:
 - **Looking up a member's debts, list or limits finds all of theirs, and nobody else's.** A limit's use
   and room are worked out as defined above.
 - **No member has more than 200 connections counted as signed in,** and the count only turns one away
-  at 200. A caller who hangs up can stop counting early, and that connection then runs no more lines.
+  at 200. A caller or a worker who hangs up can stop counting early, and that connection then runs no
+  more lines.
 
 ## What's checked on every call
 The searches for a flow and for a chain aren't proved. If either check fails, the request ends and

@@ -395,6 +395,16 @@ pub fn withdraw(edit state: State, call: Ticket) -> Bool {
   true
 }
 
+// Takes back an offer, unless it has been given a job. Returns whether it did.
+pub fn withdraw_offer(edit state: State, offer: Ticket) -> Bool {
+  claim result == ((old state).board.idle_worker(offer) is not none)
+  claim state.board.idle_worker(offer) is none and identical(state.ledger, old state.ledger)
+
+  was_idle = state.board.idle.has(offer)
+  state.board.idle.remove(offer)
+  was_idle
+}
+
 // Forgets some calls and offers, at any stage. A job that its worker leaves is lost, and costs
 // nothing. They all go before any other job starts, so none of them gets one. This is safe to
 // repeat.

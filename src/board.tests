@@ -58,6 +58,15 @@ test "a call can only be withdrawn until its job starts" {
   expect state.board.stage("cy", Ticket(2)) == :running(Ticket(3))
 }
 
+test "an offer can only be withdrawn until it has a job" {
+  var state = state_with([])
+  for ticket, worker in ["ann", "cy"] { expect work(edit state, ticket, worker) is none }
+  expect withdraw_offer(edit state, Ticket(0))
+  call(edit state, 2, "bob")
+  expect not withdraw_offer(edit state, Ticket(1))
+  expect state.board.stage("bob", Ticket(2)) == :running(Ticket(1))
+}
+
 test "a new job goes to the worker that has been idle longest, unless that's the caller's own" {
   var state = state_with([])
   for ticket, worker in ["ann", "bob", "cy"] { expect work(edit state, ticket, worker) is none }

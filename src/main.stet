@@ -26,7 +26,7 @@ claim before board.submit(_, _, caller, _) inside talk.serve_member {
   any talk.sign_in(_, _) returned seat { seat.member == caller }
 }
 
-claim before relay.work(_, worker, _) inside talk.serve_member {
+claim before board.come_free(_, _, worker) inside talk.serve_member {
   any talk.sign_in(_, _) returned seat { seat.member == worker }
 }
 
@@ -74,7 +74,7 @@ claim before ledger.Ledger.forgive(_, debt, _) inside talk.serve_member {
 
 // There's no way round the claims on signing in, offering work, being paid for it and forgiving.
 claim never uses members.Members.join except [talk.sign_in]
-claim never uses seats.Seat.give_up except [relay.call]
+claim never uses seats.Seat.give_up except [relay.call, relay.work]
 claim never uses board.come_free except [relay.work]
 claim never uses board.finish except [relay.work]
 claim never uses ledger.Ledger.settle except [board.finish]

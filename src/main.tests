@@ -1052,6 +1052,41 @@ test "a worker who hangs up on a job frees her place among the 200 at once" {
   })
 }
 
+test "a WORK that's only reached after its worker has hung up starts no job, unless it's answered" {
+  with_server(() => {
+    club = Club(["ann", "bob"])
+    queue(["bob"])
+    worker = dial("ann", club.tokens["ann"])
+    (answer, outcome) = each(("", ""), ("DONE r\n", "RESULT ann r"))
+    set_disk_fault(:slow(500ms))
+    worker.add("LIMIT bob 5\nWORK\n{answer}")
+    Net.shutdown(worker)
+    wait(3s)
+    expect receive("bob") == outcome
+  })
+}
+
+test "a lost job makes no room for a connection that closed while it was waiting for the disk" {
+  with_server(() => {
+    club = Club(["ann", "dan"])
+    club.limit("ann", ["* 1"])
+    club.call("dan", ["d1", "d2"])
+    expect send("ann", "WORK") == "JOB dan 60 d1"
+    login("late", "ann", club.tokens["ann"])
+
+    set_disk_fault(:slow(each(500ms, 2s)))
+    close("ann")
+    wait(400ms)
+    post("dan", "LIMIT ann 1")
+    wait(20ms)
+    post("late", "WORK")
+    wait(20ms)
+    close("late")
+    wait(5s)
+    expect (receive("d1"), receive("d2")) == ("LOST ann", "")
+  })
+}
+
 // Each step takes 50 ms. Her connections close in the last half second, and may ask for work at any
 // time before, behind a request that waits for the disk. The relay's machine may pause meanwhile.
 test "however a worker quits, she loses no more jobs than she may run at once" (seed: Int) {
@@ -1397,6 +1432,7 @@ test "a job that's dropped in a disk failure holds no favor by the next turn" (o
     expect send("ann", "WORK") == "JOB cy 60 job"
     queue(["bob"])
     hang_up_in_outage(["ann"], outage)
+    if outage < 1_000 { wait(Duration.from_ms(1_000 - outage)) }  // It may run for that long.
     expect send("ann again", "WORK") == "JOB bob 60 job"
   })
 }
@@ -1432,10 +1468,17 @@ test "a job that ends in or just after a disk failure starts none for someone wh
     expect send("bob", "WORK") == "JOB ann 60 a"
 
     (gone, stayed) = each(("b2", "second"), ("second", "b2"))
-    cause = each("lost in it", "lost after it", "finished after it", "a LIMIT after it")
+    cause = each(
+      "lost in it",
+      "lost after it",
+      "a bad line after it",
+      "finished after it",
+      "a LIMIT after it",
+    )
     hang_up_in_outage(if cause == "lost in it" { ["first", gone] } else { [gone] }, outage)
     match cause {
       "lost after it" => close("first")
+      "a bad line after it" => expect send("first", "WORK") == "ERR bad"
       "finished after it" => finish("bob")
       "a LIMIT after it" => club.limit("ann", ["* off"])
       else => {}
@@ -1685,12 +1728,13 @@ fn say(client: Size, line: Str) -> Text {
 }
 
 fn Crowd.hang_up(edit self, client: Size) {
+  close("client-{client}")
+  wait(20ms)
   if @clients[client] is Client { member: some(worker), activity: :running(job), .. } {
+    wait(980ms)  // The job may run for a second more.
     @tell_caller(job, "LOST {crowd[worker]}\n")
   }
 
-  close("client-{client}")
-  wait(20ms)
   @clients[client] = Client {}
 }
 

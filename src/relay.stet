@@ -3,7 +3,6 @@ import tasks
 import server/listener { Connection, EndReason, WaitResult }
 import server/rules
 import ./board { Payload, Ticket }
-import ./members { Name }
 import ./places
 import ./protocol
 import ./refusal { Refusal }
@@ -11,6 +10,12 @@ import ./seats { Seat }
 import ./state { State, database }
 
 pub type JobSeconds = Int where 1 <= it <= 86_400
+
+// How long a member may take to close all of their connections, and the relay to see the last go.
+const time_to_quit = 500ms
+const time_to_notice = 250ms
+
+const no_news = tasks.Notify.new()
 
 pub fn call(edit connection: Connection, seat: Seat, job: Payload) {
   // **A caller is told the outcome of the job that it sent,** and nothing else.
@@ -97,27 +102,65 @@ fn withdraw(call: Ticket) -> Bool {
   })
 }
 
-pub fn work(edit connection: Connection, worker: Name, job_seconds: JobSeconds) {
+pub fn work(edit connection: Connection, seat: Seat, job_seconds: JobSeconds) {
   // **A worker only finishes the job of its own offer,** with the answer that it sent.
   claim before board.finish(_, offer, answer) {
-    board.come_free(offer: offer, worker: worker) called and exchange returned answer
+    board.come_free(offer: offer, worker: seat.member) called and exchange returned answer
   }
 
-  claim before board.come_free(_, _, member) { member == worker }
+  claim before board.come_free(_, _, member) { member == seat.member }
+
+  // A connection that has given up its seat runs no more lines.
+  claim if succeeds { Seat.give_up never called }
 
   // A job can start as soon as the offer is made, so this is the last time to wait for the worker
   // to read without the job's limit.
   connection.flush()
+  worker = seat.member
   place = places.new()
   ticket = place.ticket
+  if has_said_its_last(edit connection) { fail EndReason.closed }
   database.change(rules.no_caller(), (state, _) => board.come_free(edit state, ticket, worker))
 
-  assignment = wait_for_assignment(edit connection, ticket)
-  message = "JOB {assignment.caller} {job_seconds} {assignment.job}\n"
-  answer = exchange(edit connection, message, Duration.from_seconds(job_seconds))
+  answer = {
+    assignment = wait_for_assignment(edit connection, ticket)
+    message = "JOB {assignment.caller} {job_seconds} {assignment.job}\n"
+    exchange(edit connection, message, Duration.from_seconds(job_seconds))
+  } catch EndReason(reason) {
+    if reason is :closed | :aborted {
+      seat.give_up()
+      if not withdraw_offer(ticket) { wait_for_other_hang_ups() }
+    }
+
+    fail reason
+  }
+
   places.clear_stranded()
   database.change(rules.no_caller(), (state, _) => board.finish(edit state, ticket, answer))
   connection.send("OK\n")
+}
+
+// Whether the worker has hung up with nothing more to be read, so that it could only lose a job.
+fn has_said_its_last(edit connection: Connection) -> Bool {
+  connection.buffered_size() == 0 and connection.wait_for(no_news, 0s, () => false) is :peer_closed
+}
+
+// This is false if the offer has a job, even one that its worker hasn't been sent.
+fn withdraw_offer(offer: Ticket) -> Bool {
+  database.state().board.assignment(offer) is none
+    and database.change(rules.no_caller(), (state, tx) => {
+      tx.allow_when_full()
+      board.withdraw_offer(edit state, offer)
+    })
+}
+
+// Losing a job can make room for another, which mustn't go to a connection that is closing too.
+fn wait_for_other_hang_ups() {
+  _ = tasks.sleep(time_to_quit)
+
+  // A connection doesn't see a hang-up while it waits for the disk, and this waits as long.
+  database.change(rules.no_caller(), (_, _) => {}) catch _ {}
+  _ = tasks.sleep(time_to_notice)
 }
 
 fn wait_for_assignment(edit connection: Connection, offer: Ticket) -> board.Assignment {
@@ -133,7 +176,10 @@ fn wait_for_assignment(edit connection: Connection, offer: Ticket) -> board.Assi
 fn exchange(edit connection: Connection, message: Str, limit: Duration) -> Payload {
   connection.read_timeout = limit
   line = tasks.limit_waits(limit, () => {
-    connection.send(message)
+    connection.send(message) catch reason {
+      fail if tasks.cancel_reason() == :timed_out { EndReason.idle } else { reason }
+    }
+
     connection.read_line(protocol.max_line_size)
   }) catch :idle {
     fail Refusal.late

@@ -60,7 +60,7 @@ fn serve_member(edit connection: Connection, admission: Admission, job_seconds: 
   loop {
     match read_command(edit connection) {
       :call(job) => relay.call(edit connection, seat, job)
-      :work => relay.work(edit connection, member, job_seconds)
+      :work => relay.work(edit connection, seat, job_seconds)
       :favors => connection.send(queries.favors(member))
       :standing(worker) => connection.send(queries.standing(worker, member))
       :refuse(other) => {

@@ -1,8 +1,7 @@
 #!/usr/bin/env python3
 """Tries the built relay on real sockets: its largest job, a crowd, a kill and a shutdown.
 
-It also has resets, small socket buffers, and the callers who close just their sending side, since a
-scene can't do those.
+It also has resets, small socket buffers, and callers who close just their sending side.
 """
 import asyncio
 import collections
