@@ -1698,6 +1698,56 @@ test "a shutdown doesn't wait for a long job, which then costs nothing" {
   })
 }
 
+// Leaves ann running this many of bob's jobs. Each of his connections sends these lines too.
+fn start_jobs(count: Size, lines_ahead: Str = "") -> Club {
+  club = Club(["ann", "bob"])
+  for i in 0..count {
+    expect club.open("caller-{i}", "bob", "CALL job{lines_ahead}") == ""
+    expect club.open("worker-{i}", "ann", "WORK") == "JOB bob 600 job"
+  }
+
+  club
+}
+
+// Ann answers each job this long after SIGTERM. Returns whether Bob paid for each.
+fn Club.answer_in_shutdown(self, delays: [Duration]) -> List<Bool> {
+  since = checkpoint()
+  (_, replies) = tasks.all(send_sigterm, () => tasks.map_index(delays.size, i => {
+    _ = tasks.sleep(delays[i])
+    write_bytes("worker-{i}", "DONE 42\n", 5s).bytes().utf8_lossy()
+  }))
+
+  expect since.exit_codes() == [0]
+  paid = List.filled_by(delays.size, i => {
+    (reply, outcome) = (replies[i].cut('\n').0, receive("caller-{i}").cut('\n').0)
+    expect (reply, outcome) is ("OK", "RESULT ann 42") | ("ERR down", "LOST ann" | "ERR down")
+    outcome == "RESULT ann 42"
+  })
+
+  set_disk_fault(:ok)
+  start([])
+  results = paid.count(is_paid => is_paid)
+  expect @debts().keys() == if results == 0 { [] } else { ["bob ann {results}"] }
+  paid
+}
+
+test "of many answers that come as a shutdown ends, just those whose results are sent are paid for" {
+  with_job_seconds(600, () => {
+    (first, gap) = each((2_500ms, 13ms), (2_975ms, 250us), (3_375ms, 250us))
+    delays = List.filled_by(190, i => if i == 0 { 2s } else { first + gap * i })
+    expect start_jobs(190).answer_in_shutdown(delays)[0]
+  })
+}
+
+test "a shutdown on a slow disk gives a job about three seconds, and sends its result if it's paid" {
+  with_job_seconds(600, () => {
+    club = start_jobs(1)
+    set_disk_fault(:slow(500ms), optional: true)
+    delay = 100ms * each(25..=50)
+    expect club.answer_in_shutdown([delay]) == [true] or delay > 2_900ms
+  })
+}
+
 // ## Who acts for whom, and who hears what
 //
 // Several connections act at random for a few members, and a model says all that each one may hear.

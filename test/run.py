@@ -223,6 +223,30 @@ async def a_quitter_loses_one_job(ann, bob, dan):
             client.writer.close()
 
 
+async def a_shutdown_sends_what_it_charges_for(relay, ann, bob):
+    """Returns how many results were sent. The largest answers arrive from before it ends to after."""
+    callers = [await login(*bob) for _ in range(190)]
+    workers = [await login(*ann) for _ in range(190)]
+    answer = "x" * MAX_PAYLOAD
+
+    async def run_job(caller, worker, delay):
+        outcome = asyncio.create_task(caller.read())
+        await asyncio.sleep(delay)
+        reply = await (worker.read() if worker.writer.is_closing() else worker.ask(f"DONE {answer}"))
+        assert (reply, await outcome) in [
+            ("OK", f"RESULT ann {answer}"), ("ERR down", "LOST ann"), ("ERR down", "ERR down")]
+        return reply == "OK"
+
+    for caller, worker in zip(callers, workers):
+        caller.writer.write(b"CALL job\n")
+        assert await worker.ask("WORK") == "JOB bob 60 job"
+    relay.send_signal(signal.SIGTERM)
+    delays = [1] + [2.9 + 0.003 * number for number in range(189)]
+    paid = await asyncio.gather(*map(run_job, callers, workers, delays))
+    assert paid[0] and await relay.wait() == 0
+    return sum(paid)
+
+
 async def unread_replies_hold_no_job(tokens):
     """Some of these batches just fill the sockets' buffers, so that the relay's last write waits."""
     ann, bob, dan = [(name, tokens[name]) for name in ["ann", "bob", "dan"]]
@@ -312,7 +336,14 @@ async def main():
         relay.kill()
         await relay.wait()
         relay = await start_relay("--data", "quitting")
-        await a_quitter_loses_one_job(*[(name, await join(name)) for name in ["ann", "bob", "dan"]])
+        ann, bob, dan = [(name, await join(name)) for name in ["ann", "bob", "dan"]]
+        await a_quitter_loses_one_job(ann, bob, dan)
+
+        assert await ask_once("LOGIN %s %s\nLIMIT * off" % ann) == "OK"
+        earned = await balance(*bob)
+        results = await a_shutdown_sends_what_it_charges_for(relay, ann, bob)
+        relay = await start_relay("--data", "quitting")
+        assert await balance(*bob) == earned - results
     finally:
         if relay.returncode is None:
             relay.kill()
