@@ -1748,6 +1748,24 @@ test "a shutdown on a slow disk gives a job about three seconds, and sends its r
   })
 }
 
+// The answers share syncs, or wait for each other's. So do the lines that Bob sent behind his
+// calls.
+test "whenever answers come in a shutdown, each is paid for and delivered, or neither" (seed: Int) {
+  var rng = random.new(seed)
+  with_job_seconds(600, () => {
+    ahead = List.filled_by([0, 1, 20][rng.below(3)], i => {
+      ["\nCALL more", "\nFAVORS", "\nLIMIT ann {i}", "\nLIMIT * {i}"][rng.below(4)]
+    })
+
+    club = start_jobs(4, ahead.join(""))
+    set_disk_fault(:slow(1ms * [1, rng.below(500), 500][rng.below(3)]), optional: true)
+    moment = rng.below(5_500)
+    delays = List.filled_by(4, _ => 1ms * max(moment - rng.below(600), 0))
+    paid = club.answer_in_shutdown(delays)
+    for i, delay in delays { expect paid[i] or delay > 2_900ms }
+  })
+}
+
 // ## Who acts for whom, and who hears what
 //
 // Several connections act at random for a few members, and a model says all that each one may hear.
