@@ -33,6 +33,8 @@
     its time limit.
 17. My waiting job is never started and lost just because a worker quit, closing everything within
     half a second.
+18. While I'm connected and reading, a clean shutdown never charges me for a result that it doesn't
+    send.
 
 ## Other rules
 The owner has settled these:
@@ -72,8 +74,6 @@ And the rest:
 - Hanging up, or closing just the sending side, withdraws a job or an offer that's still waiting.
   A job that has started is paid for if it's finished, even if its caller has gone. A caller who is
   still reading gets its outcome, and then the connection closes without running any more lines.
-- A crash just after a job is settled can lose its result, though it has been paid for.
-- A shutdown turns away those who are waiting, and gives running jobs about three seconds.
 - A connection that's silent for a minute between requests is closed. Waiting for a job or a result
   has no limit.
 - A lost token can't be replaced. So if a JOIN is saved but a crash or a failing disk loses its

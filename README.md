@@ -158,6 +158,13 @@ A connection that hasn't signed in belongs to no member, and has only these limi
 
 So someone who keeps opening connections can still crowd others out, even with invitations.
 
+## Shutting down
+SIGTERM turns away those who are waiting with `ERR down`, and gives running jobs about three seconds.
+Each is then either paid for and has its result sent, or costs nothing: its worker gets `ERR down`, and
+its caller gets `LOST` or `ERR down`. **That holds if a sync of the disk takes at most half a second,**
+for a caller who is still reading. The relay exits once the jobs have ended, or in about five and a half
+seconds if a client isn't reading. A crash, unlike a shutdown, can lose a result that has been paid for.
+
 ## What's proved
 The proofs take the store on trust, including that a restart keeps the members, used codes, debts,
 lists and limits, and empties everything else. They say nothing of a change that panics, which
@@ -289,6 +296,7 @@ it still counts its running loans.
   and **board** the live jobs. Nothing in them waits. **members** has names, tokens and used codes,
   **blocklists** has who refuses whom, **limits** has what each will lend, and **state** stores it
   all. **debtors** finds who owes the waiting callers, and **invitations** reads the host's codes.
-- **talk** handles a connection, with **protocol**, **relay**, **queries**, **places** and **seats**.
+- **talk** handles a connection, with **protocol**, **relay**, **queries**, **places**, **seats** and
+  **shutdown**.
 - **groups**, **fairness**, **matching**, **changes**, **sums**, **privacy** and src/proofs/ are only
   for proofs.

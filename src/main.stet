@@ -18,6 +18,7 @@ import ./privacy  // so that its proofs are checked
 import ./queries
 import ./relay { JobSeconds }
 import ./seats { SeatRoll, Seats }
+import ./shutdown { Countdown, Shutdown }
 import ./state { database }
 import ./talk
 
@@ -103,7 +104,7 @@ fn run_listener(address: net.Address, admission: Admission, job_seconds: JobSeco
     port => Console.line("listening on {address.line_with_port(port)}"),
     connection => talk.handle_connection(edit connection, admission, job_seconds),
     talk.send_goodbye,
-    background: places.keep_clearing_stranded,
+    background: () => _ = tasks.all(places.keep_clearing_stranded, shutdown.count_down),
   )
   if not has_listened { tasks.quit(1) }
 }
@@ -117,7 +118,8 @@ fn main() {
   data: Path = options.data?.path() else "data"
   with saved_state.Store = database.open_in(data, saved_state.Options {}),
       Tickets = TicketRoll.new(),
-      Seats = SeatRoll.new() {
+      Seats = SeatRoll.new(),
+      Shutdown = Countdown.new() {
     database.upkeep().run(() => run_listener(options.listen, admission, options.job_seconds))
   }
 }

@@ -1709,21 +1709,28 @@ fn start_jobs(count: Size, lines_ahead: Str = "") -> Club {
   club
 }
 
-// Ann answers each job this long after SIGTERM. Returns whether Bob paid for each.
+fn first_line(connection: Str, text: Str) -> Text {
+  reply = write_bytes_until(connection, text, 10s, so_far => so_far.bytes().has('\n'))
+  reply.bytes().utf8_lossy().cut('\n').0
+}
+
+// Ann answers each job this long after SIGTERM, while Bob reads. Returns whether he paid for each.
 fn Club.answer_in_shutdown(self, delays: [Duration]) -> List<Bool> {
   since = checkpoint()
-  (_, replies) = tasks.all(send_sigterm, () => tasks.map_index(delays.size, i => {
-    _ = tasks.sleep(delays[i])
-    write_bytes("worker-{i}", "DONE 42\n", 5s).bytes().utf8_lossy()
+  (_, paid) = tasks.all(send_sigterm, () => tasks.map_index(delays.size, i => {
+    (outcome, reply) = tasks.all(
+      () => first_line("caller-{i}", ""),
+      () => {
+        _ = tasks.sleep(delays[i])
+        first_line("worker-{i}", "DONE 42\n")
+      },
+    )
+
+    expect (reply, outcome) is ("OK", "RESULT ann 42") | ("ERR down", "LOST ann" | "ERR down")
+    reply == "OK"
   }))
 
   expect since.exit_codes() == [0]
-  paid = List.filled_by(delays.size, i => {
-    (reply, outcome) = (replies[i].cut('\n').0, receive("caller-{i}").cut('\n').0)
-    expect (reply, outcome) is ("OK", "RESULT ann 42") | ("ERR down", "LOST ann" | "ERR down")
-    outcome == "RESULT ann 42"
-  })
-
   set_disk_fault(:ok)
   start([])
   results = paid.count(is_paid => is_paid)
@@ -1753,8 +1760,9 @@ test "a shutdown on a slow disk gives a job about three seconds, and sends its r
 test "whenever answers come in a shutdown, each is paid for and delivered, or neither" (seed: Int) {
   var rng = random.new(seed)
   with_job_seconds(600, () => {
-    ahead = List.filled_by([0, 1, 20][rng.below(3)], i => {
-      ["\nCALL more", "\nFAVORS", "\nLIMIT ann {i}", "\nLIMIT * {i}"][rng.below(4)]
+    (count, kinds) = ([0, 1, 20][rng.below(3)], 1 + rng.below(3))
+    ahead = List.filled_by(count, i => {
+      ["\nLIMIT ann {i}", "\nFAVORS", "\nCALL more"][rng.below(kinds)]
     })
 
     club = start_jobs(4, ahead.join(""))
@@ -1763,6 +1771,34 @@ test "whenever answers come in a shutdown, each is paid for and delivered, or ne
     delays = List.filled_by(4, _ => 1ms * max(moment - rng.below(600), 0))
     paid = club.answer_in_shutdown(delays)
     for i, delay in delays { expect paid[i] or delay > 2_900ms }
+  })
+}
+
+test "a result isn't held back behind later lines, where a shutdown could lose it" {
+  with_job_seconds(600, () => {
+    _ = start_jobs(1, List.filled_by(30, i => "\nLIMIT ann {i}").join(""))
+    set_disk_fault(:slow(500ms))
+    finish("worker-0")
+    expect receive("caller-0") == "RESULT ann answer"
+  })
+}
+
+test "a relay that stalls until its shutdown's time is up still sends a result that's paid for" {
+  with_job_seconds(600, () => {
+    club = start_jobs(1)
+    set_disk_fault(:slow(each(10ms, 500ms)))
+    stall = each(0ms, 5ms, 20ms, 300ms)
+    _ = tasks.all(send_sigterm, () => {
+      wait(1s)
+      post("worker-0", "DONE 42")
+      wait(stall)
+      scenarios.main_host().pause(7s)
+    })
+
+    is_sent = receive("caller-0").starts_with("RESULT ann 42\n")
+    set_disk_fault(:ok)
+    start([])
+    expect club.debts().keys() == if is_sent { ["bob ann 1"] } else { [] }
   })
 }
 

@@ -7,7 +7,9 @@ import ./places
 import ./protocol
 import ./refusal { Refusal }
 import ./seats { Seat }
+import ./shutdown { Shutdown }
 import ./state { State, database }
+import ./members { Name }
 
 pub type JobSeconds = Int where 1 <= it <= 86_400
 
@@ -61,11 +63,11 @@ pub fn call(edit connection: Connection, seat: Seat, job: Payload) {
     match database.state().board.stage(caller, ticket)
         else panic("only this task removes its call") {
       :done(worker, answer) => {
-        connection.send("RESULT {worker} {answer}\n")
+        send_outcome(edit connection, "RESULT {worker} {answer}\n")
         break
       }
       :lost(worker) => {
-        connection.send("LOST {worker}\n")
+        send_outcome(edit connection, "LOST {worker}\n")
         break
       }
       :waiting(_) => {
@@ -77,8 +79,14 @@ pub fn call(edit connection: Connection, seat: Seat, job: Payload) {
 
     wake = wait_briefly(
       edit connection,
-      state => state.board.stage(caller, ticket) is some(:done(_, _) | :lost(_)),
-    )
+      state => has_ended(state, caller, ticket),
+    ) catch EndReason.draining {
+      // The shutdown's time is up, but if the relay has stalled, an answer may still be unsaved.
+      as_cleanup(wait_for_disk)
+      if has_ended(database.state(), caller, ticket) { continue }
+      fail EndReason.draining
+    }
+
     if wake is :peer_closed {
       // It may well have gone, and a job can run for a day, so its member gets the seat back now.
       seat.give_up()
@@ -88,10 +96,27 @@ pub fn call(edit connection: Connection, seat: Seat, job: Payload) {
 
   // A hang-up is only reported once, so a call that was sent ahead would never be withdrawn.
   if has_hung_up {
-    connection.flush()
     connection.mark_idle()
     fail EndReason.closed
   }
+}
+
+fn has_ended(state: State, caller: Name, call: Ticket) -> Bool {
+  state.board.stage(caller, call) is some(:done(_, _) | :lost(_))
+}
+
+// A result has been paid for, so it isn't held back for later replies, or dropped by a shutdown.
+fn send_outcome(edit connection: Connection, line: Str) {
+  if tasks.is_canceled() {
+    return tasks.uncanceled(shutdown.time_for_late_results, () => send_now(edit connection, line))
+  }
+
+  send_now(edit connection, line)
+}
+
+fn send_now(edit connection: Connection, line: Str) {
+  connection.send(line)
+  connection.flush()
 }
 
 // This is false if the job has started since it was last seen waiting.
@@ -136,6 +161,7 @@ pub fn work(edit connection: Connection, seat: Seat, job_seconds: JobSeconds) {
   }
 
   places.clear_stranded()
+  if not Shutdown.takes_answers() { fail Refusal.down }
   database.change(rules.no_caller(), (state, _) => board.finish(edit state, ticket, answer))
   connection.send("OK\n")
 }
@@ -157,10 +183,13 @@ fn withdraw_offer(offer: Ticket) -> Bool {
 // Losing a job can make room for another, which mustn't go to a connection that is closing too.
 fn wait_for_other_hang_ups() {
   _ = tasks.sleep(time_to_quit)
-
-  // A connection doesn't see a hang-up while it waits for the disk, and this waits as long.
-  database.change(rules.no_caller(), (_, _) => {}) catch _ {}
+  wait_for_disk()  // A connection doesn't see its hang-up while it waits for a change.
   _ = tasks.sleep(time_to_notice)
+}
+
+// Returns once all the earlier changes have been saved, or have failed.
+fn wait_for_disk() {
+  database.change(rules.no_caller(), (_, tx) => tx.allow_when_full()) catch _ {}
 }
 
 fn wait_for_assignment(edit connection: Connection, offer: Ticket) -> board.Assignment {
@@ -175,14 +204,16 @@ fn wait_for_assignment(edit connection: Connection, offer: Ticket) -> board.Assi
 // Sends a job, and returns the worker's answer. The limit is for both, however slowly it reads.
 fn exchange(edit connection: Connection, message: Str, limit: Duration) -> Payload {
   connection.read_timeout = limit
-  line = tasks.limit_waits(limit, () => {
+  line = tasks.cancel_on_wake(shutdown.time_up, () => tasks.limit_waits(limit, () => {
     connection.send(message) catch reason {
       fail if tasks.cancel_reason() == :timed_out { EndReason.idle } else { reason }
     }
 
     connection.read_line(protocol.max_line_size)
-  }) catch :idle {
-    fail Refusal.late
+  })) catch reason {
+    if not Shutdown.takes_answers() { fail Refusal.down }
+    if reason is :idle { fail Refusal.late }
+    fail reason
   }
 
   connection.read_timeout = none

@@ -15,12 +15,13 @@ import ./queries
 import ./refusal { Refusal }
 import ./relay { JobSeconds }
 import ./seats { Seat }
+import ./shutdown
 import ./state { State, database }
 
 const joins_per_address = rate.Rate { name: "joins", n: 100, per: 24h }
 
 pub const options: listener.Options = listener.Options {
-  shutdown_timeout: 4s,
+  shutdown_timeout: shutdown.timeout,
   files_per_connection: 0,
   memory_per_connection: 4 * protocol.max_line_size,
 }
