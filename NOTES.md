@@ -53,6 +53,7 @@ The owner has settled these:
 - The host can't put a member out. Taking a used code off the list does nothing to its member.
 - The newcomers' turn comes only after nine other turns, so a worker who lends to nobody may never
   serve a stranger.
+- A caller who leaves replies unread for too long pays for the results that are lost with them.
 
 And the rest:
 - A worker never gets a job from its own member.

@@ -140,6 +140,13 @@ A member may have 200 connections signed in at once, counting the one that joine
 with the right token gets `ERR full`. A place is free again once its connection ends, even if its
 job is still running. One that vanishes without closing is left to TCP's keepalive.
 
+**Read as you send.** Once the connection's buffers are full, which can take just a few large results,
+replies may go unread for a minute. Then the connection is reset, and what you hadn't read may be lost.
+You still pay for each of those results, since the relay can't tell what you've read, and the lines
+that it hadn't reached never run. One caller sent 30 calls for 64 KiB each and began reading after 70
+seconds. He got one result, and owed 6. A script that writes a large batch before it reads anything
+does the same to itself.
+
 **To stop working, close all of your connections within half a second.** The jobs that this loses then
 make no room for others on those connections, so waiting calls keep their places and use no turn. To
 allow for that, a job whose worker hangs up may count as running for up to a second more, plus any wait

@@ -543,6 +543,28 @@ test "whatever a worker sends or leaves unread, a job ends within a second of it
   })
 }
 
+test "a result can go unread for a minute, and is paid for even if it's then lost" {
+  with_server(() => {
+    club = Club(["ann", "bob"])
+    bob = dial("bob", club.tokens["bob"])
+    bob.add("CALL job\n")
+    answer = "x".repeat(64 << 10)
+    expect send("ann", "WORK") == "JOB bob 60 job"
+    expect send("ann", "DONE {answer}") == "OK"
+
+    delay = each(58s, 62s)
+    wait(delay)
+    var heard = List<u8>()
+    for _ in 0..10 {
+      _ = Net.read_some(bob, edit heard, 1 << 20)
+      wait(10ms)
+    }
+
+    expect (heard == "OK\nRESULT ann {answer}\n") == (delay < 1m)
+    expect club.debts() == Set.of(["bob ann 1"])
+  })
+}
+
 // ## A member's share of the connections
 
 // Leaves this many more of ann's connections waiting on a request. Their names are "ann-0" and on.
