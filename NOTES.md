@@ -1,10 +1,9 @@
 # Notes
 
 ## Open questions
-- **Should FORGIVE reach a favor that a running job holds?** It doesn't, since that job will spend
-  the favor (rules 4 and 5). So if Bob owes Ann 3 and a job holds one, her `FORGIVE bob 3` gets `OK 2`,
-  and if jobs hold all three it gets `OK 0`, though `FAVORS` shows the debt. The rest isn't remembered:
-  if the job is lost, Bob still owes that favor until she forgives it again.
+- **On a slow disk, may a job whose worker has hung up run for more than a second?** It does. A
+  connection can't see its own hang-up while it waits for a sync, so rule 17 needs the job to be kept
+  until the syncs that are under way have ended. The second is then exceeded by that wait.
 
 ## Rules that must always hold
 1. Of the jobs that it may take, a free worker takes that of the caller it owes most, directly or
@@ -54,6 +53,11 @@ The owner has settled these:
 - The newcomers' turn comes only after nine other turns, so a worker who lends to nobody may never
   serve a stranger.
 - A caller who leaves replies unread for too long pays for the results that are lost with them.
+- FORGIVE leaves a favor that a running job holds, and doesn't remember the rest. If that job is lost,
+  the favor is still owed until it's forgiven again.
+- A newcomer whose jobs never finish can take every newcomers' turn despite a limit. The defense is to
+  refuse them.
+- The stalls that README.md lists grow with the number of idle workers.
 
 And the rest:
 - A worker never gets a job from its own member.

@@ -116,7 +116,8 @@ Ann's limit is why they wait.
 - The worker chooses as if a job that's held back weren't waiting. That uses up no turn, and the job
   keeps its place with other workers.
 - The newcomers' turn ignores limits, but not refusals, and its loan counts in the use. It still only
-  comes after nine other turns. On an open relay, invented accounts can take every one.
+  comes after nine other turns. On an open relay, invented accounts can take every one. So can
+  one newcomer whose jobs never finish, and the defense is to refuse them.
 - Setting a limit changes no debt or standing, even if it's below the use. A running job ends and is
   paid for as usual.
 - Idle workers that come to have a job to take get their turns at once, longest idle first. That can
@@ -169,8 +170,9 @@ So someone who keeps opening connections can still crowd others out, even with i
 SIGTERM turns away those who are waiting with `ERR down`, and gives running jobs about three seconds.
 Each is then either paid for and has its result sent, or costs nothing: its worker gets `ERR down`, and
 its caller gets `LOST` or `ERR down`. **That holds if a sync of the disk takes at most half a second,**
-for a caller who is still reading. The relay exits once the jobs have ended, or in about five and a half
-seconds if a client isn't reading. A crash, unlike a shutdown, can lose a result that has been paid for.
+for a caller who is still reading. The relay exits once the jobs have ended, or after about five
+seconds if a client isn't reading. A slow disk or a stall (see Speed) can add to that. A crash, unlike a
+shutdown, can lose a result that has been paid for.
 
 ## What's proved
 The proofs take the store on trust, including that a restart keeps the members, used codes, debts,
@@ -258,6 +260,9 @@ changes nothing. That they don't fail is only tested.
   LIMITS.
 - That calls are numbered in order of arrival. "Oldest" above means the lowest number.
 - That a call or an offer stays in line until it's served, and leaves when its connection ends.
+- That a job ends within about a second of its limit whatever its worker does, that a worker who quits
+  loses no waiting job, and that a shutdown sends each result that it charges for. Each has a test that
+  draws its cases, and one on real sockets.
 - Reading commands, including a worker's answer, and that the replies other than RESULT, LOST and
   FORGIVE's show the right job, debts, standing, list, limits or room. A model checks what several
   connections hear as they call, work and refuse at random.
@@ -294,9 +299,10 @@ machine and the same ledger, with 300 to 1,000 callers held back, the time from 
 A job's end reads the debts that lead to the waiting callers. It does that again for each idle worker
 who owes one of them or whose use may have fallen, and also takes as long as any turns that it gives.
 No other job starts or is paid for meanwhile. The last two rows apply to every job that's finished or
-lost while that caller waits. A CALL adds up the use of each idle worker that it passes over, which took
-32 ms for 200 who were each owed by 300. A relay where nobody has a limit does none of this, though
-it still counts its running loans.
+lost while that caller waits. **These stalls grow with the number of idle workers:** with 1,500 in
+place of 200, the worst took about a minute. A CALL adds up the use of each idle worker that it passes
+over, which took 32 ms for 200 who were each owed by 300. A relay where nobody has a limit does none of
+this, though it still counts its running loans.
 
 ## The code
 - **ledger** has the debts, **standing** and **flows** the flows, **turns** the choice of a caller,

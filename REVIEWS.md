@@ -59,7 +59,7 @@ take up to 50 s on 90,000 debts, and 52,000 random jobs among 3,000 members with
 A separate model checked 5,000 turns, one job at a time, among limits, refusals, forgiving and
 restarts. I found no wrong turn, standing, use or balance, and nothing lost that had been answered OK.
 
-### Bugs
+### Bugs, since fixed
 1. **A worker who is slow to read earlier replies can hold a job far past its time limit.** Start the
    relay with `--job-seconds 2`. Mal refuses 30 members with 32-character names, so that `REFUSED` gets
    about 1 KB. On a connection with a 2 KB receive buffer (`SO_RCVBUF`), he signs in, sends 320 `REFUSED`
@@ -74,7 +74,10 @@ restarts. I found no wrong turn, standing, use or balance, and nothing lost that
    The number of lines depends on the machine's socket buffers. Here 270 to 320 did it. With 260 or fewer,
    Bob got `LOST mal` in 2 s, and with 330 or more, Ann got the job.
 
-### For the owner to decide
+### For the owner to decide, all since decided
+The answer to 1 was to keep a job for a moment after its worker hangs up. The rest stays as it was, and
+NOTES.md lists it as settled.
+
 Each of these was seen, and README.md or NOTES.md allows it.
 1. **A worker who quits can lose a whole queue of jobs that its limit was holding back.** Ann has
    `LIMIT * 1` and eight connections that have sent `WORK`. Dan has eight calls, of which one is running.
@@ -113,6 +116,8 @@ I found no new one. The last review's is still there: with 270, 300 or 320 lines
 Bob had heard nothing after 8 s, and Ann was idle.
 
 ### For the owner to decide
+Since then, the bug above and 2 have been fixed, and README.md warns of 1. Only 3 is still open.
+
 Each of these was seen. None breaks a written rule, and each seems to be the server library's way of
 stopping or of holding off clients.
 1. **A caller who reads its results late can pay for some that it never gets.** Bob sends 30 short `CALL`
