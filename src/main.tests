@@ -4,22 +4,19 @@ import random
 import tasks
 import server/scenarios {
   checkpoint, close, count_writes_containing, kill, power_loss, send_sigterm, set_disk_fault, start,
-  wait, write_bytes, write_bytes_until, write_file,
+  wait, write_bytes, write_file,
+}
+import ./scenes/helpers/faults { OutageMs, Restart, hang_up_in_outage, stop }
+import ./scenes/helpers/jobs { finish, help, owe, queue, serve }
+import ./scenes/helpers/wire {
+  await_line, has_token, is_closed, read_up_to, receive, send, send_once, send_raw,
+  send_without_waiting,
 }
 
 with scenarios
 
 fn with_server(scenario: fn()) {
   scenarios.run(main, settings: ["--listen", "127.0.0.1:8090"], scenario)
-}
-
-// Sends a line on the named connection, which stays open, and returns what arrives within a second.
-fn send(connection: Str, line: Str) -> Text {
-  write_bytes(connection, "{line}\n", 1s).bytes().utf8_lossy().trim_end()
-}
-
-fn receive(connection: Str) -> Text {
-  write_bytes(connection, "", 1s).bytes().utf8_lossy().trim_end()
 }
 
 // Joins on a connection that has the member's name, and returns the token.
@@ -29,23 +26,6 @@ fn join(name: Str) -> Text {
 
 fn join_all(names: [Str]) {
   for name in names { _ = join(name) }
-}
-
-// The worker takes the caller's job, which has to be waiting, and finishes it.
-fn serve(worker: Str, caller: Str) {
-  expect send(worker, "WORK") == "JOB {caller} 60 job"
-  expect send(worker, "DONE answer") == "OK"
-  expect receive(caller) == "RESULT {worker} answer"
-}
-
-// Queues a job for each caller, in this order.
-fn queue(callers: [Str]) {
-  for caller in callers { expect send(caller, "CALL job") == "" }
-}
-
-fn help(worker: Str, caller: Str) {
-  queue([caller])
-  serve(worker, caller)
 }
 
 // ## Signing in
@@ -106,15 +86,6 @@ const inviting: List<Text> = ["--listen", "127.0.0.1:8090", "--invites", "invite
 fn with_invitations(lines: Str, scenario: fn()) {
   scenarios.run(main, settings: inviting, files: [("invites", lines.bytes)], scenario)
 }
-
-// Sends one line on a new connection, and hangs up.
-fn send_once(line: Str) -> Text {
-  reply = send("once", line)
-  close("once")
-  reply
-}
-
-fn has_token(reply: Str) -> Bool { reply.strip_prefix("OK ")?.size == 32 }
 
 test "with invitations, each code admits one member, and nobody else can join" {
   with_invitations("{code_a}\n\n{code_b}\n{code_a}\n", () => {
@@ -188,16 +159,6 @@ test "a file of invitations that can't be read, or has a line that isn't a code,
       expect ended.stderr.contains(file) and not ended.stderr.contains(code_a)
     }
   })
-}
-
-type Restart = kill | power_loss | shutdown
-
-fn stop(how: Restart) {
-  match how {
-    :kill => kill()
-    :power_loss => power_loss()
-    :shutdown => send_sigterm()
-  }
 }
 
 // With this few names and codes, many steps use one that has been used before.
@@ -325,7 +286,7 @@ test "a job is lost if its worker leaves, breaks the protocol or runs out of tim
       }
       else => {
         wait(50s)
-        for _ in 0..9 { expect write_bytes("ann", "D", 1s).bytes() == "" }
+        for _ in 0..9 { expect send_raw("ann", "D") == "" }
         expect receive("ann") == "ERR late"
       }
     }
@@ -352,8 +313,6 @@ fn with_job_seconds(seconds: Int, scenario: fn()) {
   settings: List<Text> = ["--listen", "127.0.0.1:8090", "--job-seconds", "{seconds}"]
   scenarios.run(main, settings: settings, scenario)
 }
-
-fn is_closed(connection: Str) -> Bool { write_bytes(connection, "", 1s).is_closed() }
 
 // Leaves ann running a job for bob.
 fn start_job(seconds: Int) {
@@ -388,7 +347,7 @@ test "a line that stops halfway gets a minute too, even after a job" {
   seconds = each(5, 600)
   with_job_seconds(seconds, () => {
     start_job(seconds)
-    expect write_bytes("ann", "DONE answer\nFAV", 1s).bytes() == "OK\n"
+    expect send_raw("ann", "DONE answer\nFAV") == "OK\n"
     wait(57s)
     expect not is_closed("ann")
     wait(3s)
@@ -442,17 +401,12 @@ test "a worker who sends WORK behind another request gets that reply, and a job'
     join_all(["ann", "bob"])
     expect send("ann", "FAVORS\nWORK") == "OK 0"
     wait(3s)
-    post("bob", "CALL j")
+    send_without_waiting("bob", "CALL j")
     expect receive("ann") == "JOB bob 2 j"
     wait(each(1_400ms, 1_800ms))
     expect send("ann", "DONE r") == "OK"
     expect receive("bob") == "RESULT ann r"
   })
-}
-
-// Sends a line without waiting for its reply.
-fn post(connection: Str, line: Str) {
-  expect write_bytes_until(connection, "{line}\n", 0s, _ => true).bytes() == ""
 }
 
 // Joins as dan, whose REFUSED then gets about 1 KB. Returns his token.
@@ -472,11 +426,6 @@ fn dial(member: Str, token: Str) -> net.Conn {
   socket = net.connect("127.0.0.1", scenarios.port)
   socket.add("LOGIN {member} {token}\n")
   socket
-}
-
-fn read_up_to(socket: net.Conn, bytes: Int) {
-  var heard = List<u8>()
-  _ = Net.read_some(socket, edit heard, bytes)
 }
 
 test "a worker who leaves earlier replies unread can't keep a job, or be paid for it later" {
@@ -522,7 +471,7 @@ test "whatever a worker sends or leaves unread, a job ends within a second of it
     (call_step, work_step) = (rng.below(8), rng.below(6))
     for step in 0..50 {
       if step == call_step {
-        post("caller", "CALL {"j".repeat([1, 64 << 10][rng.below(2)])}")
+        send_without_waiting("caller", "CALL {"j".repeat([1, 64 << 10][rng.below(2)])}")
       }
 
       if step <= work_step { dan.add("REFUSED\n".repeat(rng.below(40))) }
@@ -802,8 +751,6 @@ fn Club.limit(self, member: Str, limits: [Str]) {
 fn Club.call(self, member: Str, jobs: [Str]) {
   for job in jobs { expect @open(job, member, "CALL {job}") == "" }
 }
-
-fn finish(worker: Str) { expect send(worker, "DONE answer") == "OK" }
 
 test "limits outlast a crash, which ends their running loans, and cover those who join later" {
   with_server(() => {
@@ -1099,9 +1046,9 @@ test "a lost job makes no room for a connection that closed while it was waiting
     set_disk_fault(:slow(each(500ms, 2s)))
     close("ann")
     wait(400ms)
-    post("dan", "LIMIT ann 1")
+    send_without_waiting("dan", "LIMIT ann 1")
     wait(20ms)
-    post("late", "WORK")
+    send_without_waiting("late", "WORK")
     wait(20ms)
     close("late")
     wait(5s)
@@ -1132,7 +1079,7 @@ test "however a worker quits, she loses no more jobs than she may run at once" (
     for step in 0..=20 {
       if step == pause_step { scenarios.main_host().pause(1s) }
       if step == call_step {
-        for job in dans_jobs { post(job, "CALL {job}") }
+        for job in dans_jobs { send_without_waiting(job, "CALL {job}") }
       }
 
       for i, worker in workers {
@@ -1158,10 +1105,6 @@ test "however a worker quits, she loses no more jobs than she may run at once" (
 }
 
 // ## Forgiving a debt
-
-fn owe(debtor: Str, creditor: Str, favors: Int) {
-  for _ in 0..favors { help(creditor, debtor) }
-}
 
 test "forgiving takes up to that many favors off a debt, and says how many" {
   with_server(() => {
@@ -1399,17 +1342,6 @@ test "a result that can't be saved is lost, and its favors are free again once t
     expect send("cy", "STANDING ann") == "OK 1"
     expect bobs_favors(token) == unsettled
   })
-}
-
-type OutageMs = Int where 100 <= it <= 3_000
-
-// Once a sync has failed, the store refuses every change until the disk works again.
-fn hang_up_in_outage(connections: [Str], outage: OutageMs) {
-  set_disk_fault(:error)
-  expect send_once("JOIN unlucky") == "ERR down"
-  for connection in connections { close(connection) }
-  wait(Duration.from_ms(outage))
-  set_disk_fault(:ok)
 }
 
 test "a job whose caller hangs up while the disk is failing isn't run once it works" {
@@ -1731,20 +1663,15 @@ fn start_jobs(count: Size, lines_ahead: Str = "") -> Club {
   club
 }
 
-fn first_line(connection: Str, text: Str) -> Text {
-  reply = write_bytes_until(connection, text, 10s, so_far => so_far.bytes().has('\n'))
-  reply.bytes().utf8_lossy().cut('\n').0
-}
-
 // Ann answers each job this long after SIGTERM, while Bob reads. Returns whether he paid for each.
 fn Club.answer_in_shutdown(self, delays: [Duration]) -> List<Bool> {
   since = checkpoint()
   (_, paid) = tasks.all(send_sigterm, () => tasks.map_index(delays.size, i => {
     (outcome, reply) = tasks.all(
-      () => first_line("caller-{i}", ""),
+      () => await_line("caller-{i}"),
       () => {
         _ = tasks.sleep(delays[i])
-        first_line("worker-{i}", "DONE 42\n")
+        await_line("worker-{i}", after_sending: "DONE 42\n")
       },
     )
 
@@ -1812,7 +1739,7 @@ test "a relay that stalls until its shutdown's time is up still sends a result t
     stall = each(0ms, 5ms, 20ms, 300ms)
     _ = tasks.all(send_sigterm, () => {
       wait(1s)
-      post("worker-0", "DONE 42")
+      send_without_waiting("worker-0", "DONE 42")
       wait(stall)
       scenarios.main_host().pause(7s)
     })
@@ -1849,9 +1776,9 @@ fn Crowd.may_serve(self, worker: Size, caller: Size) -> Bool {
   worker != caller and not @refuses[worker][caller] and not @refuses[caller][worker]
 }
 
-fn say(client: Size, line: Str) -> Text {
-  write_bytes("client-{client}", line, 20ms).bytes().utf8_lossy()
-}
+// A client's replies are checked to the byte, and it listens only briefly, since there are many
+// steps.
+fn exchange_briefly(client: Size, bytes: Str) -> Text { send_raw("client-{client}", bytes, 20ms) }
 
 fn Crowd.hang_up(edit self, client: Size) {
   close("client-{client}")
@@ -1871,7 +1798,7 @@ fn Crowd.tell_caller(edit self, job: Job, line: Str) {
 }
 
 fn Crowd.sign_in(edit self, client: Size, member: Size, token_owner: Size) {
-  reply = say(client, "LOGIN {crowd[member]} {@tokens[token_owner]}\n")
+  reply = exchange_briefly(client, "LOGIN {crowd[member]} {@tokens[token_owner]}\n")
   is_stranger = @clients[client].member is none
   if is_stranger and member == token_owner {
     expect reply == "OK\n"
@@ -1884,7 +1811,7 @@ fn Crowd.sign_in(edit self, client: Size, member: Size, token_owner: Size) {
 
 fn Crowd.check_balance(self, client: Size, member: Size) {
   var balance = 0
-  for line in say(client, "FAVORS\n").lines()[1..] {
+  for line in exchange_briefly(client, "FAVORS\n").lines()[1..] {
     [debtor, creditor, count] = line.words().list() else panic("a debt has three words")
     favors = count.to_int() else panic("a count is a number")
     expect debtor == crowd[member] or creditor == crowd[member]
@@ -1895,7 +1822,10 @@ fn Crowd.check_balance(self, client: Size, member: Size) {
 }
 
 fn Crowd.edit_list(edit self, client: Size, member: Size, other: Size, is_refused: Bool) {
-  reply = say(client, "{if is_refused { "REFUSE" } else { "ACCEPT" }} {crowd[other]}\nREFUSED\n")
+  reply = exchange_briefly(
+    client,
+    "{if is_refused { "REFUSE" } else { "ACCEPT" }} {crowd[other]}\nREFUSED\n",
+  )
   if other == member {
     expect reply == "ERR bad\n"
     return @hang_up(client)
@@ -1917,22 +1847,22 @@ fn Crowd.act(edit self, client: Size, step: Int, edit rng: random.Rng) -> Text {
       @sign_in(client, owner, owner)
     }
     (some(_), :ready, 2) => {
-      expect say(client, "DONE forged\n") == "ERR bad\n"
+      expect exchange_briefly(client, "DONE forged\n") == "ERR bad\n"
       @hang_up(client)
     }
     (some(owner), :ready, 3) => @check_balance(client, owner)
     (some(owner), :ready, 4..=7) => {
       @clients[client].activity = :calling(Job { sender: owner, text: "{step}" })
-      return say(client, "CALL {step}\n")
+      return exchange_briefly(client, "CALL {step}\n")
     }
     (some(owner), :ready, 8) => @edit_list(client, owner, rng.below(3), true)
     (some(owner), :ready, 9..=11) => @edit_list(client, owner, rng.below(3), false)
     (some(_), :ready, _) => {
       @clients[client].activity = :offering
-      return say(client, "WORK\n")
+      return exchange_briefly(client, "WORK\n")
     }
     (some(worker), :running(job), _) => {
-      expect say(client, "DONE secret-{step}\n") == "OK\n"
+      expect exchange_briefly(client, "DONE secret-{step}\n") == "OK\n"
       @tell_caller(job, "RESULT {crowd[worker]} secret-{step}\n")
       @clients[client].activity = :ready
       @balances[worker] += 1
@@ -1971,7 +1901,7 @@ test "each connection acts only for its own member, and hears only its own resul
       actor = rng.below(model.clients.size)
       early = model.act(actor, step, edit rng)
       for client in 0..model.clients.size {
-        heard = (if client == actor { early } else { "" }) + say(client, "")
+        heard = (if client == actor { early } else { "" }) + exchange_briefly(client, "")
         model.check_heard(client, heard)
       }
 
