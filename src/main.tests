@@ -2,12 +2,10 @@
 import net
 import random
 import tasks
-import server/scenarios {
-  checkpoint, close, count_writes_containing, kill, power_loss, send_sigterm, set_disk_fault, start,
-  wait, write_bytes, write_file,
-}
+import server/scenarios { checkpoint, close, power_loss, send_sigterm, set_disk_fault, start, wait }
 import ./scenes/helpers/faults { OutageMs, Restart, hang_up_in_outage, stop }
 import ./scenes/helpers/jobs { finish, help, owe, queue, serve }
+import ./scenes/helpers/clubs { Club }
 import ./scenes/helpers/wire {
   await_line, has_token, is_closed, read_up_to, receive, send, send_once, send_raw,
   send_without_waiting,
@@ -15,9 +13,17 @@ import ./scenes/helpers/wire {
 
 with scenarios
 
-fn with_server(scenario: fn()) {
-  scenarios.run(main, settings: ["--listen", "127.0.0.1:8090"], scenario)
+pub const listening: List<Text> = ["--listen", "127.0.0.1:8090"]
+
+// Starts a relay with these further options, on a disk that has just these files.
+pub fn with_relay(options: List<Text> = [], files: [(Str, [u8])] = [], scene: fn()) {
+  scenarios.run(main, settings: listening + options, files: files, scene)
 }
+
+// Leaves it to the scene to start the relay.
+pub fn with_stopped_relay(scene: fn()) { scenarios.run(main, autostart: false, scene) }
+
+fn with_server(scenario: fn()) { with_relay(scenario) }
 
 // Joins on a connection that has the member's name, and returns the token.
 fn join(name: Str) -> Text {
@@ -26,177 +32,6 @@ fn join(name: Str) -> Text {
 
 fn join_all(names: [Str]) {
   for name in names { _ = join(name) }
-}
-
-// ## Signing in
-
-test "only a member's own token signs them in, even after a power failure" {
-  with_server(() => {
-    (ann, bob) = (join("ann"), join("bob"))
-    power_loss()
-    start([])
-    expect send("thief", "JOIN ann") == "ERR taken"
-    expect send("wrong token", "LOGIN ann {bob}") == "ERR denied"
-    expect send("no token", "LOGIN ann ") == "ERR denied"
-    expect send("stranger", "LOGIN cy {ann}") == "ERR denied"
-    expect send("owner", "LOGIN ann {ann}") == "OK"
-    expect count_writes_containing(ann) == 0
-  })
-}
-
-test "when several clients ask for a name at once, only one gets it" {
-  with_server(() => {
-    replies = simulate(only: [], () => tasks.map_index(3, i => send("client-{i}", "JOIN ann")))
-    expect replies.count(reply => reply.starts_with("OK ")) == 1
-    expect replies.count(reply => reply == "ERR taken") == 2
-  })
-}
-
-test "an address can join a hundred times a day" {
-  with_server(() => {
-    for i in 0..100 { _ = join("member-{i}") }
-    expect send("eager", "JOIN one-more") == "ERR often"
-    wait(25h, jumps: 1)
-    _ = join("one-more")
-  })
-}
-
-test "a bad line closes the connection, and the lines after it don't run" {
-  with_server(() => {
-    reply = write_bytes("stranger", "HELLO\nJOIN ann\n", 1s)
-    expect reply.bytes() == "ERR bad\n"
-    expect reply.is_closed()
-    _ = join("ann")
-  })
-}
-
-test "nobody can call or work before signing in" {
-  with_server(() => {
-    line = each("CALL job", "WORK", "DONE answer", "REFUSE ann", "REFUSED", "LIMIT * 0", "LIMITS")
-    expect send("stranger", line) == "ERR bad"
-  })
-}
-
-// ## Invitations
-
-const code_a = "aaaaaaaaaaaaaaaa"
-const code_b = "bbbbbbbbbbbbbbbb"
-const inviting: List<Text> = ["--listen", "127.0.0.1:8090", "--invites", "invites"]
-
-fn with_invitations(lines: Str, scenario: fn()) {
-  scenarios.run(main, settings: inviting, files: [("invites", lines.bytes)], scenario)
-}
-
-test "with invitations, each code admits one member, and nobody else can join" {
-  with_invitations("{code_a}\n\n{code_b}\n{code_a}\n", () => {
-    expect send_once("JOIN ann") == "ERR denied"
-    expect send_once("JOIN ann cccccccccccccccc") == "ERR denied"
-    welcome = send_once("JOIN ann {code_a}")
-    expect has_token(welcome)
-    expect send_once("JOIN bob {code_a}") == "ERR denied"
-    expect send_once("JOIN ann {code_a}") == "ERR denied"
-    expect send_once("JOIN ann {code_b}") == "ERR taken"
-    expect has_token(send_once("JOIN bob {code_b}"))
-
-    kill()
-    start([])
-    expect send_once("JOIN cy {code_a}") == "ERR denied"
-    expect send_once("LOGIN ann {welcome.trim_prefix("OK ")}") == "OK"
-  })
-}
-
-test "of twenty who show a code at once, only one joins" {
-  with_invitations("{code_a}\n{code_b}\n", () => {
-    replies = simulate(only: [], () => {
-      tasks.map_index(20, i => send("client-{i}", "JOIN member-{i} {code_a}"))
-    })
-
-    expect replies.count(reply => has_token(reply)) == 1
-    expect replies.count(reply => reply == "ERR denied") == 19
-  })
-}
-
-test "with invitations, an address has no limit on its joins" {
-  codes = List.filled_by(101, i => "invitation-{i.zero_pad(5)}")
-  with_invitations("{code_b}\n{codes.join("\n")}", () => {
-    for i in 0..150 {
-      expect send_once("JOIN guesser unknown-code-{i.zero_pad(5)}") == "ERR denied"
-    }
-
-    for i, code in codes { expect has_token(send_once("JOIN member-{i} {code}")) }
-    expect has_token(send_once("JOIN last {code_b}"))
-  })
-}
-
-// What the relay says and exits with, if it's started with this file of invitations.
-fn start_inviting(file: Str) -> scenarios.CommandResult {
-  scenarios.run_command("--listen 127.0.0.1:8090 --invites {file}")
-}
-
-test "an open relay takes no code, and its members still sign in once it needs them" {
-  with_server(() => {
-    expect send_once("JOIN ann {code_a}") == "ERR bad"
-    token = join("ann")
-    send_sigterm()
-    write_file("invites", "short\n")
-    expect start_inviting("invites").exit_code == 2
-
-    write_file("invites", "")
-    start(inviting)
-    expect send_once("LOGIN ann {token}") == "OK"
-    expect send_once("JOIN bob") == "ERR denied"
-  })
-}
-
-test "a file of invitations that can't be read, or has a line that isn't a code, stops the relay" {
-  scenarios.run(main, autostart: false, () => {
-    line = each("a".repeat(15), "a".repeat(65), "A".repeat(16), "{code_b} ", " ", "é".repeat(16))
-    write_file("wrong", "{code_a}\n\n{line}\n")
-    write_file("binary", concat([code_a, [0xff]]))
-    for file in ["wrong", "binary", "missing"] {
-      ended = start_inviting(file)
-      expect ended.exit_code == 2
-      expect ended.stderr.contains(file) and not ended.stderr.contains(code_a)
-    }
-  })
-}
-
-// With this few names and codes, many steps use one that has been used before.
-test "a JOIN succeeds just if its name is free, and its code is listed and unused" (seed: Int) {
-  codes: List<Text> = [code_a, code_b, "0-9".repeat(6), "z".repeat(64)]
-  var listed = copy codes[..2], used = Set<Text>(), joined = Set<Int>(), rng = random.new(seed)
-  with_invitations(listed.join("\n"), () => {
-    for _ in 0..30 {
-      if rng.below(5) == 0 {
-        stop(Restart.all[rng.below(3)])
-        listed = List.filled_by(rng.below(6), _ => codes[rng.below(4)])
-        write_file("invites", listed.join(["\n", "\r\n", "\n\n"][rng.below(3)]))
-        start([])
-        continue
-      }
-
-      (member, code) = (rng.below(4), (codes + ["", "short", "{code_a} x"])[rng.below(7)])
-      reply = send_once("JOIN member-{member} {code}".trim_end())
-      if not listed.has(code) or used.has(code) {
-        expect reply == "ERR denied"
-      } else if joined.add(member) {
-        expect has_token(reply)
-        used.add(code)
-      } else {
-        expect reply == "ERR taken"
-      }
-    }
-  })
-}
-
-test "whatever fails during a JOIN, its code is used up just if its member was saved" {
-  with_invitations("{code_a}\n{code_b}\n", () => {
-    told = simulate(() => send("ann", "JOIN ann {code_a}"))
-    is_code_used = send_once("JOIN bob {code_a}") == "ERR denied"
-    is_name_taken = send_once("JOIN ann {code_b}") == "ERR taken"
-    expect is_code_used == is_name_taken
-    if has_token(told) { expect is_code_used }
-  })
 }
 
 // ## Jobs
@@ -724,34 +559,6 @@ test "a list is shown in byte order, and only to its owner" {
 
 // ## Limits on lending
 
-// Each member's token. A connection that's opened with `open` is named after what it's for.
-type Club { tokens: Map<Text, Text> }
-
-fn Club.new(members: [Str]) -> Club {
-  Club { tokens: Map.of(members, member => (Text(member), join(member))) }
-}
-
-// Sends a request on a new connection, and returns the reply so far.
-fn Club.open(self, connection: Str, member: Str, request: Str) -> Text {
-  login(connection, member, @tokens[member])
-  send(connection, request)
-}
-
-fn Club.ask(self, member: Str, request: Str) -> Text {
-  reply = @open("once", member, request)
-  close("once")
-  reply
-}
-
-fn Club.limit(self, member: Str, limits: [Str]) {
-  for limit in limits { expect @ask(member, "LIMIT {limit}") == "OK" }
-}
-
-// Each job has a connection of its own, which is named after its text.
-fn Club.call(self, member: Str, jobs: [Str]) {
-  for job in jobs { expect @open(job, member, "CALL {job}") == "" }
-}
-
 test "limits outlast a crash, which ends their running loans, and cover those who join later" {
   with_server(() => {
     club = Club(["ann", "bob", "cy"])
@@ -823,12 +630,6 @@ test "a shared limit covers those with none of their own, and a member's own tak
     club.limit("ann", ["cy off"])
     expect club.ask("ann", "LIMITS") == "OK 2\n* 2 3\nbob 1 1"
   })
-}
-
-fn Club.debts(self) -> Set<Text> {
-  Set.of(
-    @tokens.keys().flat_map(member => @ask(member, "FAVORS").lines()[1..].map(line => Text(line)))
-  )
 }
 
 test "a limit doesn't hold back a caller who has standing, but one favor only passes one job" {
