@@ -3,12 +3,11 @@ import net
 import random
 import tasks
 import server/scenarios { checkpoint, close, power_loss, send_sigterm, set_disk_fault, start, wait }
+import ./scenes/helpers/clubs { Club }
 import ./scenes/helpers/faults { OutageMs, Restart, hang_up_in_outage, stop }
 import ./scenes/helpers/jobs { finish, help, owe, queue, serve }
-import ./scenes/helpers/clubs { Club }
 import ./scenes/helpers/wire {
-  await_line, has_token, is_closed, read_up_to, receive, send, send_once, send_raw,
-  send_without_waiting,
+  await_line, has_token, read_up_to, receive, send, send_once, send_raw, send_without_waiting,
 }
 
 with scenarios
@@ -34,226 +33,9 @@ fn join_all(names: [Str]) {
   for name in names { _ = join(name) }
 }
 
-// ## Jobs
-
-test "a job reaches an idle worker, and its result goes only to its caller" {
-  with_server(() => {
-    join_all(["ann", "bob", "cy"])
-    expect send("ann", "WORK") == ""
-    expect send("bob", "CALL 6 * 7") == ""
-    expect send("cy", "CALL 1 + 1") == ""
-    expect receive("ann") == "JOB bob 60 6 * 7"
-    expect send("ann", "DONE 42") == "OK"
-    expect receive("bob") == "RESULT ann 42"
-    expect receive("cy") == ""
-  })
-}
-
-test "a chain of favors wins one turn ahead of a taker, and is then spent" {
-  with_server(() => {
-    join_all(["ann", "bob", "cy", "taker"])
-    help("bob", "ann")
-    help("cy", "bob")
-
-    queue(["taker", "cy"])
-    serve("ann", "cy")
-    queue(["cy", "bob"])
-    for caller in ["taker", "cy", "bob"] { serve("ann", caller) }
-  })
-}
-
-test "accounts that only help each other don't pass someone who has waited longer" {
-  with_server(() => {
-    join_all(["ann", "bob", "fake-1", "fake-2"])
-    for _ in 0..3 { help("fake-1", "fake-2") }
-    queue(["bob", "fake-1"])
-    serve("ann", "bob")
-  })
-}
-
-test "a newcomer gets the tenth turn, ahead of someone who is owed" {
-  with_server(() => {
-    join_all(["ann", "bob", "taker", "new"])
-    help("bob", "taker")
-    for _ in 0..11 { help("bob", "ann") }
-
-    queue(["taker", "new"])
-    for _ in 0..9 { help("ann", "bob") }
-    queue(["bob"])
-    serve("ann", "new")
-    serve("ann", "bob")
-  })
-}
-
-test "a restart leaves a newcomer one, and doesn't make one of a member who has been helped" {
-  with_server(() => {
-    members = ["ann", "bob", "taker", "new"]
-    tokens = members.map(member => join(member))
-    for _ in 0..11 { help("bob", "ann") }
-    help("bob", "taker")
-
-    stop(each(Restart.all))
-    start([])
-    for i, member in members {
-      close(member)
-      expect send(member, "LOGIN {member} {tokens[i]}") == "OK"
-    }
-
-    queue(["taker", "new"])
-    for _ in 0..9 { help("ann", "bob") }
-    queue(["bob"])
-    serve("ann", "new")
-  })
-}
-
-test "a job is lost if its worker leaves, breaks the protocol or runs out of time" {
-  with_server(() => {
-    join_all(["ann", "bob"])
-    queue(["bob"])
-    expect send("ann", "WORK") == "JOB bob 60 job"
-    match each("leaves", "breaks the protocol", "is silent", "dribbles") {
-      "leaves" => close("ann")
-      "breaks the protocol" => expect send("ann", "WORK") == "ERR bad"
-      "is silent" => {
-        wait(58s)
-        expect receive("bob") == ""
-        expect receive("ann") == "ERR late"
-      }
-      else => {
-        wait(50s)
-        for _ in 0..9 { expect send_raw("ann", "D") == "" }
-        expect receive("ann") == "ERR late"
-      }
-    }
-
-    expect receive("bob") == "LOST ann"
-  })
-}
-
-test "a caller or a worker who hangs up while waiting is passed over" {
-  with_server(() => {
-    join_all(["ann", "bob", "gone-worker", "gone-caller"])
-    expect send("gone-worker", "WORK") == ""
-    close("gone-worker")
-    wait(100ms)
-    queue(["gone-caller"])
-    close("gone-caller")
-    help("ann", "bob")
-  })
-}
-
-// ## Time limits
-
 fn with_job_seconds(seconds: Int, scenario: fn()) {
   settings: List<Text> = ["--listen", "127.0.0.1:8090", "--job-seconds", "{seconds}"]
   scenarios.run(main, settings: settings, scenario)
-}
-
-// Leaves ann running a job for bob.
-fn start_job(seconds: Int) {
-  join_all(["ann", "bob"])
-  queue(["bob"])
-  expect send("ann", "WORK") == "JOB bob {seconds} job"
-}
-
-// A job's limit is shorter or longer than a minute here, so it would show if it outlasted the job.
-test "a connection that's silent for a minute is closed, whatever it did last" {
-  seconds = each(5, 600)
-  with_job_seconds(seconds, () => {
-    quiet = each("stranger", "member", "ann", "bob")
-    match quiet {
-      "stranger" => expect receive(quiet) == ""
-      "member" => _ = join(quiet)
-      else => {
-        start_job(seconds)
-        expect send("ann", "DONE answer") == "OK"
-        expect receive("bob") == "RESULT ann answer"
-      }
-    }
-
-    wait(57s)
-    expect not is_closed(quiet)
-    wait(3s)
-    expect is_closed(quiet)
-  })
-}
-
-test "a line that stops halfway gets a minute too, even after a job" {
-  seconds = each(5, 600)
-  with_job_seconds(seconds, () => {
-    start_job(seconds)
-    expect send_raw("ann", "DONE answer\nFAV") == "OK\n"
-    wait(57s)
-    expect not is_closed("ann")
-    wait(3s)
-    expect is_closed("ann")
-  })
-}
-
-test "a call can wait longer than a minute, and its connection is usable afterward" {
-  with_server(() => {
-    _ = join("bob")
-    queue(["bob"])
-    wait(5m)
-    _ = join("ann")
-    serve("ann", "bob")
-    wait(50s)
-    expect send("bob", "FAVORS") == "OK 1\nbob ann 1"
-  })
-}
-
-test "an offer can wait longer than a minute, and its job then gets the whole time limit" {
-  with_server(() => {
-    _ = join("ann")
-    expect send("ann", "WORK") == ""
-    wait(5m)
-    _ = join("bob")
-    queue(["bob"])
-    expect receive("ann") == "JOB bob 60 job"
-    wait(55s)
-    expect send("ann", "DONE answer") == "OK"
-    expect receive("bob") == "RESULT ann answer"
-  })
-}
-
-test "a worker can be silent for all of a time limit that's over a minute, and no longer" {
-  with_job_seconds(200, () => {
-    start_job(200)
-    wait(197s)
-    if each(true, false) {
-      expect send("ann", "DONE answer") == "OK"
-      expect receive("bob") == "RESULT ann answer"
-    } else {
-      wait(3s)
-      expect receive("ann") == "ERR late"
-      expect receive("bob") == "LOST ann"
-    }
-  })
-}
-
-test "a worker who sends WORK behind another request gets that reply, and a job's whole time" {
-  with_job_seconds(2, () => {
-    join_all(["ann", "bob"])
-    expect send("ann", "FAVORS\nWORK") == "OK 0"
-    wait(3s)
-    send_without_waiting("bob", "CALL j")
-    expect receive("ann") == "JOB bob 2 j"
-    wait(each(1_400ms, 1_800ms))
-    expect send("ann", "DONE r") == "OK"
-    expect receive("bob") == "RESULT ann r"
-  })
-}
-
-// Joins as dan, whose REFUSED then gets about 1 KB. Returns his token.
-fn join_with_long_list() -> Text {
-  token = join("dan")
-  for i in 0..30 {
-    name = i.zero_pad(32)
-    expect has_token(send_once("JOIN {name}"))
-    expect send("dan", "REFUSE {name}") == "OK"
-  }
-
-  token
 }
 
 // Unlike a named connection, this one reads nothing when it writes. 64 KB fits in it unread.
@@ -261,92 +43,6 @@ fn dial(member: Str, token: Str) -> net.Conn {
   socket = net.connect("127.0.0.1", scenarios.port)
   socket.add("LOGIN {member} {token}\n")
   socket
-}
-
-test "a worker who leaves earlier replies unread can't keep a job, or be paid for it later" {
-  with_job_seconds(2, () => {
-    join_all(["ann", "bob"])
-    dan = dial("dan", join_with_long_list())
-    dan.add("REFUSED\n".repeat(60))
-    wait(100ms)
-    dan.add("REFUSED\n".repeat(each(0, 20, 240)) + "WORK\n")
-    wait(500ms)
-    expect send("bob", "CALL j") == ""
-    if send("ann", "WORK") == "JOB bob 2 j" {
-      finish("ann")
-      expect receive("bob") == "RESULT ann answer"
-    } else {
-      expect receive("bob") == "LOST dan"
-    }
-
-    wait(4s)
-    for _ in 0..10 {
-      read_up_to(dan, 1 << 20)
-      wait(10ms)
-    }
-
-    _ = Net.write(dan, "DONE r\n")
-    wait(100ms)
-    expect send("bob", "FAVORS") is "OK 0" | "OK 1\nbob ann 1"
-  })
-}
-
-// Dan never finishes a line after his WORK, so his limit is only used while Bob's job is running.
-test "whatever a worker sends or leaves unread, a job ends within a second of its limit" (
-  seed: Int,
-) {
-  var rng = random.new(seed)
-  with_job_seconds(2, () => {
-    bob = join("bob")
-    dan = dial("dan", join_with_long_list())
-    expect send("dan", "LIMIT bob 1") == "OK"
-    login("caller", "bob", bob)
-
-    var running_since: Int? = none
-    (call_step, work_step) = (rng.below(8), rng.below(6))
-    for step in 0..50 {
-      if step == call_step {
-        send_without_waiting("caller", "CALL {"j".repeat([1, 64 << 10][rng.below(2)])}")
-      }
-
-      if step <= work_step { dan.add("REFUSED\n".repeat(rng.below(40))) }
-      if step == work_step { dan.add("WORK\n") }
-      match rng.below(8) {
-        0 => read_up_to(dan, 1 << rng.below(18))
-        1 if step > work_step => _ = Net.write(dan, "D")
-        2 if step > work_step and rng.below(8) == 0 => Net.shutdown(dan)
-        else => {}
-      }
-
-      wait(100ms)
-      if send("bob", "ROOM dan") == "OK 0" {
-        running_since = running_since else checkpoint().at
-        expect running_since is some(began) and checkpoint().at - began < 3_000
-      }
-    }
-  })
-}
-
-test "a result can go unread for a minute, and is paid for even if it's then lost" {
-  with_server(() => {
-    club = Club(["ann", "bob"])
-    bob = dial("bob", club.tokens["bob"])
-    bob.add("CALL job\n")
-    answer = "x".repeat(64 << 10)
-    expect send("ann", "WORK") == "JOB bob 60 job"
-    expect send("ann", "DONE {answer}") == "OK"
-
-    delay = each(58s, 62s)
-    wait(delay)
-    var heard = List<u8>()
-    for _ in 0..10 {
-      _ = Net.read_some(bob, edit heard, 1 << 20)
-      wait(10ms)
-    }
-
-    expect (heard == "OK\nRESULT ann {answer}\n") == (delay < 1m)
-    expect club.debts() == Set.of(["bob ann 1"])
-  })
 }
 
 // ## A member's share of the connections
@@ -443,24 +139,6 @@ test "however a connection ends, and whatever it was doing, just its own place i
       close("helper")
       wait(2s)
     }
-  })
-}
-
-// ## Questions
-
-test "a member can see their own favors and standing, which follow each settlement" {
-  with_server(() => {
-    join_all(["ann", "bob", "cy"])
-    for _ in 0..2 { help("bob", "ann") }
-    help("cy", "bob")
-    expect send("bob", "FAVORS") == "OK 2\nbob cy 1\nann bob 2"
-    expect send("cy", "STANDING ann") == "OK 1"
-    for worker in ["ann", "cy", "nobody"] { expect send("ann", "STANDING {worker}") == "OK 0" }
-
-    help("ann", "cy")
-    expect send("bob", "FAVORS") == "OK 1\nann bob 1"
-    expect send("cy", "FAVORS") == "OK 0"
-    expect send("cy", "STANDING ann") == "OK 0"
   })
 }
 

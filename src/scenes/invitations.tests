@@ -3,8 +3,8 @@ import random
 import tasks
 import server/scenarios { kill, send_sigterm, start, write_file }
 import ../main { listening, with_relay, with_stopped_relay }
-import ./helpers/faults { Restart, stop }
 import ./helpers/clubs { with_club }
+import ./helpers/faults { Restart, stop }
 import ./helpers/wire { has_token, send, send_once }
 
 with scenarios
