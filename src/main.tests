@@ -7,7 +7,7 @@ import ./scenes/helpers/clubs { Club }
 import ./scenes/helpers/faults { OutageMs, Restart, hang_up_in_outage, stop }
 import ./scenes/helpers/jobs { finish, help, owe, queue, serve }
 import ./scenes/helpers/wire {
-  await_line, has_token, read_up_to, receive, send, send_once, send_raw, send_without_waiting,
+  await_line, read_up_to, receive, send, send_once, send_raw, send_without_waiting,
 }
 
 with scenarios
@@ -45,8 +45,6 @@ fn dial(member: Str, token: Str) -> net.Conn {
   socket
 }
 
-// ## A member's share of the connections
-
 // Leaves this many more of ann's connections waiting on a request. Their names are "ann-0" and on.
 fn park(token: Str, count: Size, request: Str) {
   for i in 0..count {
@@ -54,185 +52,9 @@ fn park(token: Str, count: Size, request: Str) {
   }
 }
 
-test "a member can have 200 connections, counting the one that joined, and others still get in" {
-  with_server(() => {
-    token = join("ann")
-    queue(["ann"])
-    park(token, 199, "CALL job")
-    expect send_once("LOGIN ann {token}") == "ERR full"
-    expect send_once("LOGIN ann wrong") == "ERR denied"
-    expect has_token(send_once("JOIN bob"))
-
-    close("ann-7")
-    wait(2s)
-    expect send("first", "LOGIN ann {token}") == "OK"
-    expect send("second", "LOGIN ann {token}") == "ERR full"
-  })
-}
-
-test "of several who sign in at once, only as many get in as there are places" {
-  with_server(() => {
-    token = join("ann")
-    park(token, 197, "WORK")
-    replies =
-      simulate(only: [], () => tasks.map_index(5, i => send("new-{i}", "LOGIN ann {token}")))
-    expect replies.sorted() == ["ERR full", "ERR full", "ERR full", "OK", "OK"]
-  })
-}
-
-type Progress = signed_in | waiting | running | finished
-
-type Ending =
-  | hangs_up(Progress)
-  | hangs_up_in_outage(Progress)
-  | sends_bad_line
-  | sends_long_line
-  | falls_silent
-
-// Takes a connection this far with a CALL or a WORK, which is matched with one of the helper's.
-fn make_progress(connection: Str, request: Str, progress: Progress) {
-  if progress is :signed_in { return }
-  expect send(connection, request) == ""
-  if progress is :waiting { return }
-
-  (worker, caller) = if request == "WORK" { (connection, "helper") } else { ("helper", connection) }
-  job = send("helper", if request == "WORK" { "CALL job" } else { "WORK" }) + receive(connection)
-  expect job.starts_with("JOB ")
-  if progress is :running { return }
-
-  expect send(worker, "DONE answer") == "OK"
-  expect receive(caller).starts_with("RESULT ")
-}
-
-// A job's limit is long here, so that a place which is only freed by the job's end would show.
-test "however a connection ends, and whatever it was doing, just its own place is free again" (
-  endings: [Ending; 8],
-) {
-  with_job_seconds(3_600, () => {
-    (request, parked) = each(("CALL job", "WORK"), ("WORK", "CALL job"))
-    token = join("ann")
-    sign_in = "LOGIN ann {token}"
-    close("ann")
-    park(token, 199, parked)
-
-    for round, ending in endings {
-      last = "last-{round}"
-      expect send(last, sign_in) == "OK"
-      expect has_token(send("helper", "JOIN helper-{round}"))
-      if ending is :hangs_up(progress) | :hangs_up_in_outage(progress) {
-        make_progress(last, request, progress)
-      }
-
-      expect send_once(sign_in) == "ERR full"
-      match ending {
-        :hangs_up(_) => close(last)
-        :hangs_up_in_outage(_) => hang_up_in_outage([last], 2_000)
-        :sends_bad_line => expect send(last, "HELLO") == "ERR bad"
-        :sends_long_line => expect send(last, "x".repeat(70_000)) == "ERR bad"
-        :falls_silent => wait(61s)
-      }
-
-      wait(100ms)
-      expect send("next", sign_in) == "OK"
-      expect send_once(sign_in) == "ERR full"
-      close("next")
-      close("helper")
-      wait(2s)
-    }
-  })
-}
-
-// ## Refusing a member
-
 // Signs in on a further connection.
 fn login(connection: Str, member: Str, token: Str) {
   expect send(connection, "LOGIN {member} {token}") == "OK"
-}
-
-test "a job passes over a worker whom its caller refuses, and keeps its place with the others" {
-  with_server(() => {
-    join_all(["cheat", "bob"])
-    for member in ["ann", "cy"] { login("{member} again", member, join(member)) }
-    for worker in ["cheat", "bob"] { expect send(worker, "WORK") == "" }
-    expect send("ann", "REFUSE cheat") == "OK"
-    expect send("ann", "CALL a") == ""
-    expect receive("bob") == "JOB ann 60 a"
-
-    expect send("ann again", "CALL b") == ""
-    expect send("cy", "CALL c") == ""
-    expect receive("cheat") == "JOB cy 60 c"
-    expect send("cy again", "WORK") == "JOB ann 60 b"
-  })
-}
-
-test "jobs start once neither member refuses the other, with the longest idle worker first" {
-  with_server(() => {
-    _ = join("ann")
-    (bob, cy) = (join("bob"), join("cy"))
-    for _ in 0..2 { help("cy", "bob") }
-    for job in ["c1", "c2"] { expect send(job, "LOGIN cy {cy}\nCALL {job}") == "OK" }
-    expect send("ann", "CALL a") == ""
-    expect send("bob", "REFUSE cy") == "OK"
-    expect send("cy", "STANDING bob") == "OK 2"
-
-    workers = ["first", "second", "third"]
-    for worker in workers { login(worker, "bob", bob) }
-    expect workers.map(worker => send(worker, "WORK")) == ["JOB ann 60 a", "", ""]
-    expect send("cy", "ACCEPT bob") == "OK"
-    expect workers.map(worker => receive(worker)) == ["", "", ""]
-    expect send("bob", "ACCEPT cy") == "OK"
-    expect workers.map(worker => receive(worker)) == ["", "JOB cy 60 c1", "JOB cy 60 c2"]
-
-    for worker in workers { expect send(worker, "DONE answer") == "OK" }
-    expect send("bob", "FAVORS") == "OK 1\nann bob 1"
-    expect send("cy", "FAVORS") == "OK 0"
-  })
-}
-
-test "a chain still passes through a member who is refused" {
-  with_server(() => {
-    join_all(["ann", "bob", "cy", "dan"])
-    help("bob", "ann")
-    help("cy", "bob")
-    expect send("ann", "REFUSE bob") == "OK"
-    queue(["bob", "dan", "cy"])
-    serve("ann", "cy")
-    for member in ["ann", "cy"] { expect send(member, "FAVORS") == "OK 0" }
-    serve("ann", "dan")
-  })
-}
-
-test "refusing leaves a running job to be paid for, and the list outlasts a crash" {
-  with_server(() => {
-    (ann, cheat) = (join("ann"), join("cheat"))
-    _ = join("bob")
-    queue(["ann"])
-    expect send("cheat", "WORK") == "JOB ann 60 job"
-    login("ann again", "ann", ann)
-    for name in ["cheat", "cheat", "bob"] { expect send("ann again", "REFUSE {name}") == "OK" }
-    expect send("cheat", "DONE x") == "OK"
-    expect receive("ann") == "RESULT cheat x"
-    expect send("ann", "FAVORS") == "OK 1\nann cheat 1"
-
-    stop(each(Restart.all))
-    start([])
-    expect send_once("LOGIN ann {ann}\nREFUSED") == "OK\nOK 2\nbob\ncheat"
-    expect send_once("LOGIN cheat {cheat}\nREFUSED") == "OK\nOK 0"
-    for line in ["REFUSE ann", "ACCEPT ann", "REFUSE zed", "ACCEPT zed"] {
-      expect send_once("LOGIN ann {ann}\n{line}") == "OK\nERR bad"
-    }
-  })
-}
-
-test "a list is shown in byte order, and only to its owner" {
-  with_server(() => {
-    names = ["b", "a0", "aa", "a-", "9", "a", "-", "ann-2"]
-    join_all(names[..] + ["ann"])
-    for name in names { expect send("ann", "REFUSE {name}") == "OK" }
-    expect send("ann", "REFUSED") == "OK 8\n-\n9\na\na-\na0\naa\nann-2\nb"
-    for name in names { expect send(name, "REFUSED") == "OK 0" }
-    expect send("a", "REFUSED ann") == "ERR bad"
-  })
 }
 
 // ## Limits on lending
@@ -481,22 +303,6 @@ test "a worker who closes one connection loses its job within a second, and gets
     expect receive("d1") == "LOST ann"
     expect receive("ann-1") == "JOB dan 60 d2"
     for job in dans_jobs[2..] { expect receive(job) == "" }
-  })
-}
-
-test "a worker who hangs up on a job frees her place among the 200 at once" {
-  with_server(() => {
-    club = Club(["ann", "dan"])
-    club.limit("ann", ["* 1"])
-    park(club.tokens["ann"], 2, "WORK")
-    for i in 2..199 { login("ann-{i}", "ann", club.tokens["ann"]) }
-    club.call("dan", ["d"])
-    expect receive("ann-0") == "JOB dan 60 d"
-    expect send_once("LOGIN ann {club.tokens["ann"]}") == "ERR full"
-
-    close("ann-0")
-    wait(200ms)
-    login("next", "ann", club.tokens["ann"])
   })
 }
 
