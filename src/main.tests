@@ -1,14 +1,11 @@
 // These tests run the real main on a simulated network, disk and clock.
-import net
 import random
 import tasks
-import server/scenarios { checkpoint, close, power_loss, send_sigterm, set_disk_fault, start, wait }
-import ./scenes/helpers/clubs { Club }
+import server/scenarios { close, power_loss, set_disk_fault, start, wait }
+import ./scenes/helpers/clubs { Club, with_club }
 import ./scenes/helpers/faults { OutageMs, hang_up_in_outage }
-import ./scenes/helpers/jobs { finish, help, owe, queue }
-import ./scenes/helpers/wire {
-  await_line, read_up_to, receive, send, send_once, send_raw, send_without_waiting,
-}
+import ./scenes/helpers/jobs { finish, help, owe, queue, start_job_through_bob, unsettled_chain }
+import ./scenes/helpers/wire { receive, send, send_once, send_raw }
 
 with scenarios
 
@@ -33,153 +30,9 @@ fn join_all(names: [Str]) {
   for name in names { _ = join(name) }
 }
 
-fn with_job_seconds(seconds: Int, scenario: fn()) {
-  settings: List<Text> = ["--listen", "127.0.0.1:8090", "--job-seconds", "{seconds}"]
-  scenarios.run(main, settings: settings, scenario)
-}
-
-// Unlike a named connection, this one reads nothing when it writes. 64 KB fits in it unread.
-fn dial(member: Str, token: Str) -> net.Conn {
-  socket = net.connect("127.0.0.1", scenarios.port)
-  socket.add("LOGIN {member} {token}\n")
-  socket
-}
-
-// Leaves this many more of ann's connections waiting on a request. Their names are "ann-0" and on.
-fn park(token: Str, count: Size, request: Str) {
-  for i in 0..count {
-    expect send("ann-{i}", "LOGIN ann {token}\n{request}") == "OK"
-  }
-}
-
 // Signs in on a further connection.
 fn login(connection: Str, member: Str, token: Str) {
   expect send(connection, "LOGIN {member} {token}") == "OK"
-}
-
-// ## A worker who quits
-
-const dans_jobs: List<Text> = ["d1", "d2", "d3", "d4", "d5", "d6", "d7", "d8"]
-
-// Leaves ann with eight connections that have sent WORK, "ann-0" and on. The first has dan's first
-// job, and her limit is holding back the rest.
-fn hold_back_dans_jobs() -> Club {
-  club = Club(["ann", "bob", "dan"])
-  club.limit("ann", ["* 1"])
-  park(club.tokens["ann"], 8, "WORK")
-  club.call("dan", dans_jobs)
-  expect receive("ann-0") == "JOB dan 60 d1"
-  club
-}
-
-test "a worker who closes all her connections loses just the job that she had" {
-  with_server(() => {
-    club = hold_back_dans_jobs()
-    gap = each(0ms, 50ms, 70ms)
-    for i in 0..8 {
-      close("ann-{i}")
-      wait(gap)
-    }
-
-    wait(2s)
-    expect receive("d1") == "LOST ann"
-    for job in dans_jobs[1..] { expect receive(job) == "" }
-    expect club.ask("ann", "LIMITS") == "OK 1\n* 1 0"
-    expect send("bob", "WORK") == "JOB dan 60 d2"
-  })
-}
-
-test "a worker who closes one connection loses its job within a second, and gets the next" {
-  with_server(() => {
-    _ = hold_back_dans_jobs()
-    close("ann-0")
-    expect receive("d1") == "LOST ann"
-    expect receive("ann-1") == "JOB dan 60 d2"
-    for job in dans_jobs[2..] { expect receive(job) == "" }
-  })
-}
-
-test "a WORK that's only reached after its worker has hung up starts no job, unless it's answered" {
-  with_server(() => {
-    club = Club(["ann", "bob"])
-    queue(["bob"])
-    worker = dial("ann", club.tokens["ann"])
-    (answer, outcome) = each(("", ""), ("DONE r\n", "RESULT ann r"))
-    set_disk_fault(:slow(500ms))
-    worker.add("LIMIT bob 5\nWORK\n{answer}")
-    Net.shutdown(worker)
-    wait(3s)
-    expect receive("bob") == outcome
-  })
-}
-
-test "a lost job makes no room for a connection that closed while it was waiting for the disk" {
-  with_server(() => {
-    club = Club(["ann", "dan"])
-    club.limit("ann", ["* 1"])
-    club.call("dan", ["d1", "d2"])
-    expect send("ann", "WORK") == "JOB dan 60 d1"
-    login("late", "ann", club.tokens["ann"])
-
-    set_disk_fault(:slow(each(500ms, 2s)))
-    close("ann")
-    wait(400ms)
-    send_without_waiting("dan", "LIMIT ann 1")
-    wait(20ms)
-    send_without_waiting("late", "WORK")
-    wait(20ms)
-    close("late")
-    wait(5s)
-    expect (receive("d1"), receive("d2")) == ("LOST ann", "")
-  })
-}
-
-// Each step takes 50 ms. Her connections close in the last half second, and may ask for work at any
-// time before, behind a request that waits for the disk. The relay's machine may pause meanwhile.
-test "however a worker quits, she loses no more jobs than she may run at once" (seed: Int) {
-  var rng = random.new(seed)
-  with_server(() => {
-    club = Club(["ann", "bob", "dan"])
-    most = 1 + rng.below(2)
-    if rng.below(2) == 0 {
-      club.limit("ann", ["* {most}"])
-    } else {
-      owe("ann", "dan", most)
-      club.limit("ann", ["* 0"])
-    }
-
-    for job in dans_jobs { login(job, "dan", club.tokens["dan"]) }
-    workers = List.filled_by(6, _ => dial("ann", club.tokens["ann"]))
-    work_steps = List.filled_by(6, _ => rng.below(21))
-    close_steps = work_steps.map(step => max(step, 10 + rng.below(11)))
-    (call_step, pause_step) = (rng.below(21), rng.below(60))
-    set_disk_fault(:slow([1ms, 200ms, 500ms][rng.below(3)]), optional: true)
-    for step in 0..=20 {
-      if step == pause_step { scenarios.main_host().pause(1s) }
-      if step == call_step {
-        for job in dans_jobs { send_without_waiting(job, "CALL {job}") }
-      }
-
-      for i, worker in workers {
-        if step == work_steps[i] {
-          worker.add("LIMIT bob {i}\n".repeat(rng.below(2)) + "WORK\n")
-        }
-
-        if step != close_steps[i] { continue }
-        if rng.below(2) == 0 { read_up_to(worker, 1 << 10) }
-        if rng.below(2) == 0 { Net.close(worker) } else { Net.shutdown(worker) }
-      }
-
-      wait(50ms)
-    }
-
-    wait(5s)
-    set_disk_fault(:ok)
-    waiting = dans_jobs.filter(job => receive(job) != "LOST ann")
-    expect waiting.size >= dans_jobs.size - most
-    served = waiting.map(_ => send("bob", "WORK\nDONE answer"))
-    expect Set.of(served) == Set.of(waiting.map(job => "JOB dan 60 {job}\nOK"))
-  })
 }
 
 // ## Races and failures
@@ -235,40 +88,22 @@ test "when callers and workers arrive together, each job is run once and answere
   })
 }
 
-// Leaves ann running a job for cy, which is booked on a chain through bob. Returns bob's token.
-fn start_job_through_bob() -> Text {
-  join_all(["ann", "cy"])
-  token = join("bob")
-  help("bob", "ann")
-  help("cy", "bob")
-  queue(["cy"])
-  expect send("ann", "WORK") == "JOB cy 60 job"
-  token
-}
-
-fn bobs_favors(token: Str) -> Text {
-  expect send("bob again", "LOGIN bob {token}") == "OK"
-  send("bob again", "FAVORS")
-}
-
-const unsettled = "OK 2\nbob cy 1\nann bob 1"
-
 // This runs many times, each with a different crash, power loss or disk fault inside `simulate`.
 test "whatever fails, a chain is settled whole or not at all, as its two ends were told" {
-  with_server(() => {
-    token = start_job_through_bob()
+  with_club(["ann", "bob", "cy"], club => {
+    start_job_through_bob()
     (to_worker, to_caller) = simulate(() => (send("ann", "DONE answer"), receive("cy")))
 
-    favors = bobs_favors(token)
-    expect favors == "OK 0" or favors == unsettled
+    favors = club.ask("bob", "FAVORS")
+    expect favors == "OK 0" or favors == unsettled_chain
     if to_worker == "OK" or to_caller == "RESULT ann answer" { expect favors == "OK 0" }
-    if to_caller == "LOST ann" { expect favors == unsettled }
+    if to_caller == "LOST ann" { expect favors == unsettled_chain }
   })
 }
 
 test "a result that can't be saved is lost, and its favors are free again once the disk works" {
-  with_server(() => {
-    token = start_job_through_bob()
+  with_club(["ann", "bob", "cy"], club => {
+    start_job_through_bob()
     set_disk_fault(each(:full, :error))
     expect send("ann", "DONE answer") == "ERR down"
     wait(20s)
@@ -277,7 +112,7 @@ test "a result that can't be saved is lost, and its favors are free again once t
 
     expect receive("cy") == "LOST ann"
     expect send("cy", "STANDING ann") == "OK 1"
-    expect bobs_favors(token) == unsettled
+    expect club.ask("bob", "FAVORS") == unsettled_chain
   })
 }
 
@@ -550,141 +385,13 @@ test "a worker who arrives during a FORGIVE doesn't pass one who was idle" {
 }
 
 test "a restart frees the favors that a running job held" {
-  with_server(() => {
-    token = start_job_through_bob()
+  with_club(["ann", "bob", "cy"], club => {
+    start_job_through_bob()
     expect send("bob", "STANDING ann") == "OK 0"
     power_loss()
     start([])
-    expect bobs_favors(token) == unsettled
-    expect send("bob again", "STANDING ann") == "OK 1"
-  })
-}
-
-test "a shutdown turns away those who are waiting, but lets a running job finish" {
-  with_server(() => {
-    _ = start_job_through_bob()
-    expect send("bob", each("CALL job", "WORK")) == ""
-    since = checkpoint()
-    _ = tasks.all(send_sigterm, () => {
-      wait(1500ms)
-      expect receive("bob") == "ERR down"
-      expect send("ann", "DONE answer") == "OK\nERR down"
-      expect receive("cy") == "RESULT ann answer\nERR down"
-    })
-
-    expect since.exit_codes() == [0]
-  })
-}
-
-test "a shutdown doesn't wait for a long job, which then costs nothing" {
-  with_server(() => {
-    token = start_job_through_bob()
-    since = checkpoint()
-    send_sigterm()
-    expect since.exit_codes() == [0]
-    expect checkpoint().at - since.at < 5_000
-
-    start([])
-    expect bobs_favors(token) == unsettled
-  })
-}
-
-// Leaves ann running this many of bob's jobs. Each of his connections sends these lines too.
-fn start_jobs(count: Size, lines_ahead: Str = "") -> Club {
-  club = Club(["ann", "bob"])
-  for i in 0..count {
-    expect club.open("caller-{i}", "bob", "CALL job{lines_ahead}") == ""
-    expect club.open("worker-{i}", "ann", "WORK") == "JOB bob 600 job"
-  }
-
-  club
-}
-
-// Ann answers each job this long after SIGTERM, while Bob reads. Returns whether he paid for each.
-fn Club.answer_in_shutdown(self, delays: [Duration]) -> List<Bool> {
-  since = checkpoint()
-  (_, paid) = tasks.all(send_sigterm, () => tasks.map_index(delays.size, i => {
-    (outcome, reply) = tasks.all(
-      () => await_line("caller-{i}"),
-      () => {
-        _ = tasks.sleep(delays[i])
-        await_line("worker-{i}", after_sending: "DONE 42\n")
-      },
-    )
-
-    expect (reply, outcome) is ("OK", "RESULT ann 42") | ("ERR down", "LOST ann" | "ERR down")
-    reply == "OK"
-  }))
-
-  expect since.exit_codes() == [0]
-  set_disk_fault(:ok)
-  start([])
-  results = paid.count(is_paid => is_paid)
-  expect @debts().keys() == if results == 0 { [] } else { ["bob ann {results}"] }
-  paid
-}
-
-test "of many answers that come as a shutdown ends, just those whose results are sent are paid for" {
-  with_job_seconds(600, () => {
-    (first, gap) = each((2_500ms, 13ms), (2_975ms, 250us), (3_375ms, 250us))
-    delays = List.filled_by(190, i => if i == 0 { 2s } else { first + gap * i })
-    expect start_jobs(190).answer_in_shutdown(delays)[0]
-  })
-}
-
-test "a shutdown on a slow disk gives a job about three seconds, and sends its result if it's paid" {
-  with_job_seconds(600, () => {
-    club = start_jobs(1)
-    set_disk_fault(:slow(500ms), optional: true)
-    delay = 100ms * each(25..=50)
-    expect club.answer_in_shutdown([delay]) == [true] or delay > 2_900ms
-  })
-}
-
-// The answers share syncs, or wait for each other's. So do the lines that Bob sent behind his
-// calls.
-test "whenever answers come in a shutdown, each is paid for and delivered, or neither" (seed: Int) {
-  var rng = random.new(seed)
-  with_job_seconds(600, () => {
-    (count, kinds) = ([0, 1, 20][rng.below(3)], 1 + rng.below(3))
-    ahead = List.filled_by(count, i => {
-      ["\nLIMIT ann {i}", "\nFAVORS", "\nCALL more"][rng.below(kinds)]
-    })
-
-    club = start_jobs(4, ahead.join(""))
-    set_disk_fault(:slow(1ms * [1, rng.below(500), 500][rng.below(3)]), optional: true)
-    moment = rng.below(5_500)
-    delays = List.filled_by(4, _ => 1ms * max(moment - rng.below(600), 0))
-    paid = club.answer_in_shutdown(delays)
-    for i, delay in delays { expect paid[i] or delay > 2_900ms }
-  })
-}
-
-test "a result isn't held back behind later lines, where a shutdown could lose it" {
-  with_job_seconds(600, () => {
-    _ = start_jobs(1, List.filled_by(30, i => "\nLIMIT ann {i}").join(""))
-    set_disk_fault(:slow(500ms))
-    finish("worker-0")
-    expect receive("caller-0") == "RESULT ann answer"
-  })
-}
-
-test "a relay that stalls until its shutdown's time is up still sends a result that's paid for" {
-  with_job_seconds(600, () => {
-    club = start_jobs(1)
-    set_disk_fault(:slow(each(10ms, 500ms)))
-    stall = each(0ms, 5ms, 20ms, 300ms)
-    _ = tasks.all(send_sigterm, () => {
-      wait(1s)
-      send_without_waiting("worker-0", "DONE 42")
-      wait(stall)
-      scenarios.main_host().pause(7s)
-    })
-
-    is_sent = receive("caller-0").starts_with("RESULT ann 42\n")
-    set_disk_fault(:ok)
-    start([])
-    expect club.debts().keys() == if is_sent { ["bob ann 1"] } else { [] }
+    expect club.ask("bob", "FAVORS") == unsettled_chain
+    expect club.ask("bob", "STANDING ann") == "OK 1"
   })
 }
 

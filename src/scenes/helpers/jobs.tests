@@ -27,3 +27,14 @@ pub fn owe(debtor: Str, creditor: Str, favors: Int) {
 
 // Answers the job that this connection has been sent.
 pub fn finish(worker: Str) { expect send(worker, "DONE answer") == "OK" }
+
+// Leaves ann running a job for cy, which is booked on a chain through bob.
+pub fn start_job_through_bob() {
+  help("bob", "ann")
+  help("cy", "bob")
+  queue(["cy"])
+  expect send("ann", "WORK") == "JOB cy 60 job"
+}
+
+// What bob's FAVORS gets until that job is paid for.
+pub const unsettled_chain = "OK 2\nbob cy 1\nann bob 1"
