@@ -11,15 +11,10 @@ pub type Club { pub readonly tokens: Map<Text, Text> = Map() }
 pub fn with_club(members: [Str], job_seconds: Int? = none, scene: fn(edit Club)) {
   options: List<Text> = if job_seconds is some(limit) { ["--job-seconds", "{limit}"] } else { [] }
   with_relay(options, () => {
-    var club = Club(members)
+    var club = Club {}
+    for member in members { club.join(member) }
     scene(edit club)
   })
-}
-
-pub fn Club.new(members: [Str]) -> Club {
-  var club = Club {}
-  for member in members { club.join(member) }
-  club
 }
 
 pub fn Club.join(edit self, member: Str) {
