@@ -2,7 +2,7 @@
 import server/scenarios { close, start, wait }
 import ./helpers/clubs { with_club }
 import ./helpers/faults { Restart, stop }
-import ./helpers/jobs { help, queue, serve }
+import ./helpers/jobs { finish, help, owe, queue, serve }
 import ./helpers/wire { receive, send, send_raw }
 
 with scenarios
@@ -118,5 +118,45 @@ test "a member can see their own favors and standing, which follow each settleme
     expect send("bob", "FAVORS") == "OK 1\nann bob 1"
     expect send("cy", "FAVORS") == "OK 0"
     expect send("cy", "STANDING ann") == "OK 0"
+  })
+}
+
+test "a worker's turns are counted from zero after a restart" {
+  with_club(["ann", "bob", "cy", "eve"], club => {
+    owe("bob", "ann", 9)
+    is_restarted = each(false, true)
+    if is_restarted { start([]) }
+    club.call("bob", ["b"])
+    club.call("eve", ["e"])
+    expect club.ask("ann", "WORK") == if is_restarted { "JOB bob 60 b" } else { "JOB eve 60 e" }
+  })
+}
+
+test "a job that starts with no chain leaves its caller in debt, even if one appears meanwhile" {
+  with_club(["ann", "bob", "cy", "eve"], club => {
+    club.call("bob", ["b"])
+    expect club.open("worker", "ann", "WORK") == "JOB bob 60 b"
+    help("cy", "ann")
+    help("bob", "cy")
+    expect club.ask("bob", "STANDING ann") == "OK 1"
+
+    finish("worker")
+    expect club.debts() == Set.of(["ann cy 1", "bob ann 1", "cy bob 1"])
+  })
+}
+
+test "a line may end in CR LF, and a job or a result may be empty" {
+  with_club(["ann", "bob", "cy", "eve"], club => {
+    for (call, job, done, result) in [
+      ("CALL j", "JOB bob 60 j\n", "DONE r", "RESULT ann r\n"),
+      ("CALL", "JOB bob 60 \n", "DONE", "RESULT ann \n"),
+    ] {
+      expect send_raw("bob", "{call}\r\n") == ""
+      expect send_raw("ann", "WORK\r\n") == job
+      expect send_raw("ann", "{done}\r\n") == "OK\n"
+      expect send_raw("bob", "") == result
+    }
+
+    expect club.debts() == Set.of(["bob ann 2"])
   })
 }

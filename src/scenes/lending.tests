@@ -201,3 +201,20 @@ test "a lost job frees its favors for a call that a limit was holding back" {
     expect receive("ann") == "JOB cy 60 c2"
   })
 }
+
+test "a loan counts toward its limit after its caller hangs up, and is still paid for" {
+  with_club(["ann", "bob", "cy", "eve"], club => {
+    club.limit("ann", ["* 1"])
+    club.call("bob", ["b"])
+    expect club.open("first", "ann", "WORK") == "JOB bob 60 b"
+    close("b")
+    wait(2s)
+    expect club.ask("ann", "LIMITS") == "OK 1\n* 1 1"
+    club.call("cy", ["c"])
+    expect club.open("second", "ann", "WORK") == ""
+
+    expect send("first", "DONE r") == "OK"
+    expect (receive("c"), receive("second")) == ("", "")
+    expect club.debts() == Set.of(["bob ann 1"])
+  })
+}

@@ -3,7 +3,7 @@ import random
 import server/scenarios { close, set_disk_fault, wait }
 import ./helpers/clubs { Club, with_club }
 import ./helpers/jobs { owe, queue }
-import ./helpers/wire { read_up_to, receive, send, send_without_waiting }
+import ./helpers/wire { read_up_to, receive, send, send_raw, send_without_waiting }
 
 with scenarios
 
@@ -122,5 +122,18 @@ test "however a worker quits, she loses no more jobs than she may run at once" (
     expect waiting.size >= dans_jobs.size - most
     served = waiting.map(_ => send("bob", "WORK\nDONE answer"))
     expect Set.of(served) == Set.of(waiting.map(job => "JOB dan 60 {job}\nOK"))
+  })
+}
+
+test "an answer that a hang-up cuts short loses its job" {
+  with_club(["ann", "bob", "cy", "eve"], club => {
+    club.call("bob", ["b"])
+    worker = club.dial("ann")
+    worker.add("WORK\n")
+    wait(100ms)
+    worker.add("DONE 4")
+    Net.shutdown(worker)
+    expect send_raw("b", "", patience: 2s) == "LOST ann\n"
+    expect club.debts().is_empty()
   })
 }

@@ -3,7 +3,7 @@ import tasks
 import server/scenarios { count_writes_containing, power_loss, start, wait, write_bytes }
 import ../main { with_relay }
 import ./helpers/clubs { with_club }
-import ./helpers/wire { send }
+import ./helpers/wire { has_token, send, send_once }
 
 with scenarios
 
@@ -51,5 +51,15 @@ test "nobody can call or work before signing in" {
   with_relay(() => {
     line = each("CALL job", "WORK", "DONE answer", "REFUSE ann", "REFUSED", "LIMIT * 0", "LIMITS")
     expect send("stranger", line) == "ERR bad"
+  })
+}
+
+test "a JOIN for a name that's taken counts toward the hundred, which a restart resets" {
+  with_club(["ann", "bob", "cy", "eve"], _ => {
+    start([])
+    for _ in 0..100 { expect send_once("JOIN ann") == "ERR taken" }
+    expect send_once("JOIN zed") == "ERR often"
+    start([])
+    expect has_token(send_once("JOIN zed"))
   })
 }
