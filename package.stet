@@ -5,4 +5,5 @@ limits src/main.stet
   may listen on $--listen
   may read $BACKUP_SENT, $--invites
   may edit $--data, data
+  only src/commit may use server/rules
   nobody may use saved_state.Tx.skip_proof

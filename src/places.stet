@@ -1,8 +1,7 @@
 // Ties a ticket on the board to the task that's serving it, so that no row outlasts its connection.
 import tasks
-import server/rules
 import ./board { Ticket }
-import ./state { database }
+import ./commit
 
 pub shared port Tickets = TicketRoll { issue, add_stranded, all_stranded, remove_stranded }
 
@@ -28,7 +27,8 @@ fn TicketRoll.remove_stranded(edit self, tickets: [Ticket]) {
 // However a call or an offer ends, even in a panic, dropping this takes it off the board.
 pub unique type Place { pub readonly ticket: Ticket } cleanup leave(ticket)
 
-// Clears the stranded tickets first, so that this call or offer can't be matched with one of them.
+// No ticket is issued until the stranded ones are cleared, so an outage doesn't pile up more of
+// them.
 pub fn new() -> Place {
   clear_stranded()
   Place { ticket: Tickets.issue() }
@@ -40,16 +40,11 @@ fn leave(ticket: Ticket) {
 
 // Losing one job can start another, so all the stranded tickets have to go in the same change.
 fn take_off_board(tickets: [Ticket]) {
-  database.change(rules.no_caller(), (state, tx) => {
-    tx.allow_when_full()
-    board.leave(edit state, tickets)
-  })
-
+  commit.removal(state => board.leave(edit state, tickets))
   Tickets.remove_stranded(tickets)
 }
 
-// Call this before any change that can start a job. It fails if the store is still refusing
-// changes.
+// This fails if the store is still refusing changes.
 pub fn clear_stranded() {
   loop {
     stranded = Tickets.all_stranded()

@@ -1,8 +1,8 @@
 // Carries one job, from the caller's side or from the worker's.
 import tasks
 import server/listener { Connection, EndReason, WaitResult }
-import server/rules
 import ./board { Payload, Ticket }
+import ./commit
 import ./places
 import ./protocol
 import ./refusal { Refusal }
@@ -52,7 +52,7 @@ pub fn call(edit connection: Connection, seat: Seat, job: Payload) {
   caller = seat.member
   place = places.new()
   ticket = place.ticket
-  database.change(rules.no_caller(), (state, _) => board.submit(edit state, ticket, caller, job))
+  commit.change(state => board.submit(edit state, ticket, caller, job))
 
   // A caller who has closed its sending side may still be reading, so it's owed the outcome of a
   // job that has started. So is one whose job is running at a shutdown.
@@ -82,7 +82,7 @@ pub fn call(edit connection: Connection, seat: Seat, job: Payload) {
       state => has_ended(state, caller, ticket),
     ) catch EndReason.draining {
       // The shutdown's time is up, but if the relay has stalled, an answer may still be unsaved.
-      as_cleanup(wait_for_disk)
+      as_cleanup(commit.wait_for_disk)
       if has_ended(database.state(), caller, ticket) { continue }
       fail EndReason.draining
     }
@@ -120,12 +120,7 @@ fn send_now(edit connection: Connection, line: Str) {
 }
 
 // This is false if the job has started since it was last seen waiting.
-fn withdraw(call: Ticket) -> Bool {
-  database.change(rules.no_caller(), (state, tx) => {
-    tx.allow_when_full()
-    board.withdraw(edit state, call)
-  })
-}
+fn withdraw(call: Ticket) -> Bool { commit.removal(state => board.withdraw(edit state, call)) }
 
 pub fn work(edit connection: Connection, seat: Seat, job_seconds: JobSeconds) {
   // **A worker only finishes the job of its own offer,** with the answer that it sent.
@@ -144,8 +139,10 @@ pub fn work(edit connection: Connection, seat: Seat, job_seconds: JobSeconds) {
   worker = seat.member
   place = places.new()
   ticket = place.ticket
-  if has_said_its_last(edit connection) { fail EndReason.closed }
-  database.change(rules.no_caller(), (state, _) => board.come_free(edit state, ticket, worker))
+  commit.change(
+    state => board.come_free(edit state, ticket, worker),
+    last_check: () => if has_said_its_last(edit connection) { fail EndReason.closed },
+  )
 
   answer = {
     assignment = wait_for_assignment(edit connection, ticket)
@@ -160,9 +157,11 @@ pub fn work(edit connection: Connection, seat: Seat, job_seconds: JobSeconds) {
     fail reason
   }
 
-  places.clear_stranded()
-  if not Shutdown.takes_answers() { fail Refusal.down }
-  database.change(rules.no_caller(), (state, _) => board.finish(edit state, ticket, answer))
+  commit.change(
+    state => board.finish(edit state, ticket, answer),
+    last_check: () => if not Shutdown.takes_answers() { fail Refusal.down },
+  )
+
   connection.send("OK\n")
 }
 
@@ -174,22 +173,14 @@ fn has_said_its_last(edit connection: Connection) -> Bool {
 // This is false if the offer has a job, even one that its worker hasn't been sent.
 fn withdraw_offer(offer: Ticket) -> Bool {
   database.state().board.assignment(offer) is none
-    and database.change(rules.no_caller(), (state, tx) => {
-      tx.allow_when_full()
-      board.withdraw_offer(edit state, offer)
-    })
+    and commit.removal(state => board.withdraw_offer(edit state, offer))
 }
 
 // Losing a job can make room for another, which mustn't go to a connection that is closing too.
 fn wait_for_other_hang_ups() {
   _ = tasks.sleep(time_to_quit)
-  wait_for_disk()  // A connection doesn't see its hang-up while it waits for a change.
+  commit.wait_for_disk()  // A connection doesn't see its hang-up while it waits for a change.
   _ = tasks.sleep(time_to_notice)
-}
-
-// Returns once all the earlier changes have been saved, or have failed.
-fn wait_for_disk() {
-  database.change(rules.no_caller(), (_, tx) => tx.allow_when_full()) catch _ {}
 }
 
 fn wait_for_assignment(edit connection: Connection, offer: Ticket) -> board.Assignment {

@@ -3,13 +3,12 @@ import error
 import net
 import server/listener { Connection, EndReason }
 import server/rate
-import server/rules
 import server/saved_state
 import ./board
+import ./commit
 import ./invitations { Admission, Code }
 import ./ledger { WriteOff }
 import ./members { Name }
-import ./places
 import ./protocol { Command }
 import ./queries
 import ./refusal { Refusal }
@@ -65,21 +64,16 @@ fn serve_member(edit connection: Connection, admission: Admission, job_seconds: 
       :favors => connection.send(queries.favors(member))
       :standing(worker) => connection.send(queries.standing(worker, member))
       :refuse(other) => {
-        database.change(rules.no_caller(), (state, _) => board.refuse(edit state, member, other))
+        commit.without_turns(state => board.refuse(edit state, member, other))
         connection.send("OK\n")
       }
       :accept(other) => {
-        places.clear_stranded()
-        database.change(rules.no_caller(), (state, _) => board.accept(edit state, member, other))
+        commit.change(state => board.accept(edit state, member, other))
         connection.send("OK\n")
       }
       :refused => connection.send(queries.refused(member))
       :limit(scope, amount) => {
-        places.clear_stranded()
-        database.change(rules.no_caller(), (state, _) => {
-          board.set_limit(edit state, member, scope, amount)
-        })
-
+        commit.change(state => board.set_limit(edit state, member, scope, amount))
         connection.send("OK\n")
       }
       :limits => connection.send(queries.limits(member))
@@ -106,11 +100,7 @@ fn forgive(edit connection: Connection, member: Name, debtor: Name, most: WriteO
     any saved_state.Database<State>.change<Size>(_, _) returned favors { line == "OK {favors}\n" }
   }
 
-  places.clear_stranded()
-  forgiven = database.change(rules.no_caller(), (state, _) => {
-    board.forgive(edit state, member, debtor, most)
-  })
-
+  forgiven = commit.change(state => board.forgive(edit state, member, debtor, most))
   connection.send("OK {forgiven}\n")
 }
 
@@ -147,7 +137,7 @@ fn sign_in(edit connection: Connection, admission: Admission) -> Seat {
     :join(name, shown) => {
       invitation = admit(connection, admission, shown)
       token = members.new_token()
-      database.change(rules.no_caller(), (state, _) => state.members.join(name, token, invitation))
+      commit.without_turns(state => state.members.join(name, token, invitation))
       seat = seats.new(name)
       connection.send("OK {token}\n")
       seat
