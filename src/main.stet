@@ -9,6 +9,7 @@ import server/listener
 import server/saved_state
 import ./blocklists
 import ./board
+import ./commands
 import ./invitations { Admission }
 import ./ledger
 import ./limits
@@ -79,7 +80,7 @@ claim never uses seats.Seat.give_up except [relay.call, relay.work]
 claim never uses board.come_free except [relay.work]
 claim never uses board.finish except [relay.work]
 claim never uses ledger.Ledger.settle except [board.finish]
-claim never uses ledger.Ledger.forgive except [talk.forgive]
+claim never uses ledger.Ledger.forgive except [commands.forgive]
 claim never uses ledger.Ledger.lower_debt except [ledger.Ledger.settle, ledger.Ledger.forgive]
 
 data Options is cli.Cli {

@@ -4,18 +4,17 @@ import net
 import server/listener { Connection, EndReason }
 import server/rate
 import server/saved_state
-import ./board
+import ./commands
 import ./commit
 import ./invitations { Admission, Code }
-import ./ledger { WriteOff }
-import ./members { Name }
+import ./members
 import ./protocol { Command }
 import ./queries
 import ./refusal { Refusal }
 import ./relay { JobSeconds }
 import ./seats { Seat }
 import ./shutdown
-import ./state { State, database }
+import ./state { database }
 
 const joins_per_address = rate.Rate { name: "joins", n: 100, per: 24h }
 
@@ -61,47 +60,18 @@ fn serve_member(edit connection: Connection, admission: Admission, job_seconds: 
     match read_command(edit connection) {
       :call(job) => relay.call(edit connection, seat, job)
       :work => relay.work(edit connection, seat, job_seconds)
+      :refuse(other) => commands.refuse(edit connection, member, other)
+      :accept(other) => commands.accept(edit connection, member, other)
+      :limit(scope, amount) => commands.limit(edit connection, member, scope, amount)
+      :forgive(debtor, most) => commands.forgive(edit connection, member, debtor, most)
       :favors => connection.send(queries.favors(member))
       :standing(worker) => connection.send(queries.standing(worker, member))
-      :refuse(other) => {
-        commit.without_turns(state => board.refuse(edit state, member, other))
-        connection.send("OK\n")
-      }
-      :accept(other) => {
-        commit.change(state => board.accept(edit state, member, other))
-        connection.send("OK\n")
-      }
       :refused => connection.send(queries.refused(member))
-      :limit(scope, amount) => {
-        commit.change(state => board.set_limit(edit state, member, scope, amount))
-        connection.send("OK\n")
-      }
       :limits => connection.send(queries.limits(member))
       :room(worker) => connection.send(queries.room(worker, member))
-      :forgive(debtor, most) => forgive(edit connection, member, debtor, most)
       :join(_, _) | :login(_, _) | :done(_) => fail Refusal.bad
     }
   }
-}
-
-fn forgive(edit connection: Connection, member: Name, debtor: Name, most: WriteOff) {
-  claim before board.forgive(_, creditor, other, asked) {
-    creditor == member and other == debtor and asked == most
-  }
-
-  // **A member is told just how many favors came off.**
-  claim before Connection.send(_, line) {
-    any board.forgive(_, _, _, _) returned favors { line == "OK {favors}\n" }
-  }
-
-  // That was in one change, which has been saved by then.
-  claim saved_state.Database<State>.change<Size>.calls.size <= 1
-  claim before Connection.send(_, line) {
-    any saved_state.Database<State>.change<Size>(_, _) returned favors { line == "OK {favors}\n" }
-  }
-
-  forgiven = commit.change(state => board.forgive(edit state, member, debtor, most))
-  connection.send("OK {forgiven}\n")
 }
 
 fn read_command(edit connection: Connection) -> Command {
