@@ -1,4 +1,6 @@
 // Carries one job, from the caller's side or from the worker's.
+part relay/calling
+
 import tasks
 import server/listener { Connection, EndReason, WaitResult }
 import ./board { Payload, Ticket }
@@ -18,109 +20,6 @@ const time_to_quit = 500ms
 const time_to_notice = 250ms
 
 const no_news = tasks.Notify.new()
-
-pub fn call(edit connection: Connection, seat: Seat, job: Payload) {
-  // **A caller is told the outcome of the job that it sent,** and nothing else.
-  claim places.new.calls.size <= 1
-  claim before board.submit(_, ticket, member, text) {
-    member == seat.member
-      and text == job
-      and any places.new() returned place { place.ticket == ticket }
-  }
-
-  claim before board.Board.stage(_, member, ticket) {
-    member == seat.member and any places.new() returned place { place.ticket == ticket }
-  }
-
-  claim before board.withdraw(_, ticket) {
-    any places.new() returned place { place.ticket == ticket }
-  }
-
-  claim before Connection.send(_, line) {
-    any board.Board.stage(_, _, _) returned stage {
-      match stage {
-        some(:done(worker, answer)) => line == "RESULT {worker} {answer}\n"
-        some(:lost(worker)) => line == "LOST {worker}\n"
-        else => false
-      }
-    }
-  }
-
-  // A connection that has given up its seat runs no more lines.
-  claim if succeeds { Seat.give_up never called }
-
-  caller = seat.member
-  place = places.new()
-  ticket = place.ticket
-  commit.change(state => board.submit(edit state, ticket, caller, job))
-
-  // A caller who has closed its sending side may still be reading, so it's owed the outcome of a
-  // job that has started. So is one whose job is running at a shutdown.
-  var has_hung_up = false
-  loop {
-    invariant has_hung_up or Seat.give_up never called
-
-    match database.state().board.stage(caller, ticket)
-        else panic("only this task removes its call") {
-      :done(worker, answer) => {
-        send_outcome(edit connection, "RESULT {worker} {answer}\n")
-        break
-      }
-      :lost(worker) => {
-        send_outcome(edit connection, "LOST {worker}\n")
-        break
-      }
-      :waiting(_) => {
-        if has_hung_up and withdraw(ticket) { fail EndReason.closed }
-        if listener.is_draining() and withdraw(ticket) { fail EndReason.draining }
-      }
-      :running(_) => {}
-    }
-
-    wake = wait_briefly(
-      edit connection,
-      state => has_ended(state, caller, ticket),
-    ) catch EndReason.draining {
-      // The shutdown's time is up, but if the relay has stalled, an answer may still be unsaved.
-      as_cleanup(commit.wait_for_disk)
-      if has_ended(database.state(), caller, ticket) { continue }
-      fail EndReason.draining
-    }
-
-    if wake is :peer_closed {
-      // It may well have gone, and a job can run for a day, so its member gets the seat back now.
-      seat.give_up()
-      has_hung_up = true
-    }
-  }
-
-  // A hang-up is only reported once, so a call that was sent ahead would never be withdrawn.
-  if has_hung_up {
-    connection.mark_idle()
-    fail EndReason.closed
-  }
-}
-
-fn has_ended(state: State, caller: Name, call: Ticket) -> Bool {
-  state.board.stage(caller, call) is some(:done(_, _) | :lost(_))
-}
-
-// A result has been paid for, so it isn't held back for later replies, or dropped by a shutdown.
-fn send_outcome(edit connection: Connection, line: Str) {
-  if tasks.is_canceled() {
-    return tasks.uncanceled(shutdown.time_for_late_results, () => send_now(edit connection, line))
-  }
-
-  send_now(edit connection, line)
-}
-
-fn send_now(edit connection: Connection, line: Str) {
-  connection.send(line)
-  connection.flush()
-}
-
-// This is false if the job has started since it was last seen waiting.
-fn withdraw(call: Ticket) -> Bool { commit.removal(state => board.withdraw(edit state, call)) }
 
 pub fn work(edit connection: Connection, seat: Seat, job_seconds: JobSeconds) {
   // **A worker only finishes the job of its own offer,** with the answer that it sent.
