@@ -1,6 +1,6 @@
 import random
+import ./fixtures { Debt, Few, Who, ledger_of, link, names, slow_standing, small_ledger }
 import ./ledger { Booking, BookingId, Ledger, Link }
-import ./ledgers { Debt, Few, Who, ledger_of, link, names, slow_standing, small_ledger }
 
 fn state_with(debts: [(Name, Name, Int)]) -> State {
   var state = State { ledger: ledger_of(debts) }

@@ -3,8 +3,8 @@
 // A connection's member is checked as it signs in, so the store isn't asked to check a caller.
 import server/rules
 import ./board
-import ./places
 import ./state { State, database }
+import ./tickets
 
 // Makes a change that may start a job. Use this one if in doubt.
 //
@@ -15,7 +15,7 @@ pub fn change<T: Copy + Owned, E: Copy + Owned>(
   edit_state: pure fn(edit State) -> T fails E,
   last_check: fn() fails E = no_check,
 ) -> T {
-  places.clear_stranded()
+  tickets.clear_stranded()
   last_check()
   database.change(rules.no_caller(), (state, _) => edit_state(edit state))
 }

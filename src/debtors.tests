@@ -1,5 +1,5 @@
+import ./fixtures { Debt, Who, ledger_of, link, names, slow_standing, small_ledger }
 import ./ledger { Booking, BookingId }
-import ./ledgers { Debt, Who, ledger_of, link, names, slow_standing, small_ledger }
 
 test "a caller is only among the debtors if they owe a caller too" {
   ledger = ledger_of([("ann", "bob", 1), ("bob", "cy", 1), ("cy", "di", 1)])

@@ -1,4 +1,4 @@
-import ./ledgers { ledger_of, link }
+import ./fixtures { ledger_of, link }
 
 fn ann_for_cy() -> Booking {
   Booking { worker: "ann", caller: "cy", chain: [link("ann", "bob"), link("bob", "cy")] }

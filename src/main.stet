@@ -14,7 +14,6 @@ import ./invitations { Admission }
 import ./ledger
 import ./limits
 import ./members
-import ./places { TicketRoll, Tickets }
 import ./privacy  // so that its proofs are checked
 import ./queries
 import ./relay { JobSeconds }
@@ -22,6 +21,7 @@ import ./seats { SeatRoll, Seats }
 import ./shutdown { Countdown, Shutdown }
 import ./state { database }
 import ./talk
+import ./tickets { TicketRoll, Tickets }
 
 // **A connection acts only in the name that it signed in with.**
 claim before board.submit(_, _, caller, _) inside talk.serve_member {
@@ -105,7 +105,7 @@ fn run_listener(address: net.Address, admission: Admission, job_seconds: JobSeco
     port => Console.line("listening on {address.line_with_port(port)}"),
     connection => talk.handle_connection(edit connection, admission, job_seconds),
     talk.send_goodbye,
-    background: () => _ = tasks.all(places.keep_clearing_stranded, shutdown.count_down),
+    background: () => _ = tasks.all(tickets.keep_clearing_stranded, shutdown.count_down),
   )
   if not has_listened { tasks.quit(1) }
 }

@@ -2,8 +2,8 @@
 import codec
 import sha256
 import server/store
+import ./error_word { ErrorWord }
 import ./invitations { Code }
-import ./refusal { Refusal }
 
 const max_members = 10_000
 
@@ -48,16 +48,16 @@ pub fn Members.join(edit self, name: Name, token: Str, invitation: Code? = none)
     @token_hash(name) == sha256.sha256(token) and not @was_helped(name)
   }
 
-  if invitation is some(code) and @used_codes.has(code) { fail Refusal.denied }
-  if @rows.has(name) { fail Refusal.taken }
-  if @rows.size() >= max_members { fail Refusal.full }
+  if invitation is some(code) and @used_codes.has(code) { fail ErrorWord.denied }
+  if @rows.has(name) { fail ErrorWord.taken }
+  if @rows.size() >= max_members { fail ErrorWord.full }
   @rows.insert(name, Member { token_hash: sha256.sha256(token) })
   if invitation is some(code) { @used_codes.insert(code, name) }
 }
 
-// A member can only refuse, limit or ask about someone else who is a member.
+// A REFUSE, ACCEPT, LIMIT, FORGIVE or ROOM can only name someone else who is a member.
 pub fn Members.check_other(self, member: Name, other: Name) {
-  if other == member or not @rows.has(other) { fail Refusal.bad }
+  if other == member or not @rows.has(other) { fail ErrorWord.bad }
 }
 
 pub fn Members.has_token(self, name: Name, token: Str) -> Bool {

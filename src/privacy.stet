@@ -2,9 +2,9 @@
 // can be told. Nothing calls this code.
 import sha256
 import ./board { Payload, Ticket, booking_id }
+import ./error_word { ErrorWord }
 import ./invitations { Code }
 import ./members { Members, Name }
-import ./refusal { Refusal }
 import ./state { State }
 
 // Whatever a worker answers, all that replies are made from is the same, but for the caller's own
@@ -62,14 +62,14 @@ fn outcomes(
   name: Name,
   guess: Str,
   codes: (Code?, Code?),
-) -> (Refusal?, Bool, Refusal?) {
+) -> (ErrorWord?, Bool, ErrorWord?) {
   // allow(lost-edit): this is a dry run.
-  first = refusal_to_join(edit members, owner, token, codes.0)
+  first = error_from_join(edit members, owner, token, codes.0)
   is_let_in = members.has_token(name, guess)
-  (first, is_let_in, refusal_to_join(edit members, name, guess, codes.1))
+  (first, is_let_in, error_from_join(edit members, name, guess, codes.1))
 }
 
-fn refusal_to_join(edit members: Members, name: Name, token: Str, code: Code?) -> Refusal? {
-  members.join(name, token, code) catch refusal { return refusal }
+fn error_from_join(edit members: Members, name: Name, token: Str, code: Code?) -> ErrorWord? {
+  members.join(name, token, code) catch word { return word }
   none
 }

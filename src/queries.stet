@@ -1,7 +1,7 @@
 // The replies to a member's questions about their own favors, list and limits.
 import cores
+import ./error_word { ErrorWord }
 import ./members { Name }
-import ./refusal { Refusal }
 import ./standing { Standings }
 import ./state { database }
 
@@ -19,7 +19,7 @@ pub fn favors(member: Name) -> Text {
 pub fn standing(worker: Name, caller: Name) -> Text {
   state = database.state()
   owed =
-    cores.compute(() => Standings.of(state.ledger, worker).owed_to(caller)) else fail Refusal.down
+    cores.compute(() => Standings.of(state.ledger, worker).owed_to(caller)) else fail ErrorWord.down
   "OK {owed}\n"
 }
 

@@ -6,13 +6,13 @@ import tasks
 import server/listener { Connection, EndReason, WaitResult }
 import ./board { Assignment, Payload, Ticket }
 import ./commit
+import ./error_word { ErrorWord }
 import ./members { Name }
-import ./places
 import ./protocol
-import ./refusal { Refusal }
 import ./seats { Seat }
 import ./shutdown { Shutdown }
 import ./state { State, database }
+import ./tickets
 
 pub type JobSeconds = Int where 1 <= it <= 86_400
 

@@ -1,7 +1,7 @@
 // Limits how many connections a member has signed in. The seats aren't in the store, so that a
 // failing disk can't keep one from being freed.
+import ./error_word { ErrorWord }
 import ./members { Name }
-import ./refusal { Refusal }
 
 const seats_per_member = 200
 
@@ -55,7 +55,7 @@ fn SeatRoll.release(edit self, member: Name, number: Int) {
 }
 
 pub fn new(member: Name) -> Seat {
-  number = Seats.issue(member) else fail Refusal.full
+  number = Seats.issue(member) else fail ErrorWord.full
   Seat { member, number }
 }
 

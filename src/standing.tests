@@ -1,5 +1,5 @@
+import ./fixtures { Debt, Who, ledger_of, link, names, slow_standing, small_ledger }
 import ./ledger { Booking, BookingId }
-import ./ledgers { Debt, Who, ledger_of, link, names, slow_standing, small_ledger }
 
 test "chains add up, and each counts for its weakest link" {
   ledger = ledger_of([("ann", "bob", 5), ("bob", "cy", 2), ("ann", "cy", 1), ("di", "ann", 9)])

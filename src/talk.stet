@@ -6,11 +6,11 @@ import server/rate
 import server/saved_state
 import ./commands
 import ./commit
+import ./error_word { ErrorWord }
 import ./invitations { Admission, Code }
 import ./members
 import ./protocol { Command }
 import ./queries
-import ./refusal { Refusal }
 import ./relay { JobSeconds }
 import ./seats { Seat }
 import ./shutdown
@@ -24,7 +24,7 @@ pub const options: listener.Options = listener.Options {
   memory_per_connection: 4 * protocol.max_line_size,
 }
 
-// Any refusal closes the connection, so the lines that were sent after a bad one never run.
+// Any ERR closes the connection, so the lines that were sent after a bad one never run.
 pub fn handle_connection(
   edit connection: Connection,
   admission: Admission,
@@ -33,7 +33,7 @@ pub fn handle_connection(
   serve_member(edit connection, admission, job_seconds) catch e {
     match e {
       EndReason(reason) => fail reason
-      Refusal(refusal) => connection.send(error_line(refusal))
+      ErrorWord(word) => connection.send(error_line(word))
       error.Error(failure) => {
         Log.line("can't save a change: {failure}")
         connection.send(error_line(:down))
@@ -51,7 +51,7 @@ pub fn send_goodbye(socket: net.Conn, reason: EndReason) {
   }
 }
 
-fn error_line(refusal: Refusal) -> Text { "ERR {refusal.name}\n" }
+fn error_line(word: ErrorWord) -> Text { "ERR {word.name}\n" }
 
 fn serve_member(edit connection: Connection, admission: Admission, job_seconds: JobSeconds) {
   seat = sign_in(edit connection, admission)
@@ -69,14 +69,14 @@ fn serve_member(edit connection: Connection, admission: Admission, job_seconds: 
       :refused => connection.send(queries.refused(member))
       :limits => connection.send(queries.limits(member))
       :room(worker) => connection.send(queries.room(worker, member))
-      :join(_, _) | :login(_, _) | :done(_) => fail Refusal.bad
+      :join(_, _) | :login(_, _) | :done(_) => fail ErrorWord.bad
     }
   }
 }
 
 fn read_command(edit connection: Connection) -> Command {
   connection.mark_idle()  // A shutdown doesn't wait for a connection that is between requests.
-  protocol.parse(connection.read_line(protocol.max_line_size)) else fail Refusal.bad
+  protocol.parse(connection.read_line(protocol.max_line_size)) else fail ErrorWord.bad
 }
 
 fn sign_in(edit connection: Connection, admission: Admission) -> Seat {
@@ -113,12 +113,12 @@ fn sign_in(edit connection: Connection, admission: Admission) -> Seat {
       seat
     }
     :login(name, token) => {
-      if not database.state().members.has_token(name, token) { fail Refusal.denied }
+      if not database.state().members.has_token(name, token) { fail ErrorWord.denied }
       seat = seats.new(name)
       connection.send("OK\n")
       seat
     }
-    else => fail Refusal.bad
+    else => fail ErrorWord.bad
   }
 }
 
@@ -126,11 +126,11 @@ fn sign_in(edit connection: Connection, admission: Admission) -> Seat {
 fn admit(connection: Connection, admission: Admission, shown: Text?) -> Code? {
   match (admission, shown) {
     (:open, none) => {
-      if not rate.spend(joins_per_address, "{connection.source()}", 1) { fail Refusal.often }
+      if not rate.spend(joins_per_address, "{connection.source()}", 1) { fail ErrorWord.often }
       none
     }
-    (:open, some(_)) => fail Refusal.bad
+    (:open, some(_)) => fail ErrorWord.bad
     (:invited(codes), some(text)) if Code.of(text) is some(code) and codes.has(code) => code
-    (:invited(_), _) => fail Refusal.denied
+    (:invited(_), _) => fail ErrorWord.denied
   }
 }

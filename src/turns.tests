@@ -1,4 +1,4 @@
-import ./ledgers { ledger_of }
+import ./fixtures { ledger_of }
 
 const taker = Caller { name: "taker", is_newcomer: false }
 const giver = Caller { name: "giver", is_newcomer: false }

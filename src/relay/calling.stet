@@ -4,19 +4,19 @@ part of relay
 // Queues a job, waits for it to end, and tells the caller how it did.
 pub fn call(edit connection: Connection, seat: Seat, job: Payload) {
   // **A caller is told the outcome of the job that it sent,** and nothing else.
-  claim places.new.calls.size <= 1
+  claim tickets.new.calls.size <= 1
   claim before board.submit(_, ticket, member, text) {
     member == seat.member
       and text == job
-      and any places.new() returned place { place.ticket == ticket }
+      and any tickets.new() returned owned { owned.ticket == ticket }
   }
 
   claim before board.Board.stage(_, member, ticket) {
-    member == seat.member and any places.new() returned place { place.ticket == ticket }
+    member == seat.member and any tickets.new() returned owned { owned.ticket == ticket }
   }
 
   claim before board.withdraw(_, ticket) {
-    any places.new() returned place { place.ticket == ticket }
+    any tickets.new() returned owned { owned.ticket == ticket }
   }
 
   claim before Connection.send(_, line) {
@@ -32,9 +32,9 @@ pub fn call(edit connection: Connection, seat: Seat, job: Payload) {
   // A connection that has given up its seat runs no more lines.
   claim if succeeds { Seat.give_up never called }
 
-  place = places.new()
-  commit.change(state => board.submit(edit state, place.ticket, seat.member, job))
-  outcome = wait_for_outcome(edit connection, seat, place.ticket)
+  owned = tickets.new()
+  commit.change(state => board.submit(edit state, owned.ticket, seat.member, job))
+  outcome = wait_for_outcome(edit connection, seat, owned.ticket)
   send_outcome(edit connection, outcome.line)
   if outcome.has_hung_up { close_after_hang_up(edit connection) }
 }

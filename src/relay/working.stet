@@ -17,18 +17,18 @@ pub fn work(edit connection: Connection, seat: Seat, job_seconds: JobSeconds) {
   // A job can start as soon as the offer is made, so this is the last time to wait for the worker
   // to read without the job's limit.
   connection.flush()
-  place = places.new()
-  make_offer(edit connection, place.ticket, seat.member)
+  owned = tickets.new()
+  make_offer(edit connection, owned.ticket, seat.member)
 
   answer = {
-    assignment = wait_for_assignment(edit connection, place.ticket)
+    assignment = wait_for_assignment(edit connection, owned.ticket)
     run_job(edit connection, assignment, job_seconds)
   } catch EndReason(reason) {
-    if reason is :closed | :aborted { leave_after_hang_up(seat, place.ticket) }
+    if reason is :closed | :aborted { leave_after_hang_up(seat, owned.ticket) }
     fail reason
   }
 
-  save_answer(place.ticket, answer)
+  save_answer(owned.ticket, answer)
   connection.send("OK\n")
 }
 
@@ -55,11 +55,11 @@ fn run_job(edit connection: Connection, assignment: Assignment, seconds: JobSeco
     ask_within(edit connection, message, Duration.from_seconds(seconds))
   }) catch reason {
     fail_if_shut_down()
-    if reason is :idle { fail Refusal.late }
+    if reason is :idle { fail ErrorWord.late }
     fail reason
   }
 
-  some(:done(answer)) = protocol.parse(line) else fail Refusal.bad
+  some(:done(answer)) = protocol.parse(line) else fail ErrorWord.bad
   answer
 }
 
@@ -88,7 +88,7 @@ fn save_answer(offer: Ticket, answer: Payload) {
 // after that isn't paid for, since there might be no time left to send its result.
 
 fn fail_if_shut_down() {
-  if not Shutdown.takes_answers() { fail Refusal.down }
+  if not Shutdown.takes_answers() { fail ErrorWord.down }
 }
 
 // ## Hang-ups

@@ -47,7 +47,7 @@ test "a member can have 200 connections, counting the one that joined, and other
   })
 }
 
-test "of several who sign in at once, only as many get in as there are places" {
+test "of several who sign in at once, only as many get in as there are seats" {
   with_club(["ann"], club => {
     for i in 0..197 { club.park("ann-{i}", "ann", "WORK") }
     replies =
@@ -56,8 +56,8 @@ test "of several who sign in at once, only as many get in as there are places" {
   })
 }
 
-// A job's limit is long here, so that a place which is only freed by the job's end would show.
-test "however a connection ends, and whatever it was doing, just its own place is free again" (
+// A job's limit is long here, so that a seat which is only freed by the job's end would show.
+test "however a connection ends, and whatever it was doing, just its own seat is free again" (
   endings: [Ending; 8],
 ) {
   with_club(["ann"], job_seconds: 3_600, club => {
@@ -93,7 +93,7 @@ test "however a connection ends, and whatever it was doing, just its own place i
   })
 }
 
-test "a worker who hangs up on a job frees her place among the 200 at once" {
+test "a worker who hangs up on a job frees her seat among the 200 at once" {
   with_club(["ann", "dan"], club => {
     club.limit("ann", ["* 1"])
     for i in 0..2 { club.park("ann-{i}", "ann", "WORK") }

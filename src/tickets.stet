@@ -25,13 +25,13 @@ fn TicketRoll.remove_stranded(edit self, tickets: [Ticket]) {
 }
 
 // However a call or an offer ends, even in a panic, dropping this takes it off the board.
-pub unique type Place { pub readonly ticket: Ticket } cleanup leave(ticket)
+pub unique type OwnedTicket { pub readonly ticket: Ticket } cleanup leave(ticket)
 
 // No ticket is issued until the stranded ones are cleared, so an outage doesn't pile up more of
 // them.
-pub fn new() -> Place {
+pub fn new() -> OwnedTicket {
   clear_stranded()
-  Place { ticket: Tickets.issue() }
+  OwnedTicket { ticket: Tickets.issue() }
 }
 
 fn leave(ticket: Ticket) {

@@ -1,5 +1,5 @@
-// Why the relay refused a request. The client gets "ERR" and the case's name, and is disconnected.
-pub type Refusal =
+// Why a request failed. The client gets "ERR" and the case's name, and is disconnected.
+pub type ErrorWord =
   | bad     // The line isn't a command, or isn't one that can be sent now.
   | taken   // A member already has that name.
   | denied  // The name, the token or the invitation is wrong.

@@ -1,4 +1,4 @@
-// Helpers for tests that need a ledger.
+// Ledgers for tests to start from, and a slow model of standing.
 import ./ledger { Booking, BookingId, Ledger, Link }
 import ./members { Name }
 
