@@ -2,7 +2,6 @@
 // shares no code with the choice that it judges.
 import ./board { Ticket, booking_id }
 import ./groups { standing }
-import ./ledger { Booking }
 import ./matching { is_allowed, is_newcomers_turn, usual_in_a_row }
 import ./members { Name }
 import ./state { State }
@@ -40,27 +39,4 @@ spec fn is_counted(before: State, after: State, worker: Name, is_newcomers: Bool
     and every other: Name {
       other == worker or identical(after.board.rota(other), before.board.rota(other))
     }
-}
-
-// **Invented accounts gain nothing in the queue.** Outside the newcomers' share, one of a group
-// only passes an earlier job that an outside worker may take if outsiders owe the group a favor.
-// The job is then booked on a chain, so finishing it uses up one of those.
-pub proof fn passing_is_paid_for(
-  before: State,
-  after: State,
-  offer: Ticket,
-  booking: Booking,
-  passed: Ticket,
-  group: SpecSet<Name>,
-) {
-  require is_fair_turn(before, after, offer, booking.worker)
-  require after.ledger.booking(booking_id(offer)) == booking
-  require after.board.waiting_for(after.blocklists, booking.worker, passed) is some(caller)
-    and is_allowed(before, booking.worker, caller)
-  require after.board.assignment(offer) is some(job) and passed < job.call
-  require group.has(booking.caller), not group.has(booking.worker)
-  claim (usual_in_a_row(before, booking.worker) >= 9 and usual_in_a_row(after, booking.worker) == 0)
-    or (before.ledger.owed_to_group(group) >= 1 and not booking.chain.is_empty())
-
-  groups.standing_was_earned(before.ledger, group, booking.worker, booking.caller)
 }

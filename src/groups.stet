@@ -100,12 +100,3 @@ pub proof fn none_is_gained(before: Ledger, after: Ledger, worker: Name, caller:
     closed_has_no_standing(after, group, worker, caller)
   }
 }
-
-// **Invented accounts can't multiply real favors.** However much a group's members owe each other,
-// none has more standing with an outsider than all the outsiders owe the group.
-pub proof fn standing_was_earned(ledger: Ledger, group: SpecSet<Name>, worker: Name, caller: Name) {
-  require group.has(caller), not group.has(worker)
-  claim standing(ledger, worker, caller) <= ledger.owed_to_group(group)
-
-  prove inflow(ledger, group) <= ledger.owed_to_group(group)
-}

@@ -215,13 +215,6 @@ pub spec fn Ledger.balance(self, member: Name) -> Int {
   @debts.entries().sum(entry => worth(link_at(entry.0), member) * entry.1)
 }
 
-// Nobody outside the group owes anything to anyone in it.
-pub spec fn Ledger.is_cut_off(self, group: Set<Name>) -> Bool {
-  every link: Link {
-    if group.has(link.creditor) and not group.has(link.debtor) { @owed(link) == 0 }
-  }
-}
-
 // All that those outside a group owe to those in it.
 pub spec fn Ledger.owed_to_group(self, group: SpecSet<Name>) -> Int {
   @debts.entries().sum(entry => entering(link_at(entry.0), group) * entry.1)
@@ -359,13 +352,6 @@ pub fn Ledger.settle(edit self, id: BookingId) -> Booking {
   // A loan that's finished counts as it did while it ran.
   claim every link: Link {
     @outstanding(link) == old @outstanding(link) - result.chain.count_of(link)
-  }
-
-  // **Helping each other earns a group nothing from outside.** Only a job that one of them does for
-  // an outsider can leave an outsider owing them.
-  claim every group: Set<Name> {
-    helps_outsider = group.has(result.worker) and not group.has(result.caller)
-    if old @is_cut_off(group) and not helps_outsider { @is_cut_off(group) }
   }
 
   booking = @release(id)

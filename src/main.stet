@@ -10,6 +10,7 @@ import server/saved_state
 import ./blocklists
 import ./board
 import ./commands
+import ./invented_accounts  // so that its proofs are checked
 import ./invitations { Admission }
 import ./ledger
 import ./limits

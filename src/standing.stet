@@ -59,9 +59,6 @@ spec fn are_reached(nodes: Map<Name, Size>, worker: Name, ledger: Ledger) -> Boo
 
 pub fn Standings.of(ledger: Ledger, worker: Name) -> Standings {
   claim result.worker == worker and identical(result.ledger, ledger)
-  claim every group: Set<Name> {
-    if ledger.is_cut_off(group) and not group.has(worker) { is_outside(result.nodes, group) }
-  }
 
   var nodes = Map<Name, Size>(), links = List<Link>(), edges = List<Edge>()
   nodes[worker] = 0
@@ -69,10 +66,6 @@ pub fn Standings.of(ledger: Ledger, worker: Name) -> Standings {
   // A Map keeps its keys in order of arrival, so it's also the queue of members to visit.
   var debtor: Size = 0
   while debtor < nodes.size {
-    invariant every group: Set<Name> {
-      if ledger.is_cut_off(group) and not group.has(worker) { is_outside(nodes, group) }
-    }
-
     invariant is_numbered(nodes, worker) and debtor <= nodes.size
     invariant are_edges(edges, links, nodes, ledger)
     invariant has_links_from(links, nodes, debtor, ledger)
@@ -114,10 +107,6 @@ pub fn Standings.of(ledger: Ledger, worker: Name) -> Standings {
     links,
     ledger: proof_only(ledger),
   }
-}
-
-spec fn is_outside(nodes: Map<Name, Size>, group: Set<Name>) -> Bool {
-  every name, _ in nodes { not group.has(name) }
 }
 
 // The flow's bottleneck also limits the standing of everyone else who is behind it.
@@ -239,10 +228,4 @@ pub fn Standings.chain_to(self, caller: Name) -> List<Link> {
 
   if not @owes(caller) { return [] }
   @network.shortest_path_in(@flow_to(caller), @nodes[caller]).map(edge => @links[edge])
-}
-
-// **Accounts that only help each other have no standing with anyone else.**
-pub proof fn a_ring_has_no_standing(ledger: Ledger, ring: Set<Name>, worker: Name, caller: Name) {
-  require ledger.is_cut_off(ring), ring.has(caller), not ring.has(worker)
-  claim if Standings.of(ledger, worker) returns standings { standings.owed_to(caller) == 0 }
 }
