@@ -1,65 +1,27 @@
 #!/usr/bin/env python3
 """Tries the built relay on real sockets: its largest job, a crowd, a kill and a shutdown.
 
-It also has resets, small socket buffers, and callers who close just their sending side.
+It also has resets, small socket buffers, and callers who close just their sending side. Each scene
+has a relay and members of its own. To run only some, name them:
+
+    PROGRAM=tmp/main PORT=7000 test/run.py a_quitter_loses_one_job
 """
 import asyncio
 import collections
-import os
+import pathlib
 import random
 import resource
-import signal
 import socket
-import struct
+import sys
 
-PROGRAM, PORT = os.environ["PROGRAM"], int(os.environ["PORT"])
-MAX_PAYLOAD, MAX_MEMBERS = 64 << 10, 10_000
+from harness import ENDINGS, MAX_MEMBERS, MAX_PAYLOAD, PORT, Relay
 
-
-class Client:
-    @classmethod
-    async def connect(cls):
-        client = cls()
-        client.reader, client.writer = await asyncio.open_connection(
-            "127.0.0.1", PORT, limit=2 * MAX_PAYLOAD)
-        return client
-
-    async def read(self):
-        return (await self.reader.readline()).decode().rstrip("\n")
-
-    async def ask(self, line):
-        self.writer.write(f"{line}\n".encode())
-        return await self.read()
+SCENES = {}
 
 
-async def start_relay(*options):
-    relay = await asyncio.create_subprocess_exec(
-        PROGRAM, "--listen", f"127.0.0.1:{PORT}", *options, stdout=asyncio.subprocess.PIPE)
-    assert (await relay.stdout.readline()).startswith(b"listening")
-    return relay
-
-
-async def join(name):
-    client = await Client.connect()
-    status, token = (await client.ask(f"JOIN {name}")).split()
-    client.writer.close()
-    assert status == "OK"
-    return token
-
-
-async def login(name, token):
-    client = await Client.connect()
-    assert await client.ask(f"LOGIN {name} {token}") == "OK"
-    return client
-
-
-async def balance(name, token):
-    client, total = await login(name, token), 0
-    for _ in range(int((await client.ask("FAVORS")).split()[1])):
-        _, creditor, favors = (await client.read()).split()
-        total += int(favors) if creditor == name else -int(favors)
-    client.writer.close()
-    return total
+def scene(function):
+    SCENES[function.__name__] = function
+    return function
 
 
 async def reverse_jobs(worker, most_seconds=0):
@@ -68,114 +30,134 @@ async def reverse_jobs(worker, most_seconds=0):
         assert await worker.ask("DONE " + line.split(" ", 3)[3][::-1]) == "OK"
 
 
-async def call_many(name, caller, balances):
-    for size in [MAX_PAYLOAD] + [20] * 20:
-        job = f"{name}:{size}".ljust(size, "x")
-        status, worker, answer = (await caller.ask(f"CALL {job}")).split(" ", 2)
-        assert status == "RESULT" and worker != name and answer == job[::-1]
-        balances[worker] += 1
-        balances[name] -= 1
-    assert await caller.ask("CALL " + "x" * (MAX_PAYLOAD + 1)) == "ERR bad"
+@scene
+async def a_crowds_balances_outlast_a_kill(relay):
+    """A hundred members call at once, and twenty of them also work. Ten of those forgive debts."""
+    await relay.start()
+    members = await relay.join_many("m", 100)
+    balances = collections.Counter()
+
+    async def call_many(member, caller):
+        for size in [MAX_PAYLOAD] + [20] * 20:
+            job = f"{member.name}:{size}".ljust(size, "x")
+            status, worker, answer = (await caller.ask(f"CALL {job}")).split(" ", 2)
+            assert status == "RESULT" and worker != member.name and answer == job[::-1]
+            balances[worker] += 1
+            balances[member.name] -= 1
+        assert await caller.ask("CALL " + "x" * (MAX_PAYLOAD + 1)) == "ERR bad"
+
+    async def forgive_at_random(member):
+        """Jobs are running meanwhile, and hold some of the favors that this asks for."""
+        client = await member.login()
+        for debtor in random.choices([other for other in members if other != member], k=100):
+            most = random.choice([1, 2, 1_000_000])
+            status, forgiven = (await client.ask(f"FORGIVE {debtor.name} {most}")).split()
+            assert status == "OK" and 0 <= int(forgiven) <= most
+            balances[member.name] -= int(forgiven)
+            balances[debtor.name] += int(forgiven)
+
+    workers = [await member.login() for member in members[:20]]
+    working = asyncio.gather(*map(reverse_jobs, workers), return_exceptions=True)
+    callers = [await member.login() for member in members]
+    await asyncio.gather(*map(call_many, members, callers), *map(forgive_at_random, members[:10]))
+
+    # Whatever chains were settled, each balance is the jobs done less the jobs received, but for
+    # what was forgiven.
+    await relay.kill()
+    await working
+    await relay.start()
+    for member in members:
+        assert await member.balance() == balances[member.name], member.name
 
 
-async def forgive_at_random(member, tokens, balances):
-    """Jobs are running meanwhile, and hold some of the favors that this asks for."""
-    client = await login(member, tokens[member])
-    for debtor in random.choices([name for name in tokens if name != member], k=100):
-        most = random.choice([1, 2, 1_000_000])
-        status, forgiven = (await client.ask(f"FORGIVE {debtor} {most}")).split()
-        assert status == "OK" and 0 <= int(forgiven) <= most
-        balances[member] -= int(forgiven)
-        balances[debtor] += int(forgiven)
-    client.writer.close()
-
-
-async def half_closed_caller_gets_its_result(tokens):
-    worker, caller = await login("m0", tokens["m0"]), await login("m1", tokens["m1"])
-    caller.writer.write(b"CALL 6*7\nCALL never starts\n")
-    assert await worker.ask("WORK") == "JOB m1 60 6*7"
-    caller.writer.write_eof()
+@scene
+async def a_half_closed_caller_gets_its_result(relay):
+    await relay.start()
+    ann, bob = await relay.join_all("ann", "bob")
+    worker, caller = await ann.login(), await bob.login()
+    caller.send("CALL 6*7\nCALL never starts")
+    assert await worker.ask("WORK") == "JOB bob 60 6*7"
+    caller.half_close()
     await asyncio.sleep(0.2)
     assert await worker.ask("DONE 42") == "OK"
-    assert await caller.reader.read() == b"RESULT m0 42\n"
-    worker.writer.close()
+    assert await caller.reader.read() == b"RESULT ann 42\n"
 
 
-async def call_and_half_close(name, token):
-    """Whenever a caller closes its sending side, it pays for just the results that it hears."""
-    expected = await balance(name, token)
-    for _ in range(40):
-        caller, jobs = await login(name, token), ["abc", "def", "ghi"][:random.randint(1, 3)]
-        caller.writer.write("".join(f"CALL {job}\n" for job in jobs).encode())
-        await asyncio.sleep(random.choice([0, random.uniform(0, 0.03)]))
-        caller.writer.write_eof()
-        heard = [line.split() for line in (await caller.reader.read()).decode().splitlines()]
-        caller.writer.close()
+@scene
+async def a_half_closed_caller_pays_for_just_what_it_hears(relay):
+    """There are too few workers, so a job may be waiting, starting, running or done at the close."""
+    await relay.start()
 
-        results = [("RESULT", job[::-1]) for job in jobs]
-        assert [(status, answer) for status, _, answer in heard] == results[:len(heard)]
-        expected -= len(heard)
-        assert await balance(name, token) == expected, f"{name} paid for a result that it never got"
+    async def call_and_half_close(member):
+        expected = 0
+        for _ in range(40):
+            caller, jobs = await member.login(), ["abc", "def", "ghi"][:random.randint(1, 3)]
+            caller.send("\n".join(f"CALL {job}" for job in jobs))
+            await asyncio.sleep(random.choice([0, random.uniform(0, 0.03)]))
+            caller.half_close()
+            heard = [line.split() for line in (await caller.reader.read()).decode().splitlines()]
+            caller.close()
 
+            results = [("RESULT", job[::-1]) for job in jobs]
+            assert [(status, answer) for status, _, answer in heard] == results[:len(heard)]
+            expected -= len(heard)
+            assert await member.balance() == expected, f"{member.name} paid for an unheard result"
 
-async def half_close_at_any_moment(tokens):
-    # There are too few workers, so a job may be waiting, starting, running or done by then.
-    members = list(tokens.items())
-    workers = [await login(*member) for member in members[:4]]
+    workers = [await member.login() for member in await relay.join_many("worker", 4)]
     working = [asyncio.create_task(reverse_jobs(worker, 0.01)) for worker in workers]
-    await asyncio.gather(*(call_and_half_close(*member) for member in members[4:14]))
+    await asyncio.gather(*map(call_and_half_close, await relay.join_many("caller", 10)))
     for task in working:
         assert task.cancel(), "a worker stopped early"
+    await relay.shut_down()
 
 
-def reset(writer):
-    linger = struct.pack("ii", 1, 0)
-    writer.get_extra_info("socket").setsockopt(socket.SOL_SOCKET, socket.SO_LINGER, linger)
-    writer.transport.abort()
-
-
-async def ask_once(line):
-    client = await Client.connect()
-    reply = await client.ask(line)
-    client.writer.close()
-    return reply
-
-
-async def ended_callers_free_their_places(tokens):
+@scene
+async def ended_callers_free_their_seats(relay):
     """All of a member's 200 connections end while their jobs run, and 200 more can then sign in."""
-    caller, worker = [(name, tokens[name]) for name in ["m98", "m99"]]
-    callers = [await login(*caller) for _ in range(200)]
-    workers = [await login(*worker) for _ in range(200)]
-    for client in callers:
-        client.writer.write(b"CALL job\n")
-    for client in workers:
-        assert await client.ask("WORK") == "JOB m98 60 job"
-    assert await ask_once("LOGIN %s %s" % caller) == "ERR full"
+    await relay.start()
+    ann, bob = await relay.join_all("ann", "bob")
+    callers, workers = await bob.login_many(200), await ann.login_many(200)
+    for caller in callers:
+        caller.send("CALL job")
+    for worker in workers:
+        assert await worker.ask("WORK") == "JOB bob 60 job"
+    assert await relay.ask_once(bob.login_line) == "ERR full"
 
-    endings = [reset, asyncio.StreamWriter.close, asyncio.StreamWriter.write_eof]
-    for number, client in enumerate(callers):
-        endings[number % 3](client.writer)
+    for number, caller in enumerate(callers):
+        ENDINGS[number % 3](caller)
     await asyncio.sleep(2)
-    later = [await login(*caller) for _ in range(200)]
-    assert await ask_once("LOGIN %s %s" % caller) == "ERR full"
+    await bob.login_many(200)
+    assert await relay.ask_once(bob.login_line) == "ERR full"
 
-    for client in workers:
-        assert await client.ask("DONE answer") == "OK"
-    for client in callers[2::3]:
-        assert await client.read() == "RESULT m99 answer"
-    for client in callers + workers + later:
-        client.writer.close()
+    for worker in workers:
+        assert await worker.ask("DONE answer") == "OK"
+    for half_closed in callers[2::3]:
+        assert await half_closed.read() == "RESULT ann answer"
+    await relay.shut_down()
 
 
-async def takers_get_just_the_shared_limit(lender, takers):
+@scene
+async def takers_get_just_the_shared_limit(relay):
     """Workers and takers all arrive at once, and each job that's dropped lets one more start."""
-    owner = await login(*lender)
+    await relay.start()
+    lender, helper = await relay.join_all("lender", "helper")
+    takers = await relay.join_many("taker", 20)
+
+    # Someone else does a job for each taker, since the newcomers' turn would ignore the limit.
+    helping = await helper.login()
+    for taker in takers:
+        caller = await taker.login()
+        caller.send("CALL job")
+        assert await helping.ask("WORK") == f"JOB {taker.name} 60 job"
+        assert await helping.ask("DONE answer") == "OK"
+
+    owner = await lender.login()
     assert await owner.ask("LIMIT * 5") == "OK"
-    workers = [await login(*lender) for _ in range(199)]
-    callers = [await login(*taker) for taker in takers for _ in range(10)]
+    workers = await lender.login_many(199)
+    callers = [caller for taker in takers for caller in await taker.login_many(10)]
     offers = {asyncio.create_task(worker.ask("WORK")): worker for worker in workers}
     for caller in callers:
-        caller.writer.write(b"CALL job\n")
+        caller.send("CALL job")
 
     async def started(count):
         while sum(offer.done() for offer in offers) < count:
@@ -188,80 +170,56 @@ async def takers_get_just_the_shared_limit(lender, takers):
 
     for _ in range(10):
         for worker in await started(5):
-            reset(worker.writer)
+            worker.reset()
     for worker in await started(5):
         assert await worker.ask("DONE answer") == "OK"
     await started(0)
-    for client in [owner, *workers, *callers]:
-        client.writer.close()
+    for offer in offers:
+        offer.cancel()
 
 
-async def a_quitter_loses_one_job(ann, bob, dan):
-    """However she ends her connections, the calls that her limit held back go on waiting."""
-    owner = await login(*ann)
-    assert await owner.ask("LIMIT * 1") == "OK"
-    for ending in [reset, asyncio.StreamWriter.close, asyncio.StreamWriter.write_eof]:
-        workers = [await login(*ann) for _ in range(199)]
-        callers = [await login(*dan) for _ in range(199)]
-        outcomes = [asyncio.create_task(caller.ask("CALL job")) for caller in callers]
-        assert await workers[0].ask("WORK") == "JOB dan 60 job"
-        for worker in workers[1:]:
-            worker.writer.write(b"WORK\n")
-        await asyncio.sleep(0.2)
-        for worker in workers:
-            ending(worker.writer)
-        await asyncio.sleep(2)
-        assert [outcome.result() for outcome in outcomes if outcome.done()] == ["LOST ann"]
-        assert await owner.ask("LIMITS") == "OK 1" and await owner.read() == "* 1 0"
+@scene
+async def invitations_fill_the_relay(relay):
+    """Each code is shown twice at once, and a JOIN that finds no room leaves its code unused."""
+    await relay.start()
+    founders = await relay.join_many("founder", 100)
+    await relay.shut_down()
 
-        helper = await login(*bob)
-        for _ in range(198):
-            assert await helper.ask("WORK") == "JOB dan 60 job"
-            assert await helper.ask("DONE answer") == "OK"
-        assert (await asyncio.gather(*outcomes)).count("RESULT bob answer") == 198
-        for client in [helper, *workers, *callers]:
-            client.writer.close()
+    codes = [f"{number:064}" for number in range(MAX_MEMBERS)]
+    pathlib.Path(relay.folder.name, "invites").write_text("\n".join(codes))
+    await relay.start("--invites", "invites")
+    for founder in founders:
+        await founder.login()
+
+    async def join_twice(number):
+        lines = [f"JOIN {side}{number} {codes[number]}" for side in "ab"]
+        error, welcome = sorted(await asyncio.gather(*map(relay.ask_once, lines)))
+        assert error == "ERR denied" and welcome.startswith("OK ")
+
+    room = MAX_MEMBERS - len(founders)
+    for first in range(0, room, 100):
+        await asyncio.gather(*map(join_twice, range(first, min(first + 100, room))))
+    for _ in range(2):
+        assert await relay.ask_once(f"JOIN late {codes[room]}") == "ERR full"
 
 
-async def a_shutdown_sends_what_it_charges_for(relay, ann, bob):
-    """Returns how many results were sent. The largest answers arrive from before it ends to after."""
-    callers = [await login(*bob) for _ in range(190)]
-    workers = [await login(*ann) for _ in range(190)]
-    answer = "x" * MAX_PAYLOAD
-
-    async def run_job(caller, worker, delay):
-        outcome = asyncio.create_task(caller.read())
-        await asyncio.sleep(delay)
-        reply = await (worker.read() if worker.writer.is_closing() else worker.ask(f"DONE {answer}"))
-        assert (reply, await outcome) in [
-            ("OK", f"RESULT ann {answer}"), ("ERR down", "LOST ann"), ("ERR down", "ERR down")]
-        return reply == "OK"
-
-    for caller, worker in zip(callers, workers):
-        caller.writer.write(b"CALL job\n")
-        assert await worker.ask("WORK") == "JOB bob 60 job"
-    relay.send_signal(signal.SIGTERM)
-    delays = [1] + [2.9 + 0.003 * number for number in range(189)]
-    paid = await asyncio.gather(*map(run_job, callers, workers, delays))
-    assert paid[0] and await relay.wait() == 0
-    return sum(paid)
-
-
-async def unread_replies_hold_no_job(tokens):
+@scene
+async def unread_replies_hold_no_job(relay):
     """Some of these batches just fill the sockets' buffers, so that the relay's last write waits."""
-    ann, bob, dan = [(name, tokens[name]) for name in ["ann", "bob", "dan"]]
-    owner = await login(*dan)
+    await relay.start("--job-seconds", "2")
+    ann, bob, dan = await relay.join_all("ann", "bob", "dan")
+    owner = await dan.login()
     for number in range(30):
-        await join(f"{number:032}")
-        assert await owner.ask(f"REFUSE {number:032}") == "OK"
+        refused = await relay.join(f"{number:032}")
+        assert await owner.ask(f"REFUSE {refused.name}") == "OK"
 
     for count in range(200, 401, 20):
         with socket.socket() as deaf:
             deaf.setsockopt(socket.SOL_SOCKET, socket.SO_RCVBUF, 2048)
             deaf.connect(("127.0.0.1", PORT))
-            deaf.sendall(("LOGIN %s %s\n" % dan + "REFUSED\n" * count + "WORK\n").encode())
+            deaf.sendall((f"{dan.login_line}\n" + "REFUSED\n" * count + "WORK\n").encode())
             await asyncio.sleep(0.5)
-            caller, worker = await login(*bob), await login(*ann)
+            caller, worker = await bob.login(), await ann.login()
             outcome = asyncio.create_task(caller.ask("CALL j"))
             await asyncio.sleep(0.1)
             job = asyncio.create_task(worker.ask("WORK"))
@@ -272,83 +230,71 @@ async def unread_replies_hold_no_job(tokens):
             else:
                 assert outcome.done() and outcome.result() == "LOST dan", f"stuck behind {count}"
             for client in [caller, worker]:
-                client.writer.close()
+                client.close()
 
 
-async def invitations_fill_the_relay(codes, room):
-    """Each code is shown twice at once, and a JOIN that finds no room leaves its code unused."""
-    async def join_twice(number):
-        lines = [f"JOIN {side}{number} {codes[number]}" for side in "ab"]
-        refusal, welcome = sorted(await asyncio.gather(*map(ask_once, lines)))
-        assert refusal == "ERR denied" and welcome.startswith("OK ")
+@scene
+async def a_quitter_loses_one_job(relay):
+    """However she ends her connections, the calls that her limit held back go on waiting."""
+    await relay.start()
+    ann, bob, dan = await relay.join_all("ann", "bob", "dan")
+    owner = await ann.login()
+    assert await owner.ask("LIMIT * 1") == "OK"
+    for ending in ENDINGS:
+        workers, callers = await ann.login_many(199), await dan.login_many(199)
+        outcomes = [asyncio.create_task(caller.ask("CALL job")) for caller in callers]
+        assert await workers[0].ask("WORK") == "JOB dan 60 job"
+        for worker in workers[1:]:
+            worker.send("WORK")
+        await asyncio.sleep(0.2)
+        for worker in workers:
+            ending(worker)
+        await asyncio.sleep(2)
+        assert [outcome.result() for outcome in outcomes if outcome.done()] == ["LOST ann"]
+        assert await owner.ask("LIMITS") == "OK 1" and await owner.read() == "* 1 0"
 
-    for first in range(0, room, 100):
-        await asyncio.gather(*map(join_twice, range(first, min(first + 100, room))))
-    for _ in range(2):
-        assert await ask_once(f"JOIN late {codes[room]}") == "ERR full"
+        helper = await bob.login()
+        for _ in range(198):
+            assert await helper.ask("WORK") == "JOB dan 60 job"
+            assert await helper.ask("DONE answer") == "OK"
+        assert (await asyncio.gather(*outcomes)).count("RESULT bob answer") == 198
+        for client in [helper, *workers, *callers]:
+            client.close()
 
 
-async def main():
-    relay = await start_relay()
-    try:
-        # A hundred members call at once, and twenty of them also work. Ten of those forgive debts.
-        tokens = {f"m{i}": await join(f"m{i}") for i in range(100)}
-        workers = [await login(*member) for member in list(tokens.items())[:20]]
-        working = asyncio.gather(*map(reverse_jobs, workers), return_exceptions=True)
-        balances = collections.Counter()
-        callers = {name: await login(name, token) for name, token in tokens.items()}
-        await asyncio.gather(
-            *(call_many(*caller, balances) for caller in callers.items()),
-            *(forgive_at_random(name, tokens, balances) for name in list(tokens)[:10]))
+@scene
+async def a_shutdown_sends_what_it_charges_for(relay):
+    """The largest answers arrive from before the jobs' time is up to after."""
+    await relay.start("--data", "elsewhere")
+    ann, bob = await relay.join_all("ann", "bob")
+    callers, workers = await bob.login_many(190), await ann.login_many(190)
+    answer = "x" * MAX_PAYLOAD
 
-        # Whatever chains were settled, each balance is the jobs done less the jobs received,
-        # but for what was forgiven.
-        relay.kill()
-        await relay.wait()
-        await working
-        relay = await start_relay()
-        for name, token in tokens.items():
-            assert await balance(name, token) == balances[name], name
+    async def is_paid_for(caller, worker, delay):
+        outcome = asyncio.create_task(caller.read())
+        await asyncio.sleep(delay)
+        reply = await (worker.read() if worker.writer.is_closing() else worker.ask(f"DONE {answer}"))
+        assert (reply, await outcome) in [
+            ("OK", f"RESULT ann {answer}"), ("ERR down", "LOST ann"), ("ERR down", "ERR down")]
+        return reply == "OK"
 
-        await half_closed_caller_gets_its_result(tokens)
-        await half_close_at_any_moment(tokens)
-        await ended_callers_free_their_places(tokens)
+    for caller, worker in zip(callers, workers):
+        caller.send("CALL job")
+        assert await worker.ask("WORK") == "JOB bob 60 job"
+    delays = [1] + [2.9 + 0.003 * number for number in range(189)]
+    _, *paid = await asyncio.gather(relay.shut_down(), *map(is_paid_for, callers, workers, delays))
+    assert paid[0]
 
-        relay.send_signal(signal.SIGTERM)
-        assert await relay.wait() == 0
+    await relay.start("--data", "elsewhere")
+    assert await bob.balance() == -sum(paid)
 
-        codes = [f"{number:064}" for number in range(MAX_MEMBERS)]
-        with open("invites", "w") as file:
-            file.write("\n".join(codes))
-        relay = await start_relay("--invites", "invites")
 
-        # This lender owes nobody, and none of these takers is a newcomer.
-        lender = ("lender", (await ask_once(f"JOIN lender {codes.pop()}")).split()[1])
-        await takers_get_just_the_shared_limit(lender, list(tokens.items())[:20])
-        await invitations_fill_the_relay(codes, MAX_MEMBERS - len(tokens) - 1)
-
-        relay.kill()
-        await relay.wait()
-        relay = await start_relay("--data", "brief", "--job-seconds", "2")
-        tokens = {name: await join(name) for name in ["ann", "bob", "dan"]}
-        await unread_replies_hold_no_job(tokens)
-
-        relay.kill()
-        await relay.wait()
-        relay = await start_relay("--data", "quitting")
-        ann, bob, dan = [(name, await join(name)) for name in ["ann", "bob", "dan"]]
-        await a_quitter_loses_one_job(ann, bob, dan)
-
-        assert await ask_once("LOGIN %s %s\nLIMIT * off" % ann) == "OK"
-        earned = await balance(*bob)
-        results = await a_shutdown_sends_what_it_charges_for(relay, ann, bob)
-        relay = await start_relay("--data", "quitting")
-        assert await balance(*bob) == earned - results
-    finally:
-        if relay.returncode is None:
-            relay.kill()
-            await relay.wait()
+async def main(names):
+    for name in names:
+        print(name, flush=True)
+        async with Relay() as relay:
+            await SCENES[name](relay)
 
 
 resource.setrlimit(resource.RLIMIT_NOFILE, (2048, resource.getrlimit(resource.RLIMIT_NOFILE)[1]))
-asyncio.run(asyncio.wait_for(main(), 120))
+asyncio.run(asyncio.wait_for(main(sys.argv[1:] or SCENES), 120))
