@@ -16,6 +16,24 @@ PROGRAM, PORT = sys.argv[1], int(sys.argv[2])
 MEMBERS, SIDE, CALLERS = 10_000, 300, 1_000
 tokens = {}
 
+# A member is a number, and is named "m" and that. These are the parts that they play.
+#
+# The timed worker owes the hub, who owes everyone on the left, who each owe everyone on the right.
+TIMED_WORKER, HUB = 0, 1
+LEFT, RIGHT = range(1000, 1000 + SIDE), range(2000, 2000 + SIDE)
+# The hub also owes each gate, who owes one gated caller. So each of those takes a whole flow.
+GATES, GATED = range(3000, 3000 + CALLERS), range(5000, 5000 + CALLERS)
+# Nobody owes the takers.
+TAKERS = range(8000, 8000 + CALLERS)
+# Each pair has no debts with anyone else. The first works, and the second calls.
+ACCEPTER, ACCEPTED = 9000, 9001
+LENDER, FRIEND = 9002, 9003
+FORGIVER, FORGIVEN = 9005, 9006
+FORGIVEN_BY_HUB = 9007
+# These two sets of workers stay idle behind limits. One owes the hub, and one a caller who refuses it.
+HUBS_DEBTORS, REFUSED, REFUSER = range(9100, 9300), range(9300, 9500), 9004
+REFUSES_EVERYONE = MEMBERS - 1
+
 
 class Client:
     def __init__(self, first_line, address="127.0.0.1"):
@@ -61,7 +79,7 @@ def time_turn(title, callers):
     for caller in waiting:
         caller.send("CALL job")
     time.sleep(1)
-    worker, start = login(0), time.monotonic()
+    worker, start = login(TIMED_WORKER), time.monotonic()
     assert worker.ask("WORK").startswith("JOB ")
     print(f"{title}: {1000 * (time.monotonic() - start):.0f} ms")
     for client in waiting + [worker]:
@@ -103,7 +121,8 @@ def time_plain_forgive(creditor, debtor):
 
 
 def time_longest_list():
-    client, others = login(MEMBERS - 1), sorted(f"m{number}" for number in range(MEMBERS - 1))
+    client = login(REFUSES_EVERYONE)
+    others = sorted(f"m{number}" for number in range(MEMBERS) if number != REFUSES_EVERYONE)
     for other in others:
         assert client.ask(f"REFUSE {other}") == "OK"
     start = time.monotonic()
@@ -123,14 +142,14 @@ def time_behind_limits(title, workers, callers):
         clients[-1].send("CALL job")
 
     # This worker only lends to its friend, and is the last in line.
-    worker, friend = login(9002), login(9003)
-    assert worker.ask("LIMIT * 0") == "OK" and worker.ask("LIMIT m9003 1000") == "OK"
+    worker, friend = login(LENDER), login(FRIEND)
+    assert worker.ask("LIMIT * 0") == "OK" and worker.ask(f"LIMIT m{FRIEND} 1000") == "OK"
     worker.send("WORK")
     time.sleep(1)
     assert friend.ask("LIMIT * off") == "OK"  # This waits for the changes ahead of it.
     start = time.monotonic()
     friend.send("CALL job")
-    assert worker.read() == "JOB m9003 60 job"
+    assert worker.read() == f"JOB m{FRIEND} 60 job"
     started = time.monotonic()
     assert worker.ask("DONE answer") == "OK"
     print(f"{title}: {1000 * (started - start):.0f} ms to start a job, "
@@ -144,19 +163,18 @@ def time_behind_limits(title, workers, callers):
     time.sleep(1)
 
 
-def time_idle_workers(hub, right, gates):
-    takers, owing, refused = range(8000, 8000 + CALLERS), range(9100, 9300), range(9300, 9500)
-    owe([login(member) for member in owing], hub)
-    owe([login(member) for member in refused], 9004)
-    client = login(9004)
-    for member in refused:
+def time_idle_workers():
+    owe([login(member) for member in HUBS_DEBTORS], HUB)
+    owe([login(member) for member in REFUSED], REFUSER)
+    client = login(REFUSER)
+    for member in REFUSED:
         assert client.ask(f"REFUSE m{member}") == "OK"
 
-    time_behind_limits("200 idle workers who each reach every debt", owing, takers)
-    time_behind_limits(f"200 who are each owed by {SIDE} members", right[:200], gates)
-    time_behind_limits("200 who owe a caller that refuses them", refused, [9004, *takers])
-    time_behind_limits("200 who reach no caller, while every debt leads to one", refused, right)
-    time_behind_limits("the last two at once", refused, [*right, 9004])
+    time_behind_limits("200 idle workers who each reach every debt", HUBS_DEBTORS, TAKERS)
+    time_behind_limits(f"200 who are each owed by {SIDE} members", RIGHT[:200], GATES)
+    time_behind_limits("200 who owe a caller that refuses them", REFUSED, [REFUSER, *TAKERS])
+    time_behind_limits("200 who reach no caller, while every debt leads to one", REFUSED, RIGHT)
+    time_behind_limits("the last two at once", REFUSED, [*RIGHT, REFUSER])
 
 
 def time_most_limits(lender):
@@ -177,34 +195,29 @@ def main():
             tokens[number] = greeting.split()[1]
     assert join(MEMBERS) == "ERR full"
 
-    # Member 0 owes the hub, who owes everyone on the left, who each owe everyone on the right.
-    hub, left, right = 1, range(1000, 1000 + SIDE), range(2000, 2000 + SIDE)
-    debtors = [login(member) for member in left]
-    for member in right:
+    debtors = [login(member) for member in LEFT]
+    for member in RIGHT:
         owe(debtors, member)
-
-    # Each of these callers is behind a bottleneck of their own, so each takes a whole flow.
-    gates, gated = range(3000, 3000 + CALLERS), range(5000, 5000 + CALLERS)
-    for gate, caller in zip(gates, gated):
+    for gate, caller in zip(GATES, GATED):
         owe([login(gate)], caller, 2)
-    hub_client = login(hub)
-    for member in [*left, *gates]:
-        owe([hub_client], member)
-    hub_client.file.close()
-    owe([login(0)], hub, 5)
+    hub = login(HUB)
+    for member in [*LEFT, *GATES]:
+        owe([hub], member)
+    hub.file.close()
+    owe([login(TIMED_WORKER)], HUB, 5)
 
-    time_turn("one caller", right[:1])
-    time_turn(f"{SIDE} callers behind one bottleneck", right)
-    time_turn(f"{CALLERS} callers who are owed nothing", range(8000, 8000 + CALLERS))
-    time_turn(f"{CALLERS} callers with a bottleneck each", gated)
-    time_accept("an ACCEPT that starts 199 jobs, for a worker who owes nobody", 9000, 9001)
-    time_accept("the same, for a worker who reaches every debt", hub, right[0])
+    time_turn("one caller", RIGHT[:1])
+    time_turn(f"{SIDE} callers behind one bottleneck", RIGHT)
+    time_turn(f"{CALLERS} callers who are owed nothing", TAKERS)
+    time_turn(f"{CALLERS} callers with a bottleneck each", GATED)
+    time_accept("an ACCEPT that starts 199 jobs, for a worker who owes nobody", ACCEPTER, ACCEPTED)
+    time_accept("the same, for a worker who reaches every debt", HUB, RIGHT[0])
     time_longest_list()
-    time_idle_workers(hub, right, gates)
-    time_most_limits(right[-1])
-    time_plain_forgive(right[-1], left[0])
-    time_forgive("a FORGIVE that starts 199 jobs, for a worker who owes nobody", 9005, 9006)
-    time_forgive("the same, for a worker who reaches every debt", hub, 9007)
+    time_idle_workers()
+    time_most_limits(RIGHT[-1])
+    time_plain_forgive(RIGHT[-1], LEFT[0])
+    time_forgive("a FORGIVE that starts 199 jobs, for a worker who owes nobody", FORGIVER, FORGIVEN)
+    time_forgive("the same, for a worker who reaches every debt", HUB, FORGIVEN_BY_HUB)
 
 
 resource.setrlimit(resource.RLIMIT_NOFILE, (8192, 8192))
